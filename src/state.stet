@@ -1,0 +1,38 @@
+// The stored data, and the rules that every change to it has to pass.
+import server/saved_state { Tx }
+import server/store
+
+// The role that sign-in gives a hydrologist.
+pub const hydrologist_role = 1
+
+const id_characters = ascii_set("abcdefghijklmnopqrstuvwxyz0123456789-")
+
+pub type StationId = Text where 1 <= it.size <= 64 and it.bytes.all(c => id_characters.has(c))
+pub type Name = Text where 1 <= it.size <= 200
+pub type UtcOffsetMinutes = Int where -720 <= it <= 840
+pub type GapMinutes = Int where 1 <= it <= 1440
+pub type Percent = Int where 1 <= it <= 100
+
+pub data Station {
+  name: Name,
+  utc_offset_minutes: UtcOffsetMinutes,  // This says when the station's days begin.
+  max_gap_minutes: GapMinutes,           // Nothing is known between heights that are further apart.
+  min_coverage_percent: Percent,         // A day with less can't set a low-flow record.
+}
+
+pub type State { pub stations: store.Table<Text, Station> = store.Table() }
+pub State is store.Tables
+
+pub const database = saved_state.Database<State>.new()
+
+pub State is saved_state.Stored {
+  fn rules(before: State, after: State, edit tx: Tx) {
+    // A new table won't compile until it's listed here.
+    State { stations } = after
+    is_hydrologist = tx.role >= hydrologist_role
+
+    stations_ok =
+      stations.all_changes(before.stations, (_, _, now) => is_hydrologist and now is not none)
+    tx.guard_rule("only a hydrologist sets up a station, and none is removed", stations_ok)
+  }
+}
