@@ -1,4 +1,5 @@
 // The stored data, and the rules that every change to it has to pass.
+import error
 import server/saved_state { Tx }
 import server/store
 
@@ -20,19 +21,46 @@ pub data Station {
   min_coverage_percent: Percent,         // A day with less can't set a low-flow record.
 }
 
-pub type State { pub stations: store.Table<Text, Station> = store.Table() }
+// Whom a key was issued to. A logger belongs to one station, and a volunteer may visit any.
+pub type Holder = logger(station: Text) | volunteer
+
+// Only the hash of a key's token is kept.
+pub data Key { name: Name, holder: Holder, hash: Text }
+pub data KeyIndexes { hash: store.Index<Text> }
+
+KeyIndexes is store.Indexes<Text, Key> {
+  fn add_keys(edit self, _id: Text, key: Key) { @hash.add_unique(key.hash) }
+}
+
+pub type State {
+  pub stations: store.Table<Text, Station> = store.Table(),
+
+  // A key's id is the id of the caller who signs in with it.
+  pub keys: store.Table<Text, Key, store.InMemory, KeyIndexes> = store.Table(),
+}
+
 pub State is store.Tables
 
 pub const database = saved_state.Database<State>.new()
 
 pub State is saved_state.Stored {
+  // A key may have been revoked since its request signed in.
+  fn check_caller(self, user: saved_state.AppUser, _now: Moment) {
+    if user.key_hash is not none and not @keys.has(user.id) {
+      fail error.new(401, code: "key_revoked")
+    }
+  }
+
   fn rules(before: State, after: State, edit tx: Tx) {
     // A new table won't compile until it's listed here.
-    State { stations } = after
+    State { stations, keys } = after
     is_hydrologist = tx.role >= hydrologist_role
 
     stations_ok =
       stations.all_changes(before.stations, (_, _, now) => is_hydrologist and now is not none)
     tx.guard_rule("only a hydrologist sets up a station, and none is removed", stations_ok)
+
+    keys_ok = keys.all_changes(before.keys, (_, _, _) => is_hydrologist)
+    tx.guard_rule("only a hydrologist issues or revokes a key", keys_ok)
   }
 }

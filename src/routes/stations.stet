@@ -1,11 +1,16 @@
 // The places where a creek is measured.
+import error
 import json { Json }
-import server/http { Request, Response }
+import server/http { Anyone, Request, Response }
 import server/verbs { Verbs }
 import /src/access { Hydrologist }
 import /src/state { database, GapMinutes, Name, Percent, Station, StationId, UtcOffsetMinutes }
 
-pub fn add_routes(edit router: http.Router<Text>) { router.write("PUT /stations/:station", set_up) }
+pub fn add_routes(edit router: http.Router<Text>) {
+  router.read("GET /stations", list)
+  router.read("GET /stations/:station", show)
+  router.write("PUT /stations/:station", set_up)
+}
 
 data Settings is Json {
   name: Name,
@@ -25,6 +30,18 @@ data StationView is Json {
 fn view(id: Str, station: Station) -> StationView {
   Station { name, utc_offset_minutes, max_gap_minutes, min_coverage_percent } = station
   StationView { id, name, utc_offset_minutes, max_gap_minutes, min_coverage_percent }
+}
+
+data StationList is Json { stations: List<StationView> }
+
+fn list(_: Anyone, request: Request) -> StationList {
+  database.read(request, state => {
+    StationList { stations: state.stations.all().map(row => view(row.key(), row.value())) }
+  })
+}
+
+fn show(_: Anyone, station: StationId) -> StationView {
+  view(station, error.found(database.state().stations.get(station)))
 }
 
 fn set_up(caller: Hydrologist, request: Request, station: StationId, sent: Settings) -> Response {
