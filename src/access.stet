@@ -1,9 +1,11 @@
 // Who is calling, and what they may do.
 import codec
+import error
 import server/auth
 import server/config
 import server/http
-import ./state { database, hydrologist_role }
+import server/saved_state { Tx }
+import ./state { database, hydrologist_role, State }
 
 pub type Hydrologist = http.Staff<Text>
 
@@ -17,4 +19,13 @@ pub fn sign_in(hydrologists: config.Tokens, request: http.SignInRequest) -> auth
     (id, _) = database.state().keys.find(it => it.hash, codec.hex(hash)) else return :unknown
     :found(id, 0)
   })
+}
+
+fn is_hydrologist(tx: Tx) -> Bool { tx.role >= hydrologist_role }
+
+// A hydrologist may post heights too, as from a logger's memory card.
+pub fn permit_heights(state: State, tx: Tx, station: Str) {
+  if not (is_hydrologist(tx) or state.is_logger_of(tx.user_id, station)) {
+    fail error.forbidden("only this station's logger or a hydrologist may post its heights")
+  }
 }

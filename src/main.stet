@@ -9,12 +9,14 @@ import server/http
 import server/saved_state
 import ./access
 import ./routes/keys
+import ./routes/heights
 import ./routes/stations
 import ./state { database, hydrologist_role }
 
 fn add_routes(edit router: http.Router<Text>) {
   stations.add_routes(edit router)
   keys.add_routes(edit router)
+  heights.add_routes(edit router)
   router.health("/healthz", () => true)
 }
 

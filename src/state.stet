@@ -2,6 +2,7 @@
 import error
 import server/saved_state { Tx }
 import server/store
+import ./hydro/units { Height, Instant }
 
 // The role that sign-in gives a hydrologist.
 pub const hydrologist_role = 1
@@ -35,6 +36,10 @@ KeyIndexes is store.Indexes<Text, Key> {
 pub type State {
   pub stations: store.Table<Text, Station> = store.Table(),
 
+  // Heights are kept as the logger sent them, by station and time. Flows are never stored, so a
+  // curve or a visit that's posted late applies to everything that it should.
+  pub heights: store.Table<(Text, Instant), Height> = store.Table(),
+
   // A key's id is the id of the caller who signs in with it.
   pub keys: store.Table<Text, Key, store.InMemory, KeyIndexes> = store.Table(),
 }
@@ -42,6 +47,10 @@ pub type State {
 pub State is store.Tables
 
 pub const database = saved_state.Database<State>.new()
+
+pub fn State.is_logger_of(self, user_id: Str, station: Str) -> Bool {
+  @keys.get(user_id) is some(key) and key.holder is :logger(own) and own == station
+}
 
 pub State is saved_state.Stored {
   // A key may have been revoked since its request signed in.
@@ -53,12 +62,23 @@ pub State is saved_state.Stored {
 
   fn rules(before: State, after: State, edit tx: Tx) {
     // A new table won't compile until it's listed here.
-    State { stations, keys } = after
+    State { stations, heights, keys } = after
     is_hydrologist = tx.role >= hydrologist_role
 
     stations_ok =
       stations.all_changes(before.stations, (_, _, now) => is_hydrologist and now is not none)
     tx.guard_rule("only a hydrologist sets up a station, and none is removed", stations_ok)
+
+    heights_ok = heights.all_changes(before.heights, ((station, _), was, now) => match (was, now) {
+      (none, _) => is_hydrologist or before.is_logger_of(tx.user_id, station)
+      (some(_), none) => is_hydrologist
+      (some(_), some(_)) => false
+    })
+
+    tx.guard_rule(
+      "a height comes from its own logger, and only a hydrologist removes it",
+      heights_ok,
+    )
 
     keys_ok = keys.all_changes(before.keys, (_, _, _) => is_hydrologist)
     tx.guard_rule("only a hydrologist issues or revokes a key", keys_ok)

@@ -1,0 +1,15 @@
+// The quantities that the hydrology works with. They're exact decimals, so an answer never depends
+// on the order of a sum.
+
+// A length, to the millimeter.
+pub type Meters = Decimal(3)
+
+// What a logger, a ruler or a curve may give as a height. The range leaves out the -999 and -9999
+// that loggers write when they have no reading.
+pub type Height = Meters where -100 <= it <= 100
+
+// Seconds since 1970 in UTC, from the start of 1900 to the end of 2199.
+pub type Instant = Int where -2_208_988_800 <= it < 7_258_118_400
+
+// A height as a logger or a ruler gave it.
+pub data Reading { at: Instant, height: Height }

@@ -1,0 +1,100 @@
+// The heights that loggers post.
+import error
+import json { Json }
+import time { Timestamp }
+import server/http { Anyone, Request, Response, SignedIn }
+import server/verbs { Verbs }
+import /src/access { Hydrologist }
+import /src/hydro/units { Height, Reading }
+import /src/state { database, StationId }
+import ./wire
+
+// The most heights that one request adds, lists or removes.
+const batch_size = 10_000
+
+pub fn add_routes(edit router: http.Router<Text>) {
+  router.read("GET /stations/:station/heights", list)
+  router.write("DELETE /stations/:station/heights", remove)
+
+  // A logger may hang up without waiting for the reply, and never send the batch again.
+  router.with(http.Options { max_body: 2_000_000, slow: :finish }, group => {
+    group.write("POST /stations/:station/heights", add)
+  })
+}
+
+data SentHeight is Json { at: Timestamp, height_m: Height }
+type SentHeights = List<SentHeight> where it.size <= batch_size
+data Batch is Json { heights: SentHeights }
+data Receipt is Json { added: Int, already_recorded: Int }
+
+// Saves all of the batch or none of it. It's safe to send a batch again.
+fn add(caller: SignedIn<Text>, request: Request, station: StationId, batch: Batch) -> Response {
+  database.write(request, caller, (state, tx) => {
+    _ = error.found(state.stations.get(station))
+    access.permit_heights(state, tx, station)
+
+    var added = 0
+    for sent in batch.heights {
+      reading = Reading { at: wire.measured_at(sent.at, tx.now), height: sent.height_m }
+      match state.heights.get((station, reading.at)) {
+        none => {
+          state.heights.insert((station, reading.at), reading.height)
+          added += 1
+        }
+        some(recorded) => if recorded != reading.height {
+          fail error.conflict(
+            "there's another height for {sent.at.moment()}",
+            code: "height_differs",
+          )
+        }
+      }
+    }
+
+    http.json_of(200, Receipt { added, already_recorded: batch.heights.size - added })
+  })
+}
+
+type PageSize = Int where 1 <= it <= batch_size
+
+data Wanted is http.Query {
+  from: Timestamp?,
+  to: Timestamp?,
+  cursor: Text = "",
+  limit: PageSize = 1000,
+}
+
+data HeightView is Json { at: Timestamp, height_m: Height }
+data HeightPage { heights: List<HeightView>, next: Text? }
+HeightPage is Json { writes_null = true }
+
+fn list(_: Anyone, request: Request, station: StationId, wanted: Wanted) -> HeightPage {
+  database.read(request, state => {
+    _ = error.found(state.stations.get(station))
+    var rows = state.heights.all().under(station)
+    if wanted.from is some(from) { rows = rows.from((station, wire.instant(from))) }
+    if wanted.to is some(to) { rows = rows.through((station, wire.instant(to))) }
+    page = rows.page(wanted.cursor, wanted.limit, ((_, at), height) => {
+      HeightView { at: wire.timestamp(at), height_m: height }
+    })
+
+    HeightPage { heights: page.items, next: page.next }
+  })
+}
+
+data Stretch is http.Query { from: Timestamp, to: Timestamp }
+data Removal is Json { removed: Int, more: Bool }
+
+// Removes heights that are wrong, as from a logger that was iced in or out of the water. If `more`
+// is true, the same request removes the next batch.
+fn remove(caller: Hydrologist, request: Request, station: StationId, stretch: Stretch) -> Response {
+  (from, to) = (wire.instant(stretch.from), wire.instant(stretch.to))
+  error.check(from <= to, "from is after to")
+  database.write(request, caller, (state, _) => {
+    _ = error.found(state.stations.get(station))
+    keys =
+      state.heights.all().from((station, from)).through((station, to)).limit(batch_size + 1).keys()
+    doomed = keys.first_items(batch_size)
+    for key in doomed { state.heights.remove(key) }
+    http.json_of(200, Removal { removed: doomed.size, more: keys.size > doomed.size })
+  })
+}
