@@ -10,6 +10,7 @@ import server/saved_state
 import ./access
 import ./routes/keys
 import ./routes/heights
+import ./routes/curves
 import ./routes/stations
 import ./state { database, hydrologist_role }
 
@@ -17,6 +18,7 @@ fn add_routes(edit router: http.Router<Text>) {
   stations.add_routes(edit router)
   keys.add_routes(edit router)
   heights.add_routes(edit router)
+  curves.add_routes(edit router)
   router.health("/healthz", () => true)
 }
 

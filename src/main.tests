@@ -199,3 +199,49 @@ test "whatever fails, a batch is saved whole or not at all, and an accepted one 
     expect post_heights(logger, batch).int_at("added") == 2 - saved
   })
 }
+
+// Gives "mill" a curve, from pairs of a height and a flow.
+fn put_curve(client: TestClient, from: Str, points: [(Str, Str)]) -> Reply {
+  items = points.map(((height, flow)) => "\{\"height_m\":{height},\"flow_m3s\":{flow}}")
+  client.put("/stations/mill/curves/{from}", "\{\"points\":[{items.join(",")}]}")
+}
+
+const new_year = "2026-01-01T00:00:00Z"
+
+// The flow is 1 at a meter, and rises steeply above that.
+const bent: [(Str, Str); 3] = [("0", "0"), ("1", "1"), ("2", "9")]
+
+test "a hydrologist adds, replaces and removes curves" {
+  with_server(() => {
+    logger = add_station("mill")
+    expect put_curve(hydrologist(), noon, bent).status() == 201
+    expect put_curve(hydrologist(), new_year, bent).status() == 201
+    expect put_curve(hydrologist(), noon, [("0", "0"), ("1", "2.5")]).status() == 200
+
+    listed = read_mill("curves")
+    expect listed.text_at("curves.0.from") == new_year
+    expect listed.json_at("curves.1.points.1") == `{"height_m":1.000,"flow_m3s":2.500000}`
+
+    for other in [logger, volunteer("val")] {
+      expect put_curve(other, noon, bent).status() == 403
+      expect other.delete("/stations/mill/curves/{noon}").status() == 403
+    }
+
+    expect hydrologist().delete("/stations/mill/curves/{noon}").status() == 204
+    expect hydrologist().delete("/stations/mill/curves/{noon}").status() == 404
+    expect read_mill("curves").int_at("curves.size") == 1
+  })
+}
+
+test "a table that isn't a curve is refused" {
+  with_server(() => {
+    expect put_curve(hydrologist(), noon, bent).status() == 404
+    _ = add_station("mill")
+    expect put_curve(hydrologist(), noon, []).status() == 400
+    expect put_curve(hydrologist(), noon, [("1", "1")]).status() == 400
+    expect put_curve(hydrologist(), noon, [("1", "1"), ("1", "2")]).status() == 400
+    expect put_curve(hydrologist(), noon, [("2", "2"), ("1", "1")]).status() == 400
+    expect put_curve(hydrologist(), noon, [("1", "2"), ("2", "1")]).status() == 400
+    expect put_curve(hydrologist(), noon, [("1", "-1"), ("2", "1")]).status() == 400
+  })
+}

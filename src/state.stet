@@ -2,6 +2,7 @@
 import error
 import server/saved_state { Tx }
 import server/store
+import ./hydro/rating { Curve }
 import ./hydro/units { Height, Instant }
 
 // The role that sign-in gives a hydrologist.
@@ -40,6 +41,9 @@ pub type State {
   // curve or a visit that's posted late applies to everything that it should.
   pub heights: store.Table<(Text, Instant), Height> = store.Table(),
 
+  // By station, and the time from which the curve is in force.
+  pub curves: store.Table<(Text, Instant), Curve> = store.Table(),
+
   // A key's id is the id of the caller who signs in with it.
   pub keys: store.Table<Text, Key, store.InMemory, KeyIndexes> = store.Table(),
 }
@@ -62,7 +66,7 @@ pub State is saved_state.Stored {
 
   fn rules(before: State, after: State, edit tx: Tx) {
     // A new table won't compile until it's listed here.
-    State { stations, heights, keys } = after
+    State { stations, heights, curves, keys } = after
     is_hydrologist = tx.role >= hydrologist_role
 
     stations_ok =
@@ -79,6 +83,9 @@ pub State is saved_state.Stored {
       "a height comes from its own logger, and only a hydrologist removes it",
       heights_ok,
     )
+
+    curves_ok = curves.all_changes(before.curves, (_, _, _) => is_hydrologist)
+    tx.guard_rule("only a hydrologist changes a curve", curves_ok)
 
     keys_ok = keys.all_changes(before.keys, (_, _, _) => is_hydrologist)
     tx.guard_rule("only a hydrologist issues or revokes a key", keys_ok)

@@ -13,3 +13,12 @@ pub type Instant = Int where -2_208_988_800 <= it < 7_258_118_400
 
 // A height as a logger or a ruler gave it.
 pub data Reading { at: Instant, height: Height }
+
+// A logger's height plus a correction, which is a ruler's height less a logger's.
+pub type CorrectedHeight = Meters where -300 <= it <= 300
+
+// Cubic meters per second, to the milliliter.
+pub type Cumecs = Decimal(6)
+
+// The limit is only reached by extending the steepest possible curve to the greatest height.
+pub type Flow = Cumecs where 0 <= it <= 5_000_000_000
