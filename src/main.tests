@@ -245,3 +245,38 @@ test "a table that isn't a curve is refused" {
     expect put_curve(hydrologist(), noon, [("1", "-1"), ("2", "1")]).status() == 400
   })
 }
+
+// Returns one field of each item of a list, as JSON, with spaces between.
+fn column(reply: Reply, list: Str, field: Str) -> Text {
+  List.filled_by(reply.int_at("{list}.size"), i => reply.json_at("{list}.{i}.{field}")).join(" ")
+}
+
+test "each height uses the curve in force when it was measured, whenever that was posted" {
+  with_server(() => {
+    logger = add_station("mill")
+    just_before = "2026-06-01T13:59:59Z"
+    _ = post_heights(logger, [(noon, "1"), (one_pm, "1"), (just_before, "1"), (two_pm, "1")])
+    expect column(read_mill("heights"), "heights", "flow_m3s") == "null null null null"
+
+    // The newest curve is posted first, and the last one hasn't begun.
+    _ = put_curve(hydrologist(), two_pm, [("0", "0"), ("2", "6")])
+    _ = put_curve(hydrologist(), one_pm, bent)
+    _ = put_curve(hydrologist(), "2100-01-01T00:00:00Z", [("0", "50"), ("2", "60")])
+    listed = read_mill("heights")
+    expect column(listed, "heights", "flow_m3s") == "null 1.000000 1.000000 3.000000"
+    expect listed.text_at("heights.2.curve_from") == one_pm
+
+    _ = hydrologist().delete("/stations/mill/curves/{two_pm}")
+    expect column(read_mill("heights"), "heights", "flow_m3s") == "null 1.000000 1.000000 1.000000"
+  })
+}
+
+test "a flow from beyond the curve is labeled as an estimate" {
+  with_server(() => {
+    _ = post_heights(add_station("mill"), [(noon, "-0.1"), (one_pm, "2"), (two_pm, "2.5")])
+    _ = put_curve(hydrologist(), new_year, bent)
+    listed = read_mill("heights")
+    expect column(listed, "heights", "flow_m3s") == "0.000000 9.000000 13.000000"
+    expect column(listed, "heights", "estimated") == "true false true"
+  })
+}

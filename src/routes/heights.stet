@@ -5,7 +5,9 @@ import time { Timestamp }
 import server/http { Anyone, Request, Response, SignedIn }
 import server/verbs { Verbs }
 import /src/access { Hydrologist }
-import /src/hydro/units { Height, Reading }
+import /src/hydro/gauge { Gauge }
+import /src/hydro/units { Flow, Height, Reading }
+import /src/record
 import /src/state { database, StationId }
 import ./wire
 
@@ -63,18 +65,39 @@ data Wanted is http.Query {
   limit: PageSize = 1000,
 }
 
-data HeightView is Json { at: Timestamp, height_m: Height }
+// The flow and its curve are null for a height from before the first curve.
+data HeightView {
+  at: Timestamp,
+  height_m: Height,
+  curve_from: Timestamp?,
+  flow_m3s: Flow?,
+  estimated: Bool,
+}
+
+HeightView is Json { writes_null = true }
+
+fn view(gauge: Gauge, reading: Reading) -> HeightView {
+  sample = gauge.convert(reading)
+  HeightView {
+    at: wire.timestamp(reading.at),
+    height_m: reading.height,
+    curve_from: sample.map(it => wire.timestamp(it.curve_from)),
+    flow_m3s: sample?.flow,
+    estimated: sample?.is_estimate == true,
+  }
+}
+
 data HeightPage { heights: List<HeightView>, next: Text? }
 HeightPage is Json { writes_null = true }
 
 fn list(_: Anyone, request: Request, station: StationId, wanted: Wanted) -> HeightPage {
   database.read(request, state => {
-    _ = error.found(state.stations.get(station))
+    gauge = record.open(state, station).gauge
     var rows = state.heights.all().under(station)
     if wanted.from is some(from) { rows = rows.from((station, wire.instant(from))) }
     if wanted.to is some(to) { rows = rows.through((station, wire.instant(to))) }
     page = rows.page(wanted.cursor, wanted.limit, ((_, at), height) => {
-      HeightView { at: wire.timestamp(at), height_m: height }
+      view(gauge, Reading { at, height })
     })
 
     HeightPage { heights: page.items, next: page.next }
