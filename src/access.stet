@@ -5,7 +5,7 @@ import server/auth
 import server/config
 import server/http
 import server/saved_state { Tx }
-import ./state { database, hydrologist_role, State }
+import ./state { database, hydrologist_role, State, Visit }
 
 pub type Hydrologist = http.Staff<Text>
 
@@ -27,5 +27,19 @@ fn is_hydrologist(tx: Tx) -> Bool { tx.role >= hydrologist_role }
 pub fn permit_heights(state: State, tx: Tx, station: Str) {
   if not (is_hydrologist(tx) or state.is_logger_of(tx.user_id, station)) {
     fail error.forbidden("only this station's logger or a hydrologist may post its heights")
+  }
+}
+
+// Returns the name of a person who may post and read visits. A logger may do neither, since its key
+// is left in the field and visits have people's names.
+pub fn observer_name(state: State, user_id: Str, role: Int) -> Text {
+  if role >= hydrologist_role { return user_id }
+  if state.keys.get(user_id) is some(key) and key.holder is :volunteer { return key.name }
+  fail error.forbidden("only a volunteer or a hydrologist may post or read visits")
+}
+
+pub fn permit_withdrawal(tx: Tx, visit: Visit) {
+  if not (is_hydrologist(tx) or visit.observer_id == tx.user_id) {
+    fail error.forbidden("only its observer or a hydrologist may withdraw a visit")
   }
 }

@@ -11,6 +11,7 @@ import ./access
 import ./routes/keys
 import ./routes/heights
 import ./routes/curves
+import ./routes/visits
 import ./routes/stations
 import ./state { database, hydrologist_role }
 
@@ -19,6 +20,7 @@ fn add_routes(edit router: http.Router<Text>) {
   keys.add_routes(edit router)
   heights.add_routes(edit router)
   curves.add_routes(edit router)
+  visits.add_routes(edit router)
   router.health("/healthz", () => true)
 }
 

@@ -280,3 +280,41 @@ test "a flow from beyond the curve is labeled as an estimate" {
     expect column(listed, "heights", "estimated") == "true false true"
   })
 }
+
+fn post_visit(client: TestClient, at: Str, ruler: Str) -> Reply {
+  client.post("/stations/mill/visits", "\{\"at\":\"{at}\",\"ruler_m\":{ruler}}")
+}
+
+test "a visit can be sent again, but can't overwrite another" {
+  with_server(() => {
+    _ = add_station("mill")
+    val = volunteer("val")
+    expect post_visit(val, noon, "0.4").status() == 201
+    expect post_visit(val, noon, "0.4").status() == 200
+    expect post_visit(val, noon, "0.5").status() == 409
+    expect post_visit(volunteer("wes"), noon, "0.4").status() == 409
+    expect post_visit(val, "2027-03-02T00:00:00Z", "0.4").status() == 400
+    expect post_visit(hydrologist(), one_pm, "0.6").status() == 201
+
+    listed = val.get("/stations/mill/visits")
+    expect column(listed, "visits", "ruler_m") == "0.400 0.600"
+    expect column(listed, "visits", "observer") == `"val" "hana"`
+  })
+}
+
+test "visits are for people, and only the observer or a hydrologist withdraws one" {
+  with_server(() => {
+    (logger, val, wes) = (add_station("mill"), volunteer("val"), volunteer("wes"))
+    expect post_visit(logger, noon, "0.4").status() == 403
+    expect logger.get("/stations/mill/visits").status() == 403
+    expect read_mill("visits").status() == 401
+
+    path = "/stations/mill/visits/{noon}"
+    for withdrawer in [val, hydrologist()] {
+      expect post_visit(val, noon, "0.4").status() == 201
+      expect wes.delete(path).status() == 403 and logger.delete(path).status() == 403
+      expect withdrawer.delete(path).status() == 204
+      expect withdrawer.delete(path).status() == 404
+    }
+  })
+}

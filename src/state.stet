@@ -23,6 +23,11 @@ pub data Station {
   min_coverage_percent: Percent,         // A day with less can't set a low-flow record.
 }
 
+pub type Note = Text where it.size <= 2000
+
+// The observer's name is copied here, so that it outlasts their key.
+pub data Visit { ruler: Height, observer_id: Text, observer: Text, note: Note }
+
 // Whom a key was issued to. A logger belongs to one station, and a volunteer may visit any.
 pub type Holder = logger(station: Text) | volunteer
 
@@ -44,6 +49,9 @@ pub type State {
   // By station, and the time from which the curve is in force.
   pub curves: store.Table<(Text, Instant), Curve> = store.Table(),
 
+  // By station, and the time that the ruler was read.
+  pub visits: store.Table<(Text, Instant), Visit> = store.Table(),
+
   // A key's id is the id of the caller who signs in with it.
   pub keys: store.Table<Text, Key, store.InMemory, KeyIndexes> = store.Table(),
 }
@@ -56,6 +64,10 @@ pub fn State.is_logger_of(self, user_id: Str, station: Str) -> Bool {
   @keys.get(user_id) is some(key) and key.holder is :logger(own) and own == station
 }
 
+pub fn State.is_volunteer(self, user_id: Str) -> Bool {
+  @keys.get(user_id) is some(key) and key.holder is :volunteer
+}
+
 pub State is saved_state.Stored {
   // A key may have been revoked since its request signed in.
   fn check_caller(self, user: saved_state.AppUser, _now: Moment) {
@@ -66,7 +78,7 @@ pub State is saved_state.Stored {
 
   fn rules(before: State, after: State, edit tx: Tx) {
     // A new table won't compile until it's listed here.
-    State { stations, heights, curves, keys } = after
+    State { stations, heights, curves, visits, keys } = after
     is_hydrologist = tx.role >= hydrologist_role
 
     stations_ok =
@@ -86,6 +98,18 @@ pub State is saved_state.Stored {
 
     curves_ok = curves.all_changes(before.curves, (_, _, _) => is_hydrologist)
     tx.guard_rule("only a hydrologist changes a curve", curves_ok)
+
+    visits_ok = visits.all_changes(before.visits, (_, was, now) => match (was, now) {
+      (none, _) =>
+        (is_hydrologist or before.is_volunteer(tx.user_id)) and now?.observer_id == tx.user_id
+      (some(visit), none) => is_hydrologist or visit.observer_id == tx.user_id
+      (some(_), some(_)) => false
+    })
+
+    tx.guard_rule(
+      "a visit comes from its observer, and only they or a hydrologist withdraw it",
+      visits_ok,
+    )
 
     keys_ok = keys.all_changes(before.keys, (_, _, _) => is_hydrologist)
     tx.guard_rule("only a hydrologist issues or revokes a key", keys_ok)
