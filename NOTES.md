@@ -8,6 +8,8 @@ SPEC.md is a brief, so each of these is a decision that the council may want to 
 - **How is a curve extended?** Along the straight line of its end segment, and never below zero. Real
   curves bend upward, so an estimated flood is probably too low.
 - **May an estimated flow set a record?** Yes, and the record is labeled as an estimate.
+- **What's the correction before the first visit, or after the last?** That visit's is held, and the
+  flows are labeled provisional.
 - **What if a logger is moved or reset?** The jump is spread between visits, as drift is. To confine
   it, post one ruler reading from just before the move and one from just after.
 - **Who may read?** Anyone may read stations, curves, heights and flows. Visits and keys have

@@ -318,3 +318,48 @@ test "visits are for people, and only the observer or a hydrologist withdraws on
     }
   })
 }
+
+test "drift is spread between visits, even if the heights arrive after them" {
+  with_server(() => {
+    (logger, val) = (add_station("mill"), volunteer("val"))
+    _ = put_curve(hydrologist(), new_year, bent)
+    expect post_visit(val, noon, "0.5").json_at("correction_m") == "null"
+    _ = post_visit(val, two_pm, "0.7")
+
+    // The logger wasn't recording at this visit, so it says nothing about drift.
+    _ = post_visit(val, "2026-06-05T00:00:00Z", "1.5")
+    _ = post_heights(logger, [
+      (noon, "0.5"),
+      (one_pm, "0.5"),
+      (two_pm, "0.5"),
+      ("2026-06-01T15:00:00Z", "1.9"),
+    ])
+    expect column(val.get("/stations/mill/visits"), "visits", "correction_m") == "0.000 0.200 null"
+
+    listed = read_mill("heights")
+    expect column(listed, "heights", "correction_m") == "0.000 0.100 0.200 0.200"
+    expect column(listed, "heights", "flow_m3s") == "0.500000 0.600000 0.700000 9.800000"
+    expect column(listed, "heights", "provisional") == "false false false true"
+
+    // It's the corrected height that is beyond the curve.
+    expect column(listed, "heights", "estimated") == "false false false true"
+
+    _ = val.delete("/stations/mill/visits/{two_pm}")
+    expect column(read_mill("heights"), "heights", "correction_m") == "0.000 0.000 0.000 0.000"
+  })
+}
+
+test "a station's record doesn't use another's heights or curves" {
+  with_server(() => {
+    _ = add_station("mill")
+    for neighbor in ["mil", "mill-2"] {
+      body = `{"heights":[{"at":"2026-06-01T12:01:00Z","height_m":1}]}`
+      _ = add_station(neighbor).post("/stations/{neighbor}/heights", body)
+    }
+
+    _ = put_curve(hydrologist(), new_year, bent)
+    expect post_visit(hydrologist(), noon, "0.5").json_at("correction_m") == "null"
+    expect read_mill("heights?from={noon}").int_at("heights.size") == 0
+    expect anonymous().get("/stations/mil/heights").json_at("heights.0.flow_m3s") == "null"
+  })
+}

@@ -1,15 +1,23 @@
-// Turns one logger reading into a flow, by the curve that was in force when it was measured.
+// Turns one logger reading into a flow: it's corrected for drift, and then converted by the curve
+// that was in force when it was measured.
+import ./drift { Drift }
 import ./rating { Curve }
 import ./units { Flow, Instant, Reading }
 
 pub data DatedCurve { from: Instant, curve: Curve }
 
 // All that's needed to convert a station's readings.
-pub data Gauge { curves: List<DatedCurve> }
+pub data Gauge { curves: List<DatedCurve>, drift: Drift }
   where every i in 1..curves.size { curves[i - 1].from < curves[i].from }
 
+// What a figure rests on.
+pub data Labels {
+  is_estimate: Bool = false,     // A height was beyond its curve's range.
+  is_provisional: Bool = false,  // A height doesn't have a visit on each side of it.
+}
+
 // The flow at one moment.
-pub data Sample { at: Instant, flow: Flow, is_estimate: Bool, curve_from: Instant }
+pub data Sample { at: Instant, flow: Flow, labels: Labels, curve_from: Instant }
 
 // Whether `dated` had begun by this time, and no later curve had.
 spec fn Gauge.is_in_force(self, dated: DatedCurve, at: Instant) -> Bool {
@@ -21,22 +29,21 @@ pub fn Gauge.convert(self, reading: Reading) -> Sample? {
   claim (result is none) == @curves.all(dated => dated.from > reading.at)
   claim every dated in @curves {
     if @is_in_force(dated, reading.at) {
-      rated = dated.curve.rate(reading.height)
+      correction = @drift.correction(reading.at)
+      rated = dated.curve.rate(reading.height + correction.offset)
       result is some(sample)
         and sample.at == reading.at
         and sample.curve_from == dated.from
         and sample.flow == rated.flow
-        and sample.is_estimate == rated.is_estimate
+        and sample.labels.is_estimate == rated.is_estimate
+        and sample.labels.is_provisional == correction.is_provisional
     }
   }
 
   begun = @curves.partition_point(dated => dated.from <= reading.at)
   dated = try @curves.get(begun - 1)
-  rated = dated.curve.rate(reading.height)
-  Sample {
-    at: reading.at,
-    flow: rated.flow,
-    is_estimate: rated.is_estimate,
-    curve_from: dated.from,
-  }
+  correction = @drift.correction(reading.at)
+  rated = dated.curve.rate(reading.height + correction.offset)
+  labels = Labels { is_estimate: rated.is_estimate, is_provisional: correction.is_provisional }
+  Sample { at: reading.at, flow: rated.flow, labels, curve_from: dated.from }
 }

@@ -5,6 +5,7 @@ import time { Timestamp }
 import server/http { Anyone, Request, Response, SignedIn }
 import server/verbs { Verbs }
 import /src/access { Hydrologist }
+import /src/hydro/drift { Offset }
 import /src/hydro/gauge { Gauge }
 import /src/hydro/units { Flow, Height, Reading }
 import /src/record
@@ -69,21 +70,26 @@ data Wanted is http.Query {
 data HeightView {
   at: Timestamp,
   height_m: Height,
+  correction_m: Offset,
   curve_from: Timestamp?,
   flow_m3s: Flow?,
   estimated: Bool,
+  provisional: Bool,
 }
 
 HeightView is Json { writes_null = true }
 
 fn view(gauge: Gauge, reading: Reading) -> HeightView {
+  correction = gauge.drift.correction(reading.at)
   sample = gauge.convert(reading)
   HeightView {
     at: wire.timestamp(reading.at),
     height_m: reading.height,
+    correction_m: correction.offset,
     curve_from: sample.map(it => wire.timestamp(it.curve_from)),
     flow_m3s: sample?.flow,
-    estimated: sample?.is_estimate == true,
+    estimated: sample?.labels.is_estimate == true,
+    provisional: correction.is_provisional,
   }
 }
 
@@ -92,7 +98,7 @@ HeightPage is Json { writes_null = true }
 
 fn list(_: Anyone, request: Request, station: StationId, wanted: Wanted) -> HeightPage {
   database.read(request, state => {
-    gauge = record.open(state, station).gauge
+    gauge = record.open(state, station).gauge()
     var rows = state.heights.all().under(station)
     if wanted.from is some(from) { rows = rows.from((station, wire.instant(from))) }
     if wanted.to is some(to) { rows = rows.through((station, wire.instant(to))) }

@@ -5,7 +5,9 @@ import time { Timestamp }
 import server/http { Request, Response, SignedIn }
 import server/verbs { Verbs }
 import /src/access
-import /src/hydro/units { Height, Instant }
+import /src/hydro/drift { Offset }
+import /src/hydro/units { Height, Instant, Reading }
+import /src/record { Record }
 import /src/state { database, Note, StationId, Visit }
 import ./wire
 
@@ -17,15 +19,17 @@ pub fn add_routes(edit router: http.Router<Text>) {
 
 data NewVisit is Json { at: Timestamp, ruler_m: Height, note: Note = "" }
 
-data VisitView { at: Timestamp, ruler_m: Height, observer: Text, note: Text }
+// The correction is null until the logger has sent heights from around the visit.
+data VisitView { at: Timestamp, ruler_m: Height, correction_m: Offset?, observer: Text, note: Text }
 VisitView is Json { writes_null = true }
 
 data VisitList is Json { visits: List<VisitView> }
 
-fn view(at: Instant, visit: Visit) -> VisitView {
+fn view(station: Record, at: Instant, visit: Visit) -> VisitView {
   VisitView {
     at: wire.timestamp(at),
     ruler_m: visit.ruler,
+    correction_m: station.compare(Reading { at, height: visit.ruler })?.offset,
     observer: visit.observer,
     note: visit.note,
   }
@@ -34,31 +38,31 @@ fn view(at: Instant, visit: Visit) -> VisitView {
 fn list(caller: SignedIn<Text>, request: Request, station: StationId) -> VisitList {
   (user_id, role) = (caller.id, caller.role)
   database.read(request, state => {
-    _ = error.found(state.stations.get(station))
+    opened = record.open(state, station)
     _ = access.observer_name(state, user_id, role)
-    VisitList {
-      visits: state.visits.all().under(station).map(row => view(row.key().1, row.value())),
-    }
+    rows = state.visits.all().under(station)
+    VisitList { visits: rows.map(row => view(opened, row.key().1, row.value())) }
   })
 }
 
 // It's safe to send a visit again.
 fn add(caller: SignedIn<Text>, request: Request, station: StationId, sent: NewVisit) -> Response {
   database.write(request, caller, (state, tx) => {
-    _ = error.found(state.stations.get(station))
+    opened = record.open(state, station)
     observer = access.observer_name(state, tx.user_id, tx.role)
     at = wire.measured_at(sent.at, tx.now)
     visit = Visit { ruler: sent.ruler_m, observer_id: tx.user_id, observer, note: sent.note }
+    shown = view(opened, at, visit)
     if state.visits.get((station, at)) is some(recorded) {
       if recorded != visit {
         fail error.conflict("there's another visit at that time", code: "visit_differs")
       }
 
-      return http.json_of(200, view(at, visit))
+      return http.json_of(200, shown)
     }
 
     state.visits.insert((station, at), visit)
-    http.json_of(201, view(at, visit))
+    http.json_of(201, shown)
   })
 }
 
