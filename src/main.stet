@@ -12,6 +12,7 @@ import ./routes/keys
 import ./routes/heights
 import ./routes/curves
 import ./routes/visits
+import ./routes/reports
 import ./routes/stations
 import ./state { database, hydrologist_role }
 
@@ -21,6 +22,7 @@ fn add_routes(edit router: http.Router<Text>) {
   heights.add_routes(edit router)
   curves.add_routes(edit router)
   visits.add_routes(edit router)
+  reports.add_routes(edit router)
   router.health("/healthz", () => true)
 }
 

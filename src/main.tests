@@ -2,6 +2,7 @@
 // 2027-03-01.
 import json
 import tasks
+import time
 import server/scenarios { Reply, TestClient, anonymous, as_user, kill, start }
 
 with scenarios
@@ -361,5 +362,61 @@ test "a station's record doesn't use another's heights or curves" {
     expect post_visit(hydrologist(), noon, "0.5").json_at("correction_m") == "null"
     expect read_mill("heights?from={noon}").int_at("heights.size") == 0
     expect anonymous().get("/stations/mil/heights").json_at("heights.0.flow_m3s") == "null"
+  })
+}
+
+// Posts a height for each hour from the start of a day in UTC, apart from those that are "".
+fn post_hourly(logger: TestClient, date: Str, heights: [Str]) {
+  midnight = time.parse("{date}T00:00:00Z") else panic("that isn't a date")
+  times = List.filled_by(heights.size, hour => "{midnight + 1h * hour}")
+  pairs = List.filled_by(heights.size, hour => (times[hour][..], heights[hour]))
+  expect post_heights(logger, pairs.filter(pair => pair.1 != "")).status() == 200
+}
+
+// Sets up "mill" with the curve `bent`, and returns its logger.
+fn rated_mill(settings: Str = `{"name":"Mill Creek"}`) -> TestClient {
+  logger = add_station("mill", settings)
+  _ = put_curve(hydrologist(), "2000-01-01T00:00:00Z", bent)
+  logger
+}
+
+test "heights are converted before they're averaged" {
+  with_server(() => {
+    // The mean height is 1 meter, whose flow is only 1.
+    post_hourly(rated_mill(), "2026-06-01", List.filled_by(25, hour => if hour % 2 == 0 {
+      "0"
+    } else {
+      "2"
+    }))
+
+    expect read_mill("days").json_at("days.0")
+      == `{"date":"2026-06-01","mean_m3s":4.500000,`
+        + `"min_m3s":0.000000,"max_m3s":9.000000,"measured_volume_m3":388800.0,`
+        + `"coverage_percent":100.00,"well_covered":true,"estimated":false,"provisional":true}`
+  })
+}
+
+test "days begin at the station's midnight, and one with no heights has no flow" {
+  with_server(() => {
+    logger = rated_mill(`{"name":"Mill Creek","utc_offset_minutes":-360}`)
+    expect read_mill("days").int_at("days.size") == 0
+
+    post_hourly(logger, "2026-06-01", List.filled_by(31, hour => if hour == 0 {
+      "2.5"
+    } else {
+      "1"
+    }))
+
+    expect column(read_mill("days"), "days", "date") == `"2026-05-31" "2026-06-01" "2026-06-02"`
+    listed = read_mill("days?from=2026-05-30&to=2026-06-01")
+    expect column(listed, "days", "mean_m3s") == "null 2.000000 1.000000"
+    expect column(listed, "days", "coverage_percent") == "0.00 25.00 100.00"
+    expect column(listed, "days", "well_covered") == "false false true"
+    expect column(listed, "days", "estimated") == "false true false"
+
+    expect read_mill("days?from=2026-07-01").int_at("days.size") == 0
+    expect read_mill("days?from=2026-06-02&to=2026-06-01").status() == 400
+    expect read_mill("days?to=2200-01-01").status() == 400
+    expect anonymous().get("/stations/pond/days").status() == 404
   })
 }

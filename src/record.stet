@@ -1,8 +1,10 @@
 // Reads a station's stored rows, and passes them through the hydrology.
 import error
+import time { DayNumber }
+import ./hydro/days { Day, day_seconds }
 import ./hydro/drift { Comparison, Drift }
 import ./hydro/gauge { DatedCurve, Gauge }
-import ./hydro/units { Reading }
+import ./hydro/units { first_instant, last_instant, Percent, Reading }
 import ./state { State, Station }
 
 // A station as it is in one State.
@@ -12,6 +14,10 @@ pub type Record { state: read State, id: Str, station: Station }
 pub fn open(state: State, id: Str) -> Record {
   Record { state, id, station: error.found(state.stations.get(id)) }
 }
+
+pub fn Record.min_coverage(self) -> Percent { @station.min_coverage_percent }
+
+fn Record.utc_offset(self) -> Int { @station.utc_offset_minutes * 60 }
 
 fn Record.max_gap(self) -> Int { @station.max_gap_minutes * 60 }
 
@@ -34,4 +40,31 @@ pub fn Record.gauge(self) -> Gauge {
     .under(@id)
     .map(row => Reading { at: row.key().1, height: row.value().ruler })
   Gauge { curves, drift: Drift { visits: rulers.filter_map(ruler => @compare(ruler)) } }
+}
+
+// The days of the first and last heights, or none if there aren't any.
+pub fn Record.span(self) -> (DayNumber, DayNumber)? {
+  (_, first) = try @state.heights.all().under(@id).limit(1).keys().first()
+  (_, last) = try @state.heights.all().under(@id).reversed().limit(1).keys().first()
+  ((first + @utc_offset()).floor_div(day_seconds), (last + @utc_offset()).floor_div(day_seconds))
+}
+
+// Returns every day from `first` to `last`, even those with no heights. It converts one day's
+// heights at a time, so a long record takes little memory.
+pub fn Record.days(self, first: DayNumber, last: DayNumber) -> List<Day> {
+  gauge = @gauge()
+  var summaries = List<Day>()
+  for number in first..=last {
+    start = number * day_seconds - @utc_offset()
+
+    // No height is outside this range, so the clamps leave none out.
+    from = (start - @max_gap()).clamp(first_instant, last_instant)
+    to = (start + day_seconds + @max_gap()).clamp(first_instant, last_instant)
+    rows = @state.heights.all().from((@id, from)).through((@id, to))
+    samples =
+      rows.filter_map(row => gauge.convert(Reading { at: row.key().1, height: row.value() }))
+    summaries.push(days.summarize(number, start, samples, @max_gap()))
+  }
+
+  summaries
 }

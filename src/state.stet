@@ -3,7 +3,7 @@ import error
 import server/saved_state { Tx }
 import server/store
 import ./hydro/rating { Curve }
-import ./hydro/units { Height, Instant }
+import ./hydro/units { Height, Instant, Percent }
 
 // The role that sign-in gives a hydrologist.
 pub const hydrologist_role = 1
@@ -14,7 +14,6 @@ pub type StationId = Text where 1 <= it.size <= 64 and it.bytes.all(c => id_char
 pub type Name = Text where 1 <= it.size <= 200
 pub type UtcOffsetMinutes = Int where -720 <= it <= 840
 pub type GapMinutes = Int where 1 <= it <= 1440
-pub type Percent = Int where 1 <= it <= 100
 
 pub data Station {
   name: Name,

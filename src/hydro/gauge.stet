@@ -16,6 +16,14 @@ pub data Labels {
   is_provisional: Bool = false,  // A height doesn't have a visit on each side of it.
 }
 
+// The labels of a figure that's made from two others.
+pub fn Labels.and_also(self, other: Labels) -> Labels {
+  Labels {
+    is_estimate: @is_estimate or other.is_estimate,
+    is_provisional: @is_provisional or other.is_provisional,
+  }
+}
+
 // The flow at one moment.
 pub data Sample { at: Instant, flow: Flow, labels: Labels, curve_from: Instant }
 

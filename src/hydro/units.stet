@@ -9,7 +9,9 @@ pub type Meters = Decimal(3)
 pub type Height = Meters where -100 <= it <= 100
 
 // Seconds since 1970 in UTC, from the start of 1900 to the end of 2199.
-pub type Instant = Int where -2_208_988_800 <= it < 7_258_118_400
+pub const first_instant = -2_208_988_800
+pub const last_instant = 7_258_118_399
+pub type Instant = Int where first_instant <= it <= last_instant
 
 // A height as a logger or a ruler gave it.
 pub data Reading { at: Instant, height: Height }
@@ -22,3 +24,6 @@ pub type Cumecs = Decimal(6)
 
 // The limit is only reached by extending the steepest possible curve to the greatest height.
 pub type Flow = Cumecs where 0 <= it <= 5_000_000_000
+
+pub type CubicMeters = Decimal(1)
+pub type Percent = Int where 1 <= it <= 100

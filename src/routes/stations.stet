@@ -4,7 +4,8 @@ import json { Json }
 import server/http { Anyone, Request, Response }
 import server/verbs { Verbs }
 import /src/access { Hydrologist }
-import /src/state { database, GapMinutes, Name, Percent, Station, StationId, UtcOffsetMinutes }
+import /src/hydro/units { Percent }
+import /src/state { database, GapMinutes, Name, Station, StationId, UtcOffsetMinutes }
 
 pub fn add_routes(edit router: http.Router<Text>) {
   router.read("GET /stations", list)

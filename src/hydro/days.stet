@@ -1,0 +1,32 @@
+// A day's summary, which is what every report is made from.
+import time { DayNumber }
+import ./gauge { Labels, Sample }
+import ./units { Flow, Percent }
+import ./water { Water }
+
+pub const day_seconds = 86_400
+
+// `lowest` and `highest` are among the day's own samples, and the earliest wins a tie.
+pub data Day { number: DayNumber, water: Water, lowest: Sample?, highest: Sample? }
+
+// Summarizes the day that begins at `start`. The samples are in order of time, and include those
+// within `max_gap` seconds of the day.
+pub fn summarize(number: DayNumber, start: Int, samples: [Sample], max_gap: Int) -> Day {
+  end = start + day_seconds
+  own = samples.filter(sample => start <= sample.at < end)
+  Day {
+    number,
+    water: water.total(samples, start, end, max_gap),
+    lowest: own.min_by(sample => sample.flow),
+    highest: own.max_by(sample => sample.flow),
+  }
+}
+
+pub fn Day.is_well_covered(self, min_coverage: Percent) -> Bool {
+  @water.seconds * 100 >= min_coverage * day_seconds
+}
+
+// A sample with a gap on each side adds no water, but may still be the lowest or the highest.
+pub fn Day.labels(self) -> Labels {
+  @water.labels.and_also(@lowest?.labels else Labels {}).and_also(@highest?.labels else Labels {})
+}

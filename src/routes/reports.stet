@@ -1,0 +1,75 @@
+// The figures that are worked out from a station's days. Anyone may read them.
+import error
+import json { Json }
+import time { Date, DayNumber }
+import server/http { Anyone, Request }
+import server/verbs { Verbs }
+import /src/hydro/days { Day, day_seconds }
+import /src/hydro/units { CubicMeters, Flow, Percent }
+import /src/record { Record }
+import /src/state { database, StationId }
+
+pub fn add_routes(edit router: http.Router<Text>) {
+  router.read("GET /stations/:station/days", list_days)
+}
+
+type RecordDate = Date where 1900 <= it.year <= 2199
+
+// Both ends are included. One that's left out is the day of the station's first or last height.
+data Dates is http.Query { from: RecordDate?, to: RecordDate? }
+
+// Returns the first and last days to report on, or none if there aren't any.
+fn Dates.span(self, station: Record) -> (DayNumber, DayNumber)? {
+  if @from is some(from) and @to is some(to) { error.check(from <= to, "from is after to") }
+  recorded = station.span()
+  first = try (@from.map(date => date.day_number()) else recorded.map(span => span.0))
+  last = try (@to.map(date => date.day_number()) else recorded.map(span => span.1))
+  if first <= last { (first, last) } else { none }
+}
+
+fn Dates.days(self, station: Record) -> List<Day> {
+  (first, last) = @span(station) else return []
+  station.days(first, last)
+}
+
+type Share = Decimal(2)
+
+// This rounds down, so that 100 means that nothing is missing.
+fn percent_of(part: Int, whole: Int) -> Share { Share.units(part * 10_000 / whole) }
+
+data DayView {
+  date: Date,
+  mean_m3s: Flow?,
+  min_m3s: Flow?,
+  max_m3s: Flow?,
+  measured_volume_m3: CubicMeters?,
+  coverage_percent: Share,
+  well_covered: Bool,
+  estimated: Bool,
+  provisional: Bool,
+}
+
+DayView is Json { writes_null = true }
+data DayList is Json { days: List<DayView> }
+
+fn day_view(day: Day, min_coverage: Percent) -> DayView {
+  labels = day.labels()
+  DayView {
+    date: Date.from_day_number(day.number),
+    mean_m3s: day.water.mean(),
+    min_m3s: day.lowest?.flow,
+    max_m3s: day.highest?.flow,
+    measured_volume_m3: day.water.volume(),
+    coverage_percent: percent_of(day.water.seconds, day_seconds),
+    well_covered: day.is_well_covered(min_coverage),
+    estimated: labels.is_estimate,
+    provisional: labels.is_provisional,
+  }
+}
+
+fn list_days(_: Anyone, request: Request, station: StationId, dates: Dates) -> DayList {
+  database.read(request, state => {
+    opened = record.open(state, station)
+    DayList { days: dates.days(opened).map(day => day_view(day, opened.min_coverage())) }
+  })
+}
