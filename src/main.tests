@@ -420,3 +420,30 @@ test "days begin at the station's midnight, and one with no heights has no flow"
     expect anonymous().get("/stations/pond/days").status() == 404
   })
 }
+
+test "a day with too little coverage never sets a low-flow record" {
+  with_server(() => {
+    logger = rated_mill()
+
+    // A week at one meter is followed by a day on which the creek looks dry, for just 20 hours.
+    post_hourly(logger, "2026-08-01", List.filled_by(7 * 24, hour => if hour == 30 {
+      "2.1"
+    } else {
+      "1"
+    }))
+
+    post_hourly(logger, "2026-08-08", List.filled(21, "0"))
+    lows = read_mill("low-flows?limit=1")
+    expect column(lows, "driest_days", "from") == `"2026-08-07"`
+    expect lows.json_at("driest_weeks")
+      == `[{"from":"2026-08-01","to":"2026-08-07",`
+        + `"mean_m3s":1.049405,"estimated":true,"provisional":true}]`
+    expect read_mill("low-flows?from=2026-08-02").int_at("driest_weeks.size") == 0
+
+    // The rest of that day arrives.
+    post_hourly(logger, "2026-08-08", List.filled(24, "0"))
+    later = read_mill("low-flows?limit=1")
+    expect column(later, "driest_days", "from") == `"2026-08-08"`
+    expect column(later, "driest_weeks", "from") == `"2026-08-02"`
+  })
+}

@@ -30,3 +30,14 @@ pub fn Day.is_well_covered(self, min_coverage: Percent) -> Bool {
 pub fn Day.labels(self) -> Labels {
   @water.labels.and_also(@lowest?.labels else Labels {}).and_also(@highest?.labels else Labels {})
 }
+
+// The water that passed on all of these days.
+pub fn water_of(days: [Day]) -> Water {
+  claim result.seconds == days.sum(day => day.water.seconds)
+  claim result.half_ml == days.sum(day => day.water.half_ml)
+  claim result.labels.is_estimate == days.any(day => day.water.labels.is_estimate)
+
+  var sum = Water {}
+  for day in days { sum = sum.plus(day.water) }
+  sum
+}

@@ -5,12 +5,14 @@ import time { Date, DayNumber }
 import server/http { Anyone, Request }
 import server/verbs { Verbs }
 import /src/hydro/days { Day, day_seconds }
-import /src/hydro/units { CubicMeters, Flow, Percent }
+import /src/hydro/lows { Length }
+import /src/hydro/units { CubicMeters, Cumecs, Flow, Percent }
 import /src/record { Record }
 import /src/state { database, StationId }
 
 pub fn add_routes(edit router: http.Router<Text>) {
   router.read("GET /stations/:station/days", list_days)
+  router.read("GET /stations/:station/low-flows", list_low_flows)
 }
 
 type RecordDate = Date where 1900 <= it.year <= 2199
@@ -71,5 +73,42 @@ fn list_days(_: Anyone, request: Request, station: StationId, dates: Dates) -> D
   database.read(request, state => {
     opened = record.open(state, station)
     DayList { days: dates.days(opened).map(day => day_view(day, opened.min_coverage())) }
+  })
+}
+
+type Limit = Int where 1 <= it <= 1000
+data Top is http.Query { limit: Limit = 10 }
+
+data SpellView is Json { from: Date, to: Date, mean_m3s: Flow, estimated: Bool, provisional: Bool }
+data LowFlows is Json { driest_days: List<SpellView>, driest_weeks: List<SpellView> }
+
+fn driest(all_days: [Day], length: Length, min_coverage: Percent, limit: Limit) -> List<SpellView> {
+  lows.driest(all_days, length, min_coverage, limit).map(spell => {
+    within = all_days[spell.start..spell.start + length]
+    labels = days.water_of(within).labels
+    SpellView {
+      from: Date.from_day_number(within[0].number),
+      to: Date.from_day_number(within[length - 1].number),
+      mean_m3s: Cumecs.units(spell.total).div(length, :half_up),
+      estimated: labels.is_estimate,
+      provisional: labels.is_provisional,
+    }
+  })
+}
+
+fn list_low_flows(
+  _: Anyone,
+  request: Request,
+  station: StationId,
+  dates: Dates,
+  top: Top,
+) -> LowFlows {
+  database.read(request, state => {
+    opened = record.open(state, station)
+    all_days = dates.days(opened)
+    LowFlows {
+      driest_days: driest(all_days, 1, opened.min_coverage(), top.limit),
+      driest_weeks: driest(all_days, 7, opened.min_coverage(), top.limit),
+    }
   })
 }
