@@ -447,3 +447,26 @@ test "a day with too little coverage never sets a low-flow record" {
     expect column(later, "driest_weeks", "from") == `"2026-08-02"`
   })
 }
+
+test "a season's volume is the water that was measured in it" {
+  with_server(() => {
+    logger = rated_mill()
+    expect read_mill("seasons").int_at("seasons.size") == 0
+    post_hourly(logger, "2026-05-31", List.filled_by(73, hour => if hour == 0 {
+      "2.5"
+    } else {
+      "1"
+    }))
+
+    four = read_mill("seasons?to=2026-09-01")
+    expect column(four, "seasons", "from") == `"2026-03-01" "2026-06-01" "2026-09-01"`
+    expect column(four, "seasons", "measured_volume_m3") == "108000.0 172800.0 null"
+    expect column(four, "seasons", "coverage_percent") == "1.08 2.17 0.00"
+    expect column(four, "seasons", "estimated") == "true false false"
+
+    expect read_mill("seasons?start=10-01").json_at("seasons")
+      == `[{"from":"2025-10-01","to":"2026-09-30",`
+        + `"measured_volume_m3":280800.0,"mean_m3s":1.083333,"coverage_percent":0.82,"estimated":true,"provisional":true}]`
+    expect read_mill("seasons?start=02-29").status() == 400
+  })
+}

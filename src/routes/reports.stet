@@ -6,6 +6,7 @@ import server/http { Anyone, Request }
 import server/verbs { Verbs }
 import /src/hydro/days { Day, day_seconds }
 import /src/hydro/lows { Length }
+import /src/hydro/seasons
 import /src/hydro/units { CubicMeters, Cumecs, Flow, Percent }
 import /src/record { Record }
 import /src/state { database, StationId }
@@ -13,6 +14,7 @@ import /src/state { database, StationId }
 pub fn add_routes(edit router: http.Router<Text>) {
   router.read("GET /stations/:station/days", list_days)
   router.read("GET /stations/:station/low-flows", list_low_flows)
+  router.read("GET /stations/:station/seasons", list_seasons)
 }
 
 type RecordDate = Date where 1900 <= it.year <= 2199
@@ -109,6 +111,55 @@ fn list_low_flows(
     LowFlows {
       driest_days: driest(all_days, 1, opened.min_coverage(), top.limit),
       driest_weeks: driest(all_days, 7, opened.min_coverage(), top.limit),
+    }
+  })
+}
+
+data Starts is http.Query { start: List<seasons.Start> = [] }
+
+// Gaps aren't filled, so the volume is only all of the season's if its coverage is 100.
+data SeasonView {
+  from: Date,
+  to: Date,
+  measured_volume_m3: CubicMeters?,
+  mean_m3s: Flow?,
+  coverage_percent: Share,
+  estimated: Bool,
+  provisional: Bool,
+}
+
+SeasonView is Json { writes_null = true }
+data SeasonList is Json { seasons: List<SeasonView> }
+
+fn season_view(within: [Day]) -> SeasonView {
+  water = days.water_of(within)
+  SeasonView {
+    from: Date.from_day_number(within[0].number),
+    to: Date.from_day_number(within[within.size - 1].number),
+    measured_volume_m3: water.volume(),
+    mean_m3s: water.mean(),
+    coverage_percent: percent_of(water.seconds, within.size * day_seconds),
+    estimated: water.labels.is_estimate,
+    provisional: water.labels.is_provisional,
+  }
+}
+
+fn list_seasons(
+  _: Anyone,
+  request: Request,
+  station: StationId,
+  dates: Dates,
+  wanted: Starts,
+) -> SeasonList {
+  starts = if wanted.start.is_empty() { seasons.four } else { wanted.start }
+  database.read(request, state => {
+    opened = record.open(state, station)
+    (first, last) = dates.span(opened) else return SeasonList { seasons: [] }
+    found = seasons.covering(starts, first, last)
+    origin = found[0].first
+    all_days = opened.days(origin, found[found.size - 1].last)
+    SeasonList {
+      seasons: found.map(it => season_view(all_days[it.first - origin..it.last - origin + 1])),
     }
   })
 }

@@ -1,0 +1,52 @@
+// Divides years into seasons.
+import time { Date, DayNumber }
+
+// The day on which a season begins each year, as in 04-15. It can't be February 29.
+pub type Start { month: time.Month, day: time.Day }
+
+pub Start is Shown {
+  fn text(self) -> Text { "{@month.zero_pad(2)}-{@day.zero_pad(2)}" }
+}
+
+pub Start is FromText {
+  misfit = "must be a month and a day that every year has, as in 04-15"
+
+  fn read(text: Str) -> Start? {
+    date = try Date.parse("2001-{text}")
+    Start { month: date.month, day: date.day }
+  }
+}
+
+// Spring, summer, fall and winter.
+pub const four: List<Start> = [
+  Start { month: 3, day: 1 },
+  Start { month: 6, day: 1 },
+  Start { month: 9, day: 1 },
+  Start { month: 12, day: 1 },
+]
+
+pub data Season { first: DayNumber, last: DayNumber }
+
+// Returns, in order, each whole season that has a day from `first` to `last`. A season lasts until
+// the next one starts.
+pub fn covering(starts: [Start], first: DayNumber, last: DayNumber) -> List<Season> {
+  var begins = List<DayNumber>()
+  for year in Date.from_day_number(first).year - 1..=Date.from_day_number(last).year + 1 {
+    for start in starts {
+      date = Date.of(year, start.month, start.day) else panic("every year of a record has this day")
+      begins.push(date.day_number())
+    }
+  }
+
+  begins.sort()
+  begins.dedup()
+
+  var found = List<Season>()
+  for i in 1..begins.size {
+    if begins[i - 1] <= last and first < begins[i] {
+      found.push(Season { first: begins[i - 1], last: begins[i] - 1 })
+    }
+  }
+
+  found
+}
