@@ -470,3 +470,25 @@ test "a season's volume is the water that was measured in it" {
     expect read_mill("seasons?start=02-29").status() == 400
   })
 }
+
+test "a storm's peak is its highest reading, whichever dates are asked for" {
+  with_server(() => {
+    post_hourly(rated_mill(), "2026-11-01", List.filled_by(10 * 24, hour => match hour {
+      47 => "2.5"
+      48..=60 => "1.5"
+      230 => "2"
+      else => "1"
+    }))
+
+    listed = read_mill("peaks")
+    expect column(listed, "peaks", "at") == `"2026-11-02T23:00:00Z" "2026-11-10T14:00:00Z"`
+    expect column(listed, "peaks", "flow_m3s") == "13.000000 9.000000"
+    expect column(listed, "peaks", "estimated") == "true false"
+    expect column(listed, "peaks", "near_gap") == "false true"
+    expect column(read_mill("peaks?limit=1"), "peaks", "flow_m3s") == "13.000000"
+    expect column(read_mill("peaks?storm_days=8"), "peaks", "flow_m3s") == "13.000000"
+
+    // The first storm's tail is on this day, and isn't a peak.
+    expect column(read_mill("peaks?from=2026-11-03"), "peaks", "flow_m3s") == "9.000000"
+  })
+}

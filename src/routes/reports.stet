@@ -1,20 +1,23 @@
 // The figures that are worked out from a station's days. Anyone may read them.
 import error
 import json { Json }
-import time { Date, DayNumber }
+import time { Date, DayNumber, Timestamp }
 import server/http { Anyone, Request }
 import server/verbs { Verbs }
 import /src/hydro/days { Day, day_seconds }
 import /src/hydro/lows { Length }
+import /src/hydro/peaks { Peak, Reach }
 import /src/hydro/seasons
 import /src/hydro/units { CubicMeters, Cumecs, Flow, Percent }
 import /src/record { Record }
 import /src/state { database, StationId }
+import ./wire
 
 pub fn add_routes(edit router: http.Router<Text>) {
   router.read("GET /stations/:station/days", list_days)
   router.read("GET /stations/:station/low-flows", list_low_flows)
   router.read("GET /stations/:station/seasons", list_seasons)
+  router.read("GET /stations/:station/peaks", list_peaks)
 }
 
 type RecordDate = Date where 1900 <= it.year <= 2199
@@ -161,5 +164,43 @@ fn list_seasons(
     SeasonList {
       seasons: found.map(it => season_view(all_days[it.first - origin..it.last - origin + 1])),
     }
+  })
+}
+
+data Storms is http.Query { storm_days: Reach = 2, limit: Limit = 10 }
+
+data PeakView is Json {
+  at: Timestamp,
+  flow_m3s: Flow,
+  near_gap: Bool,
+  estimated: Bool,
+  provisional: Bool,
+}
+
+data PeakList is Json { peaks: List<PeakView> }
+
+fn peak_view(peak: Peak) -> PeakView {
+  PeakView {
+    at: wire.timestamp(peak.sample.at),
+    flow_m3s: peak.sample.flow,
+    near_gap: peak.is_near_gap,
+    estimated: peak.sample.labels.is_estimate,
+    provisional: peak.sample.labels.is_provisional,
+  }
+}
+
+fn list_peaks(
+  _: Anyone,
+  request: Request,
+  station: StationId,
+  dates: Dates,
+  storms: Storms,
+) -> PeakList {
+  database.read(request, state => {
+    opened = record.open(state, station)
+    (first, last) = dates.span(opened) else return PeakList { peaks: [] }
+    reach = storms.storm_days
+    found = peaks.find(opened.days(first - reach, last + reach), reach)
+    PeakList { peaks: found.first_items(storms.limit).map(peak => peak_view(peak)) }
   })
 }
