@@ -18,7 +18,8 @@ SPEC.md is a brief, so each of these is a decision that the council may want to 
 ## Rules that must always hold
 1. Each height uses the curve that was in force when it was measured, whenever either was posted.
 2. Heights become flows before anything is averaged.
-3. A flow from beyond its curve's range is labeled as an estimate, and so is every figure made from it.
+3. A flow from beyond its curve's range is labeled as an estimate, and so is each flow or volume
+   that's made from it.
 4. A day with too little coverage never sets a low-flow record, and a gap never counts as no water.
 5. At a visit the corrected height agrees with the ruler, and drift is spread evenly between visits.
 6. A height that was accepted is never overwritten, and is kept until a hydrologist removes it.

@@ -492,3 +492,24 @@ test "a storm's peak is its highest reading, whichever dates are asked for" {
     expect column(read_mill("peaks?from=2026-11-03"), "peaks", "flow_m3s") == "9.000000"
   })
 }
+
+test "exceedance counts the well covered days" {
+  with_server(() => {
+    logger = rated_mill()
+    expect read_mill("exceedance?flow=1").body
+      == `{"days_counted":0,"days_left_out":0,"days_estimated":0,"by_percent":[],"by_flow":[]}`
+
+    post_hourly(logger, "2026-06-01", List.filled(25, "0.5"))
+    post_hourly(logger, "2026-06-03", List.filled(25, "2.5"))
+    post_hourly(logger, "2026-06-05", List.filled(25, "1"))
+    post_hourly(logger, "2026-06-07", List.filled(12, "0"))
+    found = read_mill("exceedance?percent=10&percent=50&percent=100&flow=1&flow=20")
+    expect found.int_at("days_counted") == 3 and found.int_at("days_left_out") == 4
+    expect found.int_at("days_estimated") == 1
+    expect column(found, "by_percent", "flow_m3s") == "13.000000 1.000000 0.500000"
+    expect column(found, "by_percent", "estimated") == "true false false"
+    expect column(found, "by_flow", "percent") == "66.66 0.00"
+    expect read_mill("exceedance").int_at("by_percent.size") == 15
+    expect read_mill("exceedance?percent=0").status() == 400
+  })
+}

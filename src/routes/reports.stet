@@ -5,6 +5,7 @@ import time { Date, DayNumber, Timestamp }
 import server/http { Anyone, Request }
 import server/verbs { Verbs }
 import /src/hydro/days { Day, day_seconds }
+import /src/hydro/exceedance
 import /src/hydro/lows { Length }
 import /src/hydro/peaks { Peak, Reach }
 import /src/hydro/seasons
@@ -18,6 +19,7 @@ pub fn add_routes(edit router: http.Router<Text>) {
   router.read("GET /stations/:station/low-flows", list_low_flows)
   router.read("GET /stations/:station/seasons", list_seasons)
   router.read("GET /stations/:station/peaks", list_peaks)
+  router.read("GET /stations/:station/exceedance", show_exceedance)
 }
 
 type RecordDate = Date where 1900 <= it.year <= 2199
@@ -202,5 +204,56 @@ fn list_peaks(
     reach = storms.storm_days
     found = peaks.find(opened.days(first - reach, last + reach), reach)
     PeakList { peaks: found.first_items(storms.limit).map(peak => peak_view(peak)) }
+  })
+}
+
+const usual_percents: List<Percent> = [1, 2, 5, 10, 20, 30, 40, 50, 60, 70, 80, 90, 95, 98, 99]
+
+data Levels is http.Query { percent: List<Percent> = [], flow: List<Flow> = [] }
+
+data PercentView is Json { percent: Int, flow_m3s: Flow, estimated: Bool, provisional: Bool }
+data FlowView is Json { flow_m3s: Flow, days: Int, percent: Share }
+
+// Both lists are empty if no day counts.
+data Exceedance is Json {
+  days_counted: Int,
+  days_left_out: Int,
+  days_estimated: Int,
+  by_percent: List<PercentView>,
+  by_flow: List<FlowView>,
+}
+
+fn show_exceedance(
+  _: Anyone,
+  request: Request,
+  station: StationId,
+  dates: Dates,
+  levels: Levels,
+) -> Exceedance {
+  percents = if levels.percent.is_empty() { usual_percents } else { levels.percent }
+  database.read(request, state => {
+    opened = record.open(state, station)
+    all_days = dates.days(opened)
+    ranking = exceedance.rank(all_days, opened.min_coverage())
+    counted = ranking.means.size
+    Exceedance {
+      days_counted: counted,
+      days_left_out: all_days.size - counted,
+      days_estimated: ranking.means.count(mean => mean.labels.is_estimate),
+      by_percent: percents.filter_map(percent => {
+        found = try ranking.flow_reached(percent)
+        PercentView {
+          percent,
+          flow_m3s: found.flow,
+          estimated: found.labels.is_estimate,
+          provisional: found.labels.is_provisional,
+        }
+      }),
+      by_flow: levels.flow.filter_map(flow => {
+        if counted == 0 { return none }
+        reached = ranking.days_reaching(flow)
+        FlowView { flow_m3s: flow, days: reached, percent: percent_of(reached, counted) }
+      }),
+    }
   })
 }
