@@ -4,6 +4,7 @@ import json
 import tasks
 import time
 import server/scenarios { Reply, TestClient, anonymous, as_user, kill, start }
+import ./model { Creek }
 
 with scenarios
 
@@ -511,5 +512,90 @@ test "exceedance counts the well covered days" {
     expect column(found, "by_flow", "percent") == "66.66 0.00"
     expect read_mill("exceedance").int_at("by_percent.size") == 15
     expect read_mill("exceedance?percent=0").status() == 400
+  })
+}
+
+fn minute_text(minute: Int) -> Text { "{Moment.from_seconds(1_780_272_000 + 60 * minute)}" }
+
+fn meters_text(mm: Int) -> Text { (F64(mm) / 1e3).to_fixed(3) }
+
+// Posts the visits first and the heights newest first, since the order mustn't matter.
+fn post_creek(creek: Creek) {
+  settings = json.object()
+    .put("name", "Mill Creek")
+    .put("utc_offset_minutes", creek.utc_offset)
+    .put("max_gap_minutes", creek.max_gap)
+    .put("min_coverage_percent", creek.min_coverage)
+    .finish()
+  logger = add_station("mill", settings)
+  for visit in creek.visits {
+    expect post_visit(hydrologist(), minute_text(visit.minute), meters_text(visit.mm)).status()
+      == 201
+  }
+
+  heights = creek.heights.reversed().map(mark => (minute_text(mark.minute), meters_text(mark.mm)))
+  expect post_heights(logger, heights.map(it => (it.0[..], it.1[..]))).status() == 200
+  for table in creek.tables {
+    points = table.points.map(((mm, flow)) => (meters_text(mm), (F64(flow) / 1e6).to_fixed(6)))
+    reply =
+      put_curve(hydrologist(), minute_text(table.from), points.map(it => (it.0[..], it.1[..])))
+    expect reply.status() == 201
+  }
+}
+
+// The program rounds a flow at midnight, a day's mean and a week's, each by up to half a unit.
+fn is_flow(reply: Reply, path: Str, expected: F64) -> Bool {
+  is_near(reply, path, expected, 1.5e-6)
+}
+
+fn is_near(reply: Reply, path: Str, expected: F64, tolerance: F64) -> Bool {
+  reply.json_at(path).to_float() is some(found) and (found - expected).abs() <= tolerance
+}
+
+test "the reports agree with a plain model" (seed: u64) {
+  set_time_limit(120s)
+  creek = model.make_creek(seed)
+  days = creek.days()
+  with_server(() => {
+    post_creek(creek)
+    dates = "from=2026-06-01&to=2026-06-{model.day_count}"
+    listed = read_mill("days?{dates}")
+    expect listed.int_at("days.size") == days.size
+    for i, day in days {
+      expect is_near(listed, "days.{i}.coverage_percent", F64(day.minutes) / 14.4, 0.01)
+      if day.highest is some(highest) { expect is_flow(listed, "days.{i}.max_m3s", highest) }
+      if day.minutes == 0 {
+        expect listed.json_at("days.{i}.mean_m3s") == "null"
+        continue
+      }
+
+      expect is_flow(listed, "days.{i}.mean_m3s", day.mean())
+      expect is_near(listed, "days.{i}.measured_volume_m3", day.cubic_meters, 0.1)
+      expect listed.json_at("days.{i}.estimated") == "{day.is_estimate}"
+      expect listed.json_at("days.{i}.provisional") == "{day.is_provisional}"
+    }
+
+    season = read_mill("seasons?from=2026-06-03&to=2026-06-03&start=06-02&start=06-11")
+    expect is_near(
+      season,
+      "seasons.0.measured_volume_m3",
+      days[1..10].sum(day => day.cubic_meters),
+      0.5,
+    )
+
+    lows = read_mill("low-flows?{dates}&limit=100")
+    means = creek.spell_means(days, 1)
+    expect lows.int_at("driest_days.size") == means.size
+    for i, mean in means { expect is_flow(lows, "driest_days.{i}.mean_m3s", mean) }
+    match creek.spell_means(days, 7).first() {
+      some(mean) => expect is_flow(lows, "driest_weeks.0.mean_m3s", mean)
+      none => expect lows.int_at("driest_weeks.size") == 0
+    }
+
+    exceeded = read_mill("exceedance?{dates}&percent=50")
+    expect exceeded.int_at("days_counted") == means.size
+    if means.size > 0 {
+      expect is_flow(exceeded, "by_percent.0.flow_m3s", means[means.size / 2])
+    }
   })
 }

@@ -1,0 +1,157 @@
+// A made-up creek, and a slow, plain model of its record, which goes minute by minute in floats.
+// It's written from the rules in NOTES.md, and must call nothing of the program's.
+import random
+
+// A height in millimeters, some minutes after 2026-06-01T00:00Z.
+pub data Mark { minute: Int, mm: Int }
+
+// Each point is a height in millimeters and a flow in milliliters a second.
+pub data Table { from: Int, points: List<(Int, Int)> }
+
+// The lists of marks are in order of time, and the tables are in any order.
+pub data Creek {
+  utc_offset: Int,
+  max_gap: Int,
+  min_coverage: Int,
+  heights: List<Mark>,
+  visits: List<Mark>,
+  tables: List<Table>,
+}
+
+pub const day_count = 12
+
+pub fn make_creek(seed: u64) -> Creek {
+  var rng = random.new(seed)
+  max_gap = [60, 120, 1440][rng.below(3)]
+
+  var heights = List<Mark>(), minute = rng.below(900) - 900
+  while minute < day_count * 1440 {
+    heights.push(Mark {
+      minute,
+      mm: if rng.below(40) == 0 { rng.below(2000) } else { 400 + rng.below(400) },
+    })
+
+    minute += match rng.below(100) {
+      0 => 1 + rng.below(2000)
+      1..=5 => max_gap + rng.below(2)
+      else => 1 + rng.below(60)
+    }
+  }
+
+  var visits = List<Mark>()
+  for third in 0..3 {
+    if rng.below(4) > 0 {
+      visits.push(Mark { minute: third * 6000 + rng.below(6000), mm: 500 + rng.below(200) })
+    }
+  }
+
+  var tables = List<Table>()
+  for period in [2, 0, 1] {
+    var points = List<(Int, Int)>(), mm = rng.below(200), flow = rng.below(2) * 30_000
+    for _ in 0..2 + rng.below(4) {
+      points.push((mm, flow))
+      mm += 200 + rng.below(500)
+      flow += rng.below(3_000_000)
+    }
+
+    tables.push(Table { from: period * 6000 - 3000 + rng.below(5000), points })
+  }
+
+  utc_offset = [-480, 0, 345][rng.below(3)]
+  Creek { utc_offset, max_gap, min_coverage: 50 + rng.below(51), heights, visits, tables }
+}
+
+fn along(a: (Int, Int), b: (Int, Int), x: Int) -> Int {
+  a.1 + ((F64((b.1 - a.1) * (x - a.0)) / F64(b.0 - a.0)).round().to_int() else panic("it's small"))
+}
+
+// The ruler less the logger, at each visit that the logger has a height for.
+fn Creek.errors(self) -> List<(Int, Int)> {
+  @visits.filter_map(visit => {
+    earlier = @heights.last_where(mark => mark.minute <= visit.minute)
+    later = @heights.first_where(mark => mark.minute > visit.minute)
+    if earlier is some(a) and later is some(b) and b.minute - a.minute <= @max_gap {
+      return some(
+        (visit.minute, visit.mm - along((a.minute, a.mm), (b.minute, b.mm), visit.minute))
+      )
+    }
+
+    nearest = try @heights.min_by(mark => (mark.minute - visit.minute).abs())
+    if (nearest.minute - visit.minute).abs() > 30 { return none }
+    some((visit.minute, visit.mm - nearest.mm))
+  })
+}
+
+data Flowing { minute: Int, flow: Int, is_estimate: Bool, is_provisional: Bool }
+
+fn Creek.flows(self) -> List<Flowing> {
+  errors = @errors()
+  @heights.filter_map(mark => {
+    earlier = errors.last_where(error => error.0 <= mark.minute)
+    later = errors.first_where(error => error.0 >= mark.minute)
+    mm = mark.mm
+      + if earlier is some(a) and later is some(b) and a != b {
+        along(a, b, mark.minute)
+      } else {
+        (earlier else later else (0, 0)).1
+      }
+
+    begun = @tables.filter(table => table.from <= mark.minute)
+    points = (try begun.max_by(table => table.from)).points
+    var top = 1
+    while top < points.size - 1 and points[top].0 < mm { top += 1 }
+    Flowing {
+      minute: mark.minute,
+      flow: max(0, along(points[top - 1], points[top], mm)),
+      is_estimate: mm < points[0].0 or mm > points[points.size - 1].0,
+      is_provisional: earlier is none or later is none,
+    }
+  })
+}
+
+pub data ModelDay {
+  minutes: Int = 0,
+  cubic_meters: F64 = 0.0,
+  highest: F64? = none,
+  is_estimate: Bool = false,
+  is_provisional: Bool = false,
+}
+
+pub fn ModelDay.mean(self) -> F64 { @cubic_meters / F64(60 * @minutes) }
+
+// The station's days from 2026-06-01 on.
+pub fn Creek.days(self) -> List<ModelDay> {
+  var days = List.filled(day_count, ModelDay {})
+  flows = @flows()
+  for i, a in flows {
+    if edit days.get((a.minute + @utc_offset).floor_div(1440)) is some(day) {
+      day.highest = max(day.highest else 0.0, F64(a.flow) / 1e6)
+    }
+
+    b = flows.get(i + 1) else break
+    if b.minute - a.minute > @max_gap { continue }
+    for minute in a.minute..b.minute {
+      edit day = days.get((minute + @utc_offset).floor_div(1440)) else continue
+      share = (F64(minute - a.minute) + 0.5) / F64(b.minute - a.minute)
+      day.minutes += 1
+      day.cubic_meters += 60.0 * (F64(a.flow) * (1.0 - share) + F64(b.flow) * share) / 1e6
+      day.is_estimate = day.is_estimate or a.is_estimate or b.is_estimate
+      day.is_provisional = day.is_provisional or a.is_provisional or b.is_provisional
+    }
+  }
+
+  days
+}
+
+// The mean flow of each run of this many days that may set a record, lowest first.
+pub fn Creek.spell_means(self, days: [ModelDay], length: Int) -> List<F64> {
+  var means = List<F64>()
+  for start in 0..days.size - length + 1 {
+    spell = days[start..start + length]
+    if spell.all(day => day.minutes * 100 >= @min_coverage * 1440) {
+      means.push(spell.sum(day => day.mean()) / F64(length))
+    }
+  }
+
+  means.sorted_by(mean => mean)
+}
