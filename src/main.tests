@@ -3,7 +3,9 @@
 import json
 import tasks
 import time
-import server/scenarios { Reply, TestClient, anonymous, as_user, kill, start }
+import server/access_test { Customer }
+import server/request_search
+import server/scenarios { Reply, TestClient, anonymous, as_user, kill, start, wait }
 import ./model { Creek }
 
 with scenarios
@@ -597,5 +599,59 @@ test "the reports agree with a plain model" (seed: u64) {
     if means.size > 0 {
       expect is_flow(exceeded, "by_percent.0.flow_m3s", means[means.size / 2])
     }
+  })
+}
+
+test "a key that's revoked while its request is arriving saves nothing" {
+  with_server(() => {
+    slow_logger = add_station("mill").with_slow_body(10s)
+    id = hydrologist().get("/keys").text_at("keys.0.id")
+    statuses = tasks.map_index(2, i => {
+      if i == 0 { return post_heights(slow_logger, [(noon, "1")]).status() }
+      wait(5s)
+      hydrologist().delete("/keys/{id}").status()
+    })
+
+    expect statuses == [401, 204] and read_mill("heights").int_at("heights.size") == 0
+  })
+}
+
+// Gives the search a station with one of everything, and a client in each role.
+fn set_up_station(name: Str) -> Customer {
+  (logger, helper, path) = (add_station(name), volunteer(name), "/stations/{name}")
+  curve = `{"points":[{"height_m":0,"flow_m3s":0},{"height_m":1,"flow_m3s":1}]}`
+  heights = `{"heights":[{"at":"2026-06-01T12:00:00Z","height_m":1},{"at":"2026-06-01T13:00:00Z","height_m":2}]}`
+  for round in 0..2 {
+    _ = hydrologist().put("{path}/curves/{new_year}", curve)
+    _ = logger.post("{path}/heights", heights)
+    _ = helper.post("{path}/visits", `{"at":"2026-06-01T12:00:00Z","ruler_m":1}`)
+    if round > 0 { break }
+    _ = hydrologist().delete("{path}/curves/{new_year}")
+    _ = hydrologist().delete("{path}/heights?from={noon}&to={noon}")
+    _ = helper.delete("{path}/visits/{noon}")
+  }
+
+  Customer { people: [hydrologist(), logger, helper] }
+}
+
+test "no sequence of requests breaks a rule or gets a 500" (seed: request_search.Seed) {
+  set_time_limit(5m)
+  request_search.run(with_server, seed, set_up_station)
+}
+
+test "when a key is revoked as it posts, the batch is either saved or refused as a stranger's" {
+  with_server(() => {
+    logger = add_station("mill")
+    id = hydrologist().get("/keys").text_at("keys.0.id")
+    statuses = simulate(only: [], () => tasks.map_index(2, i => {
+      if i == 0 {
+        hydrologist().delete("/keys/{id}").status()
+      } else {
+        post_heights(logger, [(noon, "1")]).status()
+      }
+    }))
+
+    saved = read_mill("heights").int_at("heights.size")
+    expect statuses == [204, if saved == 1 { 200 } else { 401 }]
   })
 }

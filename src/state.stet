@@ -82,7 +82,9 @@ pub State is saved_state.Stored {
 
     stations_ok =
       stations.all_changes(before.stations, (_, _, now) => is_hydrologist and now is not none)
-    tx.guard_rule("only a hydrologist sets up a station, and none is removed", stations_ok)
+    kept_stations_ok =
+      tx.keeps_rule("only a hydrologist sets up a station, and none is removed", stations_ok)
+    proved require kept_stations_ok
 
     heights_ok = heights.all_changes(before.heights, ((station, _), was, now) => match (was, now) {
       (none, _) => is_hydrologist or before.is_logger_of(tx.user_id, station)
@@ -90,13 +92,15 @@ pub State is saved_state.Stored {
       (some(_), some(_)) => false
     })
 
-    tx.guard_rule(
+    kept_heights_ok = tx.keeps_rule(
       "a height comes from its own logger, and only a hydrologist removes it",
       heights_ok,
     )
+    proved require kept_heights_ok
 
     curves_ok = curves.all_changes(before.curves, (_, _, _) => is_hydrologist)
-    tx.guard_rule("only a hydrologist changes a curve", curves_ok)
+    kept_curves_ok = tx.keeps_rule("only a hydrologist changes a curve", curves_ok)
+    proved require kept_curves_ok
 
     visits_ok = visits.all_changes(before.visits, (_, was, now) => match (was, now) {
       (none, _) =>
@@ -105,12 +109,14 @@ pub State is saved_state.Stored {
       (some(_), some(_)) => false
     })
 
-    tx.guard_rule(
+    kept_visits_ok = tx.keeps_rule(
       "a visit comes from its observer, and only they or a hydrologist withdraw it",
       visits_ok,
     )
+    proved require kept_visits_ok
 
     keys_ok = keys.all_changes(before.keys, (_, _, _) => is_hydrologist)
-    tx.guard_rule("only a hydrologist issues or revokes a key", keys_ok)
+    kept_keys_ok = tx.keeps_rule("only a hydrologist issues or revokes a key", keys_ok)
+    proved require kept_keys_ok
   }
 }

@@ -1,0 +1,56 @@
+// These tests break each rule in `State.rules` on purpose. The routes never do, so nothing else
+// would notice if a rule were weakened.
+import ./hydro/rating { Point }
+
+fn mill() -> Station {
+  Station { name: "Mill", utc_offset_minutes: 0, max_gap_minutes: 120, min_coverage_percent: 90 }
+}
+
+fn visit_by(id: Str) -> Visit { Visit { ruler: 1, observer_id: id, observer: id, note: "" } }
+
+// Returns those whom the rules let make this edit. Hana is a hydrologist.
+fn who_may(make_edit: fn(edit State)) -> Text {
+  var before = State {}
+  before.stations.put("mill", mill())
+  before.heights.put(("mill", 0), 1)
+  before.visits.put(("mill", 0), visit_by("val"))
+  for id in ["mill", "pond"] {
+    before.keys.put(id, Key { name: id, holder: :logger(id), hash: id })
+  }
+
+  for id in ["val", "wes"] {
+    before.keys.put(id, Key { name: id, holder: :volunteer, hash: id })
+  }
+
+  var after = copy before
+  make_edit(edit after)
+  ["hana", "mill", "pond", "val", "wes", ""]
+    .filter(id => {
+      var tx =
+        saved_state.fake_tx(id, Moment.epoch(), if id == "hana" { hydrologist_role } else { 0 })
+      saved_state.run_rules(before, after, edit tx)
+      tx.broken_rule is none
+    })
+    .join(" ")
+}
+
+test "a height comes from its own logger, and is never overwritten" {
+  expect who_may(state => state.heights.put(("mill", 1), 1)) == "hana mill"
+  expect who_may(state => state.heights.put(("mill", 0), 2)) == ""
+  expect who_may(state => state.heights.remove(("mill", 0))) == "hana"
+}
+
+test "a visit comes from its observer, and is never overwritten" {
+  expect who_may(state => state.visits.put(("mill", 1), visit_by("wes"))) == "wes"
+  expect who_may(state => state.visits.put(("mill", 1), visit_by("mill"))) == ""
+  expect who_may(state => state.visits.put(("mill", 0), visit_by("wes"))) == ""
+  expect who_may(state => state.visits.remove(("mill", 0))) == "hana val"
+}
+
+test "stations, curves and keys are for a hydrologist" {
+  curve = Curve { points: [Point { height: 0, flow: 0 }, Point { height: 1, flow: 1 }] }
+  expect who_may(state => state.curves.put(("mill", 0), curve)) == "hana"
+  expect who_may(state => state.keys.remove("val")) == "hana"
+  expect who_may(state => state.stations.put("pond", mill())) == "hana"
+  expect who_may(state => state.stations.remove("mill")) == ""
+}
