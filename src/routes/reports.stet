@@ -15,14 +15,17 @@ import /src/state { database, StationId }
 import ./wire
 
 pub fn add_routes(edit router: http.Router<Text>) {
-  router.read("GET /stations/:station/days", list_days)
-  router.read("GET /stations/:station/low-flows", list_low_flows)
-  router.read("GET /stations/:station/seasons", list_seasons)
-  router.read("GET /stations/:station/peaks", list_peaks)
-  router.read("GET /stations/:station/exceedance", show_exceedance)
+  // A report on a few million heights takes longer than a request is usually allowed.
+  router.with(http.Options { slow: :cut }, group => {
+    group.read("GET /stations/:station/days", list_days)
+    group.read("GET /stations/:station/low-flows", list_low_flows)
+    group.read("GET /stations/:station/seasons", list_seasons)
+    group.read("GET /stations/:station/peaks", list_peaks)
+    group.read("GET /stations/:station/exceedance", show_exceedance)
+  })
 }
 
-type RecordDate = Date where 1900 <= it.year <= 2199
+type RecordDate = Date where 1900 <= it.year <= 2199, "must be from 1900 to 2199"
 
 // Both ends are included. One that's left out is the day of the station's first or last height.
 data Dates is http.Query { from: RecordDate?, to: RecordDate? }

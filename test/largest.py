@@ -1,0 +1,124 @@
+#!/usr/bin/env python3
+"""Runs the built server on a long record and the largest requests, and kills it partway."""
+import datetime, json, math, os, subprocess, sys, time, urllib.error, urllib.request
+
+YEARS = int(os.environ.get("YEARS", "10"))
+TOKEN = "a-long-token-for-the-script"
+START = datetime.datetime(2026 - YEARS, 1, 1, tzinfo=datetime.timezone.utc)
+DAYS = (datetime.datetime(2026, 1, 1, tzinfo=datetime.timezone.utc) - START).days
+STEPS = DAYS * 96  # one height every 15 minutes
+BATCH = 10_000
+
+
+def start():
+    env = dict(os.environ, HYDROLOGISTS=f"hana:{TOKEN}")
+    server = subprocess.Popen([os.environ["PROGRAM"]], env=env, stdout=subprocess.PIPE)
+    assert server.stdout.readline(), "the server didn't start"
+    return server
+
+
+def call(method, path, body=None, status=200):
+    headers = {"content-type": "application/json"}
+    if method != "GET" or path.endswith("/visits"):
+        headers["authorization"] = f"Bearer {TOKEN}"
+    data = None if body is None else json.dumps(body).encode()
+    request = urllib.request.Request(f"{os.environ['URL']}/stations/{path}", data, headers, method=method)
+    began = time.monotonic()
+    try:
+        reply = urllib.request.urlopen(request, timeout=60)
+    except urllib.error.HTTPError as error:
+        reply = error
+    text = reply.read()
+    assert reply.status == status, (method, path, reply.status, text[:300])
+    if time.monotonic() - began > 0.1:
+        print(f"{time.monotonic() - began:.2f} s: {method} {path[:80]}", file=sys.stderr)
+    return json.loads(text)
+
+
+def when(step):
+    return (START + datetime.timedelta(minutes=15 * step)).isoformat().replace("+00:00", "Z")
+
+
+def true_mm(step):
+    """A wet season and a dry one, with a storm every 23 days."""
+    since_storm = (step % (23 * 96)) / 96
+    season = 1 + math.cos(2 * math.pi * step / 96 / 365.25)
+    return round(200 + 150 * season + 2000 * season * since_storm * math.exp(-2 * since_storm))
+
+
+def true_flow(mm):
+    return round(2 * (mm / 1000) ** 2, 6)
+
+
+def drift_mm(step):
+    """The logger creeps up and down by 30 mm, and turns at each monthly visit."""
+    return round(abs(step % 5760 - 2880) / 96)
+
+
+def post_record():
+    call("PUT", "mill", {"name": "Mill Creek"}, 201)
+    points = [{"height_m": mm / 1000, "flow_m3s": true_flow(mm)} for mm in range(10_000)]
+    for year in range(YEARS):
+        call("PUT", f"mill/curves/{when(year * 365 * 96)}", {"points": points}, 201)
+    heights = [{"at": when(i), "height_m": (true_mm(i) + drift_mm(i)) / 1000} for i in range(STEPS + 1)]
+    call("POST", "mill/heights", {"heights": heights[: BATCH + 1]}, 400)
+    for first in range(0, len(heights), BATCH):
+        call("POST", "mill/heights", {"heights": heights[first : first + BATCH]})
+    for step in [*range(0, STEPS, 2880), STEPS]:
+        call("POST", "mill/visits", {"at": when(step), "ruler_m": true_mm(step) / 1000}, 201)
+
+
+def check_reports():
+    flows = [true_flow(true_mm(step)) for step in range(STEPS + 1)]
+    volume = 900 * (sum(flows) - (flows[0] + flows[-1]) / 2)
+    years = call("GET", "mill/seasons?start=01-01&to=2025-12-31")["seasons"]
+    assert [year["coverage_percent"] for year in years] == [100] * YEARS
+
+    # Left uncorrected, the drift would add several percent.
+    assert abs(sum(year["measured_volume_m3"] for year in years) / volume - 1) < 0.001
+
+    widest = "from=1900-01-01&to=2199-12-31"
+    days = call("GET", f"mill/days?{widest}")["days"]
+    assert len(days) == 109_573 and sum(day["well_covered"] for day in days) == DAYS
+    assert len(call("GET", f"mill/seasons?{widest}")["seasons"]) == 1201
+    peaks = call("GET", f"mill/peaks?{widest}&limit=1000")["peaks"]
+    assert abs(peaks[0]["flow_m3s"] / max(flows) - 1) < 0.002
+    lows = call("GET", f"mill/low-flows?{widest}&limit=1000")
+    assert lows["driest_weeks"][0]["from"][5:7] in ("06", "07")
+    assert call("GET", f"mill/exceedance?{widest}")["days_counted"] == DAYS
+    assert len(call("GET", "mill/curves")["curves"]) == YEARS
+    assert call("GET", "mill/visits")["visits"][0]["correction_m"] == -0.03
+
+    page = call("GET", f"mill/heights?limit={BATCH}")
+    assert len(page["heights"]) == BATCH and page["next"]
+    removal = call("DELETE", f"mill/heights?from={when(0)}&to={when(STEPS)}")
+    assert removal == {"removed": BATCH, "more": True}
+
+
+def check_greatest_flow():
+    """The steepest curve, extended to the greatest corrected height, for a whole leap year."""
+    call("PUT", "flood", {"name": "Flood", "max_gap_minutes": 1440}, 201)
+    points = [{"height_m": -100, "flow_m3s": 0}, {"height_m": -99.999, "flow_m3s": 10_000}]
+    call("PUT", "flood/curves/1900-01-01T00:00:00Z", {"points": points}, 201)
+    days = [datetime.date(1904, 1, 1) + datetime.timedelta(n) for n in range(367)]
+    heights = [{"at": f"{day}T00:00:00Z", "height_m": 100} for day in days]
+    heights.append({"at": "1900-01-01T00:00:00Z", "height_m": -100})
+    call("POST", "flood/heights", {"heights": heights})
+    call("POST", "flood/visits", {"at": "1900-01-01T00:00:00Z", "ruler_m": 100}, 201)
+    assert call("GET", "flood/seasons?start=01-01")["seasons"][4]["measured_volume_m3"] == 4e9 * 86_400 * 366
+    assert call("GET", "flood/low-flows")["driest_weeks"][0]["mean_m3s"] == 4e9
+    assert call("GET", "flood/peaks?storm_days=30")["peaks"] == []
+
+
+server = start()
+try:
+    post_record()
+    server.kill()
+    server.wait()
+    server = start()
+    check_reports()
+    check_greatest_flow()
+    server.terminate()
+    assert server.wait(30) == 0, "the server didn't stop cleanly"
+finally:
+    server.kill()
