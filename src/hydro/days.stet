@@ -12,6 +12,15 @@ pub data Day { number: DayNumber, water: Water, lowest: Sample?, highest: Sample
 // Summarizes the day that begins at `start`. The samples are in order of time, and include those
 // within `max_gap` seconds of the day.
 pub fn summarize(number: DayNumber, start: Int, samples: [Sample], max_gap: Int) -> Day {
+  claim result.water == water.total(samples, start, start + 86_400, max_gap)
+  claim every sample in samples {
+    if start <= sample.at < start + 86_400 {
+      result.lowest is some(low)
+        and result.highest is some(high)
+        and low.flow <= sample.flow <= high.flow
+    }
+  }
+
   end = start + day_seconds
   own = samples.filter(sample => start <= sample.at < end)
   Day {

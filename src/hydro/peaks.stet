@@ -18,6 +18,15 @@ fn peak_on(days: [Day], at: Int, reach: Reach) -> Peak? {
     }
   }
 
+  // A rise to a flow that no other day of the storm reaches is never missed.
+  claim if days[at].highest is some(high)
+      and days[at].lowest is some(low)
+      and low.flow < high.flow {
+    result is not none or any i in at - reach..at + reach + 1 {
+      i != at and days[i].highest is some(other) and other.flow >= high.flow
+    }
+  }
+
   top = try days[at].highest
   (before, storm) = (days[at - reach..at], days[at - reach..at + reach + 1])
   if storm.any(day => day.highest is some(other) and other.flow > top.flow) { return none }
@@ -38,6 +47,10 @@ pub proof fn one_peak_a_storm(days: [Day], a: Int, b: Int, reach: Reach) {
 // Returns the peaks, highest first. `days` has no day missing, and has `reach` more at each end
 // than are searched, so that the tail of an earlier storm isn't taken for a peak.
 pub fn find(days: [Day], reach: Reach) -> List<Peak> {
+  claim every peak in result {
+    any at in reach..days.size - reach { peak_on(days, at, reach) == some(peak) }
+  }
+
   var found = List<Peak>()
   for at in reach..days.size - reach {
     if peak_on(days, at, reach) is some(peak) { found.push(peak) }

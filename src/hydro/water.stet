@@ -32,6 +32,9 @@ pub fn Water.mean(self) -> Flow? {
 
 // The volume over the covered time, or none if there's none of that.
 pub fn Water.volume(self) -> CubicMeters? {
+  claim (result is none) == (@seconds <= 0)
+  claim if result is some(volume) { -100_000 <= 200_000 * volume.units - @half_ml <= 100_000 }
+
   if @seconds <= 0 { return none }
   CubicMeters.units(Int((@half_ml + 100_000).floor_div(200_000)))
 }
@@ -41,15 +44,32 @@ spec fn covered(a: Sample, b: Sample, start: Int, end: Int, max_gap: Int) -> Int
   if b.at - a.at > max_gap { 0 } else { max(0, min(b.at, end) - max(a.at, start)) }
 }
 
+// The least and the most water that those seconds may be given. Both are the trapezoid's area,
+// unless `start` or `end` cuts it.
+spec fn least(a: Sample, b: Sample, start: Int, end: Int, max_gap: Int) -> Int {
+  ends = if start <= a.at and b.at <= end {
+    a.flow.units + b.flow.units
+  } else {
+    2 * min(a.flow.units, b.flow.units)
+  }
+
+  ends * covered(a, b, start, end, max_gap)
+}
+
+spec fn most(a: Sample, b: Sample, start: Int, end: Int, max_gap: Int) -> Int {
+  ends = if start <= a.at and b.at <= end {
+    a.flow.units + b.flow.units
+  } else {
+    2 * max(a.flow.units, b.flow.units)
+  }
+
+  ends * covered(a, b, start, end, max_gap)
+}
+
 // The flow is taken to change evenly from one sample to the next.
 fn between(a: Sample, b: Sample, start: Int, end: Int, max_gap: Int) -> Water {
   claim result.seconds == covered(a, b, start, end, max_gap)
-  claim 2 * min(a.flow, b.flow).units * result.seconds
-    <= result.half_ml
-    <= 2 * max(a.flow, b.flow).units * result.seconds
-  claim if start <= a.at < b.at <= end and b.at - a.at <= max_gap {
-    result.half_ml == (a.flow.units + b.flow.units) * (b.at - a.at)
-  }
+  claim least(a, b, start, end, max_gap) <= result.half_ml <= most(a, b, start, end, max_gap)
 
   (from, to) = (max(a.at, start), min(b.at, end))
   if b.at - a.at > max_gap or from >= to { return Water {} }
@@ -70,6 +90,11 @@ pub fn total(samples: [Sample], start: Int, end: Int, max_gap: Int) -> Water {
     covered(samples[i - 1], samples[i], start, end, max_gap) > 0
       and (samples[i - 1].labels.is_estimate or samples[i].labels.is_estimate)
   }
+
+  claim range_list(1, samples.size).sum(i => least(samples[i - 1], samples[i], start, end, max_gap))
+    <= result.half_ml
+  claim range_list(1, samples.size).sum(i => most(samples[i - 1], samples[i], start, end, max_gap))
+    >= result.half_ml
 
   // A gap never counts as no water, which would take the mean below every flow that was measured.
   claim every floor: Flow {
