@@ -25,3 +25,26 @@ SPEC.md is a brief, so each of these is a decision that the council may want to 
 6. A height that was accepted is never overwritten, and is kept until a hydrologist removes it.
 7. Only a hydrologist changes curves, a logger writes only its own station's heights, and a volunteer
    writes only their own visits.
+
+## Other rules
+- A station's days begin at midnight in one fixed offset from UTC, with no daylight saving.
+- A station's id is 1 to 64 lower-case letters, digits and hyphens. Its `PUT` replaces all of its
+  settings, which then apply to its whole record. A station can't be removed.
+- Times are from 1900 to 2199, and a fraction of a second is dropped. A height or a visit that's over
+  an hour in the future is refused. A curve may start in the future.
+- A height is from -100 to 100 m, so a logger's -9999 is refused, along with the rest of its batch.
+- A curve has two or more points, with heights that rise, and flows that never fall and are at most
+  10,000 m³/s. A height from before the first curve has no flow, and counts as a gap.
+- A visit is compared with the logger's height interpolated to that time. In a gap, the nearest height
+  within 30 minutes stands in. With none, the visit has no effect until such a height arrives.
+- Every visit that can be compared is believed, however large its correction. To mend a mistake,
+  withdraw the visit and post it again. A second, different visit at the same time gets 409.
+- A revoked key's heights and visits stay. A removed height can be posted again.
+- Flow changes evenly from one converted height to the next, even across a change of curve.
+- A day's lowest and highest flows are among its own readings.
+- A week's flow is the mean of its seven daily means. All seven are within the dates asked for, and
+  listed weeks share no day. The earliest wins a tie, for low flows and for peaks.
+- A peak may be on a day with any coverage. A steady flow isn't a peak, and nor is the tail of a storm
+  that peaked just outside the dates asked for.
+- A season is reported whole, even if the dates cover only part of it. None starts on February 29.
+- Percentages are rounded down, so a coverage of 100 means that nothing is missing.

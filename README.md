@@ -1,2 +1,79 @@
 # Creek Flow Record
-An HTTP service that turns creek heights into flows and seasonal volumes.
+An HTTP service that turns creek heights into flows. Loggers post heights, volunteers post readings from a fixed ruler, and a hydrologist supplies dated rating curves. It serves daily flows, seasonal volumes, storm peaks, the driest days and weeks, and how often each flow is exceeded.
+
+Each height is corrected for drift, converted by the curve in force when it was measured, and only then averaged. Flows are worked out when they're asked for, so a curve or a visit that's posted late applies to the past too.
+
+## Running it
+    stet build
+    export TOKEN=$(od -An -N24 -tx1 /dev/urandom | tr -d ' \n')
+    HYDROLOGISTS=hana:$TOKEN tmp/main &
+
+`HYDROLOGISTS` is a list of name:token pairs, with commas between. The server listens on `HOST` (127.0.0.1) and `PORT` (8080), and keeps its data in the folder `DATA` (data).
+
+Set up a station and its curve, post some heights and a visit, and read the day's flow:
+
+    MILL=127.0.0.1:8080/stations/mill AUTH="Authorization: Bearer $TOKEN"
+    curl -H "$AUTH" -X PUT $MILL --json '{"name": "Mill Creek", "utc_offset_minutes": -480}'
+    curl -H "$AUTH" -X PUT $MILL/curves/2026-01-01T00:00:00Z --json '{"points": [
+      {"height_m": 0.1, "flow_m3s": 0}, {"height_m": 0.5, "flow_m3s": 0.4}, {"height_m": 1, "flow_m3s": 2.4}]}'
+    curl -H "$AUTH" $MILL/heights --json '{"heights": [
+      {"at": "2026-06-01T18:00:00Z", "height_m": 0.38}, {"at": "2026-06-01T19:00:00Z", "height_m": 0.58}]}'
+    curl -H "$AUTH" $MILL/visits --json '{"at": "2026-06-01T18:00:00Z", "ruler_m": 0.4}'
+    curl $MILL/days
+
+The last one prints:
+
+    {"days":[{"date":"2026-06-01","mean_m3s":0.550000,"min_m3s":0.300000,"max_m3s":0.800000,"measured_volume_m3":1980.0,"coverage_percent":4.16,"well_covered":false,"estimated":false,"provisional":true}]}
+
+Give each logger and volunteer a key of their own. The reply has its `token`, which is shown only once:
+
+    curl -H "$AUTH" 127.0.0.1:8080/keys --json '{"name": "Bridge logger", "role": "logger", "station": "mill"}'
+    curl -H "$AUTH" 127.0.0.1:8080/keys --json '{"name": "Val", "role": "volunteer"}'
+
+## Routes
+Heights are in meters, with up to three decimals, and flows in cubic meters a second, with up to six. Times are RFC 3339. A hydrologist may use every route. `…` is `/stations/ID`.
+
+| Route | Who | What |
+|-|-|-|
+| `GET /stations`, `GET …` | anyone | Stations and their settings |
+| `PUT …` | hydrologist | Sets `name`, `utc_offset_minutes` (0), `max_gap_minutes` (120) and `min_coverage_percent` (90) |
+| `GET /keys`, `POST /keys`, `DELETE /keys/ID` | hydrologist | Lists, issues and revokes keys |
+| `GET …/curves` | anyone | The curves |
+| `PUT` or `DELETE …/curves/TIME` | hydrologist | The curve that's in force from that time until the next one's |
+| `POST …/heights` | its logger | Saves up to 10,000 heights, all or none. A repeat is harmless, and a different height for a recorded time gets 409 |
+| `GET …/heights` | anyone | Each height with its correction, curve and flow. Takes the times `from` and `to`, `limit` (1000), and as `cursor` the last page's `next` |
+| `DELETE …/heights?from=TIME&to=TIME` | hydrologist | Removes up to 10,000 bad heights, and says if there are `more` |
+| `POST …/visits`, `GET …/visits` | volunteers | Ruler readings, with an optional `note`, and the correction that each gives |
+| `DELETE …/visits/TIME` | its observer | Withdraws a visit |
+
+Anyone may read the reports. Each takes the dates `from` and `to`, which are both included, and default to the station's first and last heights.
+
+| Report | What |
+|-|-|
+| `GET …/days` | Each day's mean, lowest and highest flow, volume and coverage |
+| `GET …/seasons` | The volume of each season that the dates touch. Seasons start in March, June, September and December, or on the days you give: `start=10-01` is water years, and `start=04-15&start=10-16` splits the year in two |
+| `GET …/peaks` | The `limit` (10) highest storm peaks. A peak is the highest flow within `storm_days` (2) days on each side of its own |
+| `GET …/low-flows` | The `limit` (10) driest days, and driest runs of seven days |
+| `GET …/exceedance` | The daily mean that was equaled or exceeded on each `percent` of days, and how many days reached each `flow`. Both may be repeated, as in `percent=50&percent=95&flow=0.25` |
+
+- `estimated`: a height behind the figure was beyond its curve's range.
+- `provisional`: a height behind it doesn't have a visit on each side, so its drift isn't known.
+- `coverage_percent`: how much of the time lies between converted heights that are at most `max_gap_minutes` apart. Gaps aren't filled, so a mean or a `measured_volume_m3` is for the covered time only.
+- `well_covered`: the day has `min_coverage_percent`. Low flows and exceedance use only such days.
+- `near_gap`: there's a gap on a peak's day or the one on either side, so the true peak may have been higher.
+
+## What's proved, and what's only tested
+Proved of the calculations in src/hydro/, for all inputs, in calls that return:
+- A height gets its flow from the latest of the station's curves that had begun when it was measured, after its correction is added. With no such curve it gets no flow.
+- That flow is on the table's straight segment, to the nearest milliliter a second, or zero where that's negative. It's labeled as an estimate exactly when the corrected height is outside the table.
+- If the logger has a reading at a visit's time, the corrected height equals the ruler. Between visits the correction follows a straight line, to the millimeter, and outside them it's held.
+- A day's water is the area under its converted flows, and a gap adds neither water nor coverage. For the stretch that crosses midnight, it's only proved to be between the flows at its two ends. A day's or a season's water is labeled as an estimate exactly when a flow that went into it was.
+- Every day of a driest day or week has enough coverage, and the first one listed is the driest of all that do.
+- Exceedance ranks only days with enough coverage, and a percent's flow is the highest that was reached on that share of them.
+- A peak is the highest flow of its storm, and no storm has two.
+
+Proved of every route, and also checked at each write: a height or a visit is never overwritten; heights come from the station's own logger or a hydrologist, and only a hydrologist removes them; visits come from a volunteer or a hydrologist, and only the observer or a hydrologist withdraws one; only a hydrologist changes stations, curves and keys. This trusts sign-in and the store.
+
+Only tested: sign-in and who may read; fetching the right rows for a calculation and putting its answers and labels in a reply; time zones and the dates of seasons; comparing a visit that falls between readings; the order of lists after a low-flow record, and of peaks; and that a crash or a full disk loses no accepted height. Days, seasons, low flows and exceedance are compared with a separate minute-by-minute model on made-up creeks. Overflow is checked at run time, and test/largest.py tries the greatest flow and ten years of heights.
+
+With 3.5 million heights at one station, which is a century at one every 15 minutes, the server took about 95 MB at rest and 4 s to start, and a report on all of them took 0.8 s.
