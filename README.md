@@ -76,4 +76,4 @@ Proved of every route, and also checked at each write: a height or a visit is ne
 
 Only tested: sign-in and who may read; fetching the right rows for a calculation and putting its answers and labels in a reply; time zones and the dates of seasons; comparing a visit that falls between readings; the order of lists after a low-flow record, and of peaks; and that a crash or a full disk loses no accepted height. Days, seasons, low flows and exceedance are compared with a separate minute-by-minute model on made-up creeks. Overflow is checked at run time, and test/largest.py tries the greatest flow and ten years of heights.
 
-With 3.5 million heights at one station, which is a century at one every 15 minutes, the server took about 95 MB at rest and 4 s to start, and a report on all of them took 0.8 s.
+With 3.5 million heights at one station, which is a century at one every 15 minutes, the server took about 95 MB at rest and a second to start, and a report on all of them took 0.8 s.
