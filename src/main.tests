@@ -424,6 +424,16 @@ test "days begin at the station's midnight, and one with no heights has no flow"
   })
 }
 
+test "a day's lowest or highest flow is labeled even if it's a lone reading beyond the curve" {
+  (height, extreme, flow) = each(("-0.1", "min_m3s", "0.000000"), ("2.5", "max_m3s", "13.000000"))
+  with_server(() => {
+    post_hourly(rated_mill(), "2026-06-01", ["1", "1", "", "", height])
+    day = read_mill("days")
+    expect column(day, "days", "mean_m3s") == "1.000000" and column(day, "days", extreme) == flow
+    expect column(day, "days", "estimated") == "true"
+  })
+}
+
 test "a day with too little coverage never sets a low-flow record" {
   with_server(() => {
     logger = rated_mill()

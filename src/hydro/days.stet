@@ -9,9 +9,19 @@ pub const day_seconds = 86_400
 // `lowest` and `highest` are among the day's own samples, and the earliest wins a tie.
 pub data Day { number: DayNumber, water: Water, lowest: Sample?, highest: Sample? }
 
+// Whether `found` is a sample of the day that begins at `start`, and the day had no earlier one
+// with that flow.
+spec fn is_first_with_its_flow(found: Sample, samples: [Sample], start: Int) -> Bool {
+  samples
+      .filter(sample => start <= sample.at < start + 86_400)
+      .first_where(sample => sample.flow == found.flow)
+    == found
+}
+
 // Summarizes the day that begins at `start`. The samples are in order of time, and include those
 // within `max_gap` seconds of the day.
 pub fn summarize(number: DayNumber, start: Int, samples: [Sample], max_gap: Int) -> Day {
+  claim result.number == number
   claim result.water == water.total(samples, start, start + 86_400, max_gap)
   claim every sample in samples {
     if start <= sample.at < start + 86_400 {
@@ -20,6 +30,10 @@ pub fn summarize(number: DayNumber, start: Int, samples: [Sample], max_gap: Int)
         and low.flow <= sample.flow <= high.flow
     }
   }
+
+  // Neither is borrowed from the day before or the day after.
+  claim if result.lowest is some(low) { is_first_with_its_flow(low, samples, start) }
+  claim if result.highest is some(high) { is_first_with_its_flow(high, samples, start) }
 
   end = start + day_seconds
   own = samples.filter(sample => start <= sample.at < end)
@@ -37,6 +51,15 @@ pub fn Day.is_well_covered(self, min_coverage: Percent) -> Bool {
 
 // A sample with a gap on each side adds no water, but may still be the lowest or the highest.
 pub fn Day.labels(self) -> Labels {
+  claim result.is_estimate
+    == (@water.labels.is_estimate
+      or @lowest?.labels.is_estimate == true
+      or @highest?.labels.is_estimate == true)
+  claim result.is_provisional
+    == (@water.labels.is_provisional
+      or @lowest?.labels.is_provisional == true
+      or @highest?.labels.is_provisional == true)
+
   @water.labels.and_also(@lowest?.labels else Labels {}).and_also(@highest?.labels else Labels {})
 }
 
@@ -45,6 +68,7 @@ pub fn water_of(days: [Day]) -> Water {
   claim result.seconds == days.sum(day => day.water.seconds)
   claim result.half_ml == days.sum(day => day.water.half_ml)
   claim result.labels.is_estimate == days.any(day => day.water.labels.is_estimate)
+  claim result.labels.is_provisional == days.any(day => day.water.labels.is_provisional)
 
   var sum = Water {}
   for day in days { sum = sum.plus(day.water) }

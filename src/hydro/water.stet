@@ -91,6 +91,11 @@ pub fn total(samples: [Sample], start: Int, end: Int, max_gap: Int) -> Water {
       and (samples[i - 1].labels.is_estimate or samples[i].labels.is_estimate)
   }
 
+  claim result.labels.is_provisional == any i in 1..samples.size {
+    covered(samples[i - 1], samples[i], start, end, max_gap) > 0
+      and (samples[i - 1].labels.is_provisional or samples[i].labels.is_provisional)
+  }
+
   claim range_list(1, samples.size).sum(i => least(samples[i - 1], samples[i], start, end, max_gap))
     <= result.half_ml
   claim range_list(1, samples.size).sum(i => most(samples[i - 1], samples[i], start, end, max_gap))
