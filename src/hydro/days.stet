@@ -74,3 +74,24 @@ pub fn water_of(days: [Day]) -> Water {
   for day in days { sum = sum.plus(day.water) }
   sum
 }
+
+// A season has just the water that passed from its first midnight to its last, as if it had never
+// been cut into days.
+pub proof fn days_add_up(days: [Day], samples: [Sample], start: Int, max_gap: Int) {
+  require every i, day in days {
+    (from, to) = (start + i * 86_400, start + (i + 1) * 86_400)
+    day.water.half_ml == water.area_under(samples, from, to, max_gap)
+      and day.water.seconds == water.seconds_covered(samples, from, to, max_gap)
+  }
+
+  spec end = start + days.size * 86_400
+  claim days.sum(day => day.water.half_ml) == water.area_under(samples, start, end, max_gap)
+  claim days.sum(day => day.water.seconds) == water.seconds_covered(samples, start, end, max_gap)
+
+  if days.is_empty() {
+    water.parts_add_up(samples, start, start, start, max_gap)
+  } else {
+    days_add_up(days[..days.size - 1], samples, start, max_gap)
+    water.parts_add_up(samples, start, end - 86_400, end, max_gap)
+  }
+}

@@ -1,4 +1,4 @@
-// Linear interpolation, which rating curves, drift and daily sums all use.
+// Linear interpolation, which rating curves and drift both use.
 
 // Whether `y` is within half a unit of the straight line through (x0, y0) and (x1, y1) at `x`.
 pub spec fn is_on(x0: Int, y0: Int, x1: Int, y1: Int, x: Int, y: Int) -> Bool {

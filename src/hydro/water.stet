@@ -1,7 +1,8 @@
 // Adds up the water that passed between samples. Only flows come in here, and never heights, so a
 // height can't be averaged before it's converted.
+part proofs/water
+
 import ./gauge { Labels, Sample }
-import ./line
 import ./units { CubicMeters, Cumecs, Flow }
 
 // The water that passed during the covered part of some time.
@@ -66,26 +67,60 @@ spec fn most(a: Sample, b: Sample, start: Int, end: Int, max_gap: Int) -> Int {
   ends * covered(a, b, start, end, max_gap)
 }
 
-// The flow is taken to change evenly from one sample to the next.
+// The water from `a` until `at`, rounded down. The flow changes evenly from `a` to `b`.
+spec fn area_until(a: Sample, b: Sample, at: Int) -> Int {
+  if b.at <= a.at { return 0 }
+  elapsed = at - a.at
+  rise = b.flow.units - a.flow.units
+  2 * a.flow.units * elapsed + (rise * elapsed * elapsed).floor_div(b.at - a.at)
+}
+
+// The water that passed in the covered seconds.
+spec fn area(a: Sample, b: Sample, start: Int, end: Int, max_gap: Int) -> Int {
+  if covered(a, b, start, end, max_gap) == 0 { return 0 }
+  area_until(a, b, min(b.at, end)) - area_until(a, b, max(a.at, start))
+}
+
+// Only this running total is rounded, so what one day loses by that, the next one gains.
+fn half_ml_until(a: Sample, b: Sample, at: Int) -> i128 {
+  require a.at < b.at, a.at <= at <= b.at
+  claim result == area_until(a, b, at)
+
+  if at == a.at { return 0 }
+  (first, last, elapsed) = (i128(a.flow.units), i128(b.flow.units), i128(at - a.at))
+  if at == b.at { return (first + last) * elapsed }
+  2 * first * elapsed + ((last - first) * elapsed * elapsed).floor_div(b.at - a.at)
+}
+
 fn between(a: Sample, b: Sample, start: Int, end: Int, max_gap: Int) -> Water {
   claim result.seconds == covered(a, b, start, end, max_gap)
+  claim result.half_ml == area(a, b, start, end, max_gap)
   claim least(a, b, start, end, max_gap) <= result.half_ml <= most(a, b, start, end, max_gap)
 
   (from, to) = (max(a.at, start), min(b.at, end))
   if b.at - a.at > max_gap or from >= to { return Water {} }
-  first = line.value_at(a.at, a.flow.units, b.at, b.flow.units, from)
-  last = line.value_at(a.at, a.flow.units, b.at, b.flow.units, to)
+  proof rounding_is_small(b.flow.units - a.flow.units, from - a.at, to - a.at, b.at - a.at)
   Water {
     seconds: to - from,
-    half_ml: i128(first + last) * (to - from),
+    half_ml: half_ml_until(a, b, to) - half_ml_until(a, b, from),
     labels: a.labels.and_also(b.labels),
   }
 }
 
+// How much of the time from `start` to `end` the samples cover.
+pub spec fn seconds_covered(samples: [Sample], start: Int, end: Int, max_gap: Int) -> Int {
+  range_list(1, samples.size).sum(i => covered(samples[i - 1], samples[i], start, end, max_gap))
+}
+
+// The area under the samples from `start` to `end`, leaving out the gaps.
+pub spec fn area_under(samples: [Sample], start: Int, end: Int, max_gap: Int) -> Int {
+  range_list(1, samples.size).sum(i => area(samples[i - 1], samples[i], start, end, max_gap))
+}
+
 // Adds up the water from `start` to `end`. The samples are in order of time.
 pub fn total(samples: [Sample], start: Int, end: Int, max_gap: Int) -> Water {
-  claim result.seconds == range_list(1, samples.size)
-    .sum(i => covered(samples[i - 1], samples[i], start, end, max_gap))
+  claim result.seconds == seconds_covered(samples, start, end, max_gap)
+  claim result.half_ml == area_under(samples, start, end, max_gap)
   claim result.labels.is_estimate == any i in 1..samples.size {
     covered(samples[i - 1], samples[i], start, end, max_gap) > 0
       and (samples[i - 1].labels.is_estimate or samples[i].labels.is_estimate)
@@ -114,4 +149,25 @@ pub fn total(samples: [Sample], start: Int, end: Int, max_gap: Int) -> Water {
   }
 
   sum
+}
+
+// Any piece of a stretch gets the area under the straight line, to within half a milliliter.
+pub proof fn a_piece_is_a_trapezoid(a: Sample, b: Sample, from: Int, to: Int, max_gap: Int) {
+  require a.at <= from < to <= b.at, b.at - a.at <= max_gap
+
+  // The exact flows at `from` and `to`, added together. This is times `span`, to keep it whole.
+  spec span = b.at - a.at
+  spec ends = a.flow.units * (2 * b.at - from - to) + b.flow.units * (from + to - 2 * a.at)
+  claim -span < area(a, b, from, to, max_gap) * span - ends * (to - from) < span
+
+  rounding_is_small(b.flow.units - a.flow.units, from - a.at, to - a.at, span)
+}
+
+// Cutting a time in two, as midnight does, loses no water and counts none twice.
+pub proof fn parts_add_up(samples: [Sample], start: Int, cut: Int, end: Int, max_gap: Int) {
+  require start <= cut <= end
+  claim area_under(samples, start, cut, max_gap) + area_under(samples, cut, end, max_gap)
+    == area_under(samples, start, end, max_gap)
+  claim seconds_covered(samples, start, cut, max_gap) + seconds_covered(samples, cut, end, max_gap)
+    == seconds_covered(samples, start, end, max_gap)
 }

@@ -28,3 +28,16 @@ test "the water between two samples is shared by the days on each side of midnig
   expect before.labels.is_estimate and after.labels.is_estimate
   expect not total(samples, 300, 1000, 400).labels.is_estimate
 }
+
+test "midnight neither loses nor adds water, even where its flow isn't a whole unit" {
+  samples = [sample(-43_200, 1), sample(43_200, 1.000001)]
+  (before, after) = (total(samples, -86_400, 0, 86_400), total(samples, 0, 86_400, 86_400))
+  expect before.half_ml + after.half_ml == 2_000_001 * 86_400
+}
+
+test "a piece of the longest and steepest stretch doesn't overflow" {
+  samples = [sample(0, 0), sample(86_400, 5_000_000_000)]
+  expect total(samples, 43_200, 86_400, 86_400).mean() == 3_750_000_000
+  expect total(samples, 0, 86_399, 86_400).plus(total(samples, 86_399, 86_400, 86_400)).mean()
+    == 2_500_000_000
+}

@@ -1,0 +1,20 @@
+// Lemmas for the claims in water.stet.
+part of water
+
+// Rounding the running total moves a piece of the trapezoid by less than half a milliliter, and
+// never past what the flows at its two ends would give.
+proof fn rounding_is_small(rise: Int, from: Int, to: Int, span: Int) {
+  require 0 <= from < to <= span
+
+  spec piece = (rise * to * to).floor_div(span) - (rise * from * from).floor_div(span)
+  claim -span < piece * span - rise * (to - from) * (to + from) < span
+  claim 2 * min(rise, 0) * (to - from) <= piece <= 2 * max(rise, 0) * (to - from)
+
+  prove -span < piece * span - rise * (to - from) * (to + from) < span
+  prove 0 <= (to - from) * (to + from) <= 2 * (to - from) * span
+  if rise >= 0 {
+    prove 0 <= rise * (to - from) * (to + from) <= 2 * rise * (to - from) * span
+  } else {
+    prove 2 * rise * (to - from) * span <= rise * (to - from) * (to + from) <= 0
+  }
+}
