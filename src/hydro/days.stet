@@ -45,6 +45,16 @@ pub fn summarize(number: DayNumber, start: Int, samples: [Sample], max_gap: Int)
   }
 }
 
+// Claims use these two, so that they don't rest on the code that they check.
+pub spec fn Day.has_coverage(self, percent: Int) -> Bool {
+  @water.seconds * 100 >= percent * 86_400
+}
+
+pub spec fn Day.rounded_mean(self) -> Int {
+  if @water.seconds <= 0 { return 0 }
+  Int(@water.half_ml + @water.seconds).floor_div(2 * @water.seconds)
+}
+
 pub fn Day.is_well_covered(self, min_coverage: Percent) -> Bool {
   @water.seconds * 100 >= min_coverage * day_seconds
 }

@@ -14,9 +14,10 @@ test "a day with too little coverage isn't ranked" {
   expect rank([short], 90).flow_reached(50) is none
 }
 
-test "a flow is an estimate if any day with that mean is" {
+test "a flow has the labels of any day with that mean" {
+  labels = each(Labels { is_estimate: true }, Labels { is_provisional: true })
   var days = steady_days([5, 0, 0, 0])
-  days[each(1..4)].water.labels.is_estimate = true
-  expect rank(days, 90).flow_reached(75)?.labels.is_estimate == true
-  expect rank(days, 90).flow_reached(25)?.labels.is_estimate == false
+  days[each(1..4)].water.labels = labels
+  expect rank(days, 90).flow_reached(75)?.labels == labels
+  expect rank(days, 90).flow_reached(25)?.labels == Labels {}
 }

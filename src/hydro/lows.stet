@@ -10,18 +10,13 @@ pub type Length = Int where 1 <= it <= 7
 // Whether `length` days begin at `start`, and the logger covered enough of every one.
 spec fn may_set_record(days: [Day], start: Int, length: Int, min_coverage: Percent) -> Bool {
   0 <= start <= days.size - length
-    and every i in start..start + length { days[i].water.seconds * 100 >= min_coverage * 86_400 }
+    and every i in start..start + length { days[i].has_coverage(min_coverage) }
 }
 
 // The sum of those days' mean flows, each rounded to the nearest unit.
 spec fn total_of_means(days: [Day], start: Int, length: Int) -> Int {
   if not (0 <= start <= start + length <= days.size) { return 0 }
-  days[start..start + length].sum(day => rounded_mean(day))
-}
-
-spec fn rounded_mean(day: Day) -> Int {
-  if day.water.seconds <= 0 { return 0 }
-  Int(day.water.half_ml + day.water.seconds).floor_div(2 * day.water.seconds)
+  days[start..start + length].sum(day => day.rounded_mean())
 }
 
 // Returns none if one of the days has too little coverage.
@@ -34,7 +29,7 @@ fn spell_at(days: [Day], start: Size, length: Length, min_coverage: Percent) -> 
 
   var total = 0
   for i in start..start + length {
-    invariant total == days[start..i].sum(day => rounded_mean(day))
+    invariant total == days[start..i].sum(day => day.rounded_mean())
 
     if not days[i].is_well_covered(min_coverage) { return none }
     total += (days[i].water.mean() else panic("a well covered day has a mean")).units
