@@ -8,15 +8,39 @@ pub data Spell { start: Size, total: Int }
 pub type Length = Int where 1 <= it <= 7
 
 // Whether `length` days begin at `start`, and the logger covered enough of every one.
-spec fn may_set_record(days: [Day], start: Int, length: Int, min_coverage: Percent) -> Bool {
+pub spec fn may_set_record(days: [Day], start: Int, length: Int, min_coverage: Percent) -> Bool {
   0 <= start <= days.size - length
     and every i in start..start + length { days[i].has_coverage(min_coverage) }
 }
 
 // The sum of those days' mean flows, each rounded to the nearest unit.
-spec fn total_of_means(days: [Day], start: Int, length: Int) -> Int {
+pub spec fn total_of_means(days: [Day], start: Int, length: Int) -> Int {
   if not (0 <= start <= start + length <= days.size) { return 0 }
   days[start..start + length].sum(day => day.rounded_mean())
+}
+
+// Whether this spell is drier than another, or is as dry and begins earlier.
+spec fn Spell.beats(self, start: Int, total: Int) -> Bool {
+  @total < total or (@total == total and @start < start)
+}
+
+spec fn Spell.overlaps(self, start: Int, length: Int) -> Bool { -length < @start - start < length }
+
+// Whether each spell beats all those after it, and shares no day with them.
+spec fn is_ranked(listed: [Spell], length: Int) -> Bool {
+  every later in 0..listed.size {
+    every spell in listed[..later] {
+      spell.beats(listed[later].start, listed[later].total)
+        and not spell.overlaps(listed[later].start, length)
+    }
+  }
+}
+
+// Whether a spell is listed itself, or shares a day with one that beats it.
+spec fn is_accounted_for(listed: [Spell], start: Int, total: Int, length: Int) -> Bool {
+  listed.any(
+    spell => spell.start == start or (spell.overlaps(start, length) and spell.beats(start, total))
+  )
 }
 
 // Returns none if one of the days has too little coverage.
@@ -53,27 +77,99 @@ pub fn driest(days: [Day], length: Length, min_coverage: Percent, limit: Size) -
     }
   }
 
-  var candidates = List<Spell>()
+  claim result.size <= limit
+  claim is_ranked(result, length)
+
+  // None is passed over. Any other is only missing because the list is full of drier ones.
+  claim every start in 0..days.size {
+    total = total_of_means(days, start, length)
+    if may_set_record(days, start, length, min_coverage) {
+      is_accounted_for(result, start, total, length)
+        or (result.size == limit and result.all(spell => spell.beats(start, total)))
+    }
+  }
+
+  pick_driest(every_spell(days, length, min_coverage), length, limit)
+}
+
+// Returns each spell that may set a record, earliest first.
+fn every_spell(days: [Day], length: Length, min_coverage: Percent) -> List<Spell> {
+  claim is_in_date_order(result)
+  claim every spell in result {
+    may_set_record(days, spell.start, length, min_coverage)
+      and spell.total == total_of_means(days, spell.start, length)
+  }
+
+  claim every start in 0..days.size {
+    if may_set_record(days, start, length, min_coverage) {
+      result.any(spell => spell.start == start)
+    }
+  }
+
+  var found = List<Spell>()
   for start in 0..days.size - length + 1 {
+    invariant is_in_date_order(found), every spell in found { spell.start < start }
+    invariant every spell in found {
+      may_set_record(days, spell.start, length, min_coverage)
+        and spell.total == total_of_means(days, spell.start, length)
+    }
+
     invariant every earlier in 0..start {
       if may_set_record(days, earlier, length, min_coverage) {
-        candidates.any(spell => spell.start == earlier)
+        found.any(spell => spell.start == earlier)
       }
     }
 
-    if spell_at(days, start, length, min_coverage) is some(spell) { candidates.push(spell) }
+    if spell_at(days, start, length, min_coverage) is some(spell) { found.push(spell) }
   }
 
-  var chosen = List<Spell>()
-  spec all = candidates
+  found
+}
+
+spec fn is_in_date_order(spells: [Spell]) -> Bool {
+  every j in 0..spells.size {
+    every i in 0..j { spells[i].start < spells[j].start }
+  }
+}
+
+// Takes the driest spell and drops those that overlap it, again and again.
+fn pick_driest(all: [Spell], length: Length, limit: Size) -> List<Spell> {
+  proved require is_in_date_order(all)
+  claim result.size <= limit, every spell in result { all.has(spell) }
+  claim is_ranked(result, length)
+  claim if limit > 0 and all.size > 0 {
+    result.size > 0 and all.all(spell => result[0].total <= spell.total)
+  }
+
+  claim every other in all {
+    is_accounted_for(result, other.start, other.total, length)
+      or (result.size == limit and result.all(spell => spell.beats(other.start, other.total)))
+  }
+
+  var candidates = copy all, chosen = List<Spell>()
   while chosen.size < limit {
+    invariant chosen.size <= limit, is_in_date_order(candidates)
+    invariant every spell in candidates { all.has(spell) }
+    invariant every spell in chosen { all.has(spell) }
     invariant if chosen.is_empty() {
       candidates == all
     } else {
       all.all(spell => chosen[0].total <= spell.total)
     }
 
+    invariant is_ranked(chosen, length)
+    invariant every other in candidates {
+      every spell in chosen {
+        spell.beats(other.start, other.total) and not spell.overlaps(other.start, length)
+      }
+    }
+
+    invariant every other in all {
+      candidates.has(other) or is_accounted_for(chosen, other.start, other.total, length)
+    }
+
     best = candidates.min_by(spell => spell.total) else break
+    prove every other in candidates { other == best or best.beats(other.start, other.total) }
     chosen.push(best)
     candidates.retain(spell => (spell.start - best.start).abs() >= length)
   }
