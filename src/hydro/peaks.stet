@@ -10,8 +10,29 @@ pub data Peak { sample: Sample, is_near_gap: Bool }
 
 // A day has a peak if its highest flow is the highest within `reach` days, and the creek was lower
 // at some time in those days. The earliest wins a tie.
+spec fn has_peak(days: [Day], at: Int, reach: Reach) -> Bool {
+  reach <= at < days.size - reach
+    and days[at].highest is some(top)
+    and (every i in at - reach..at + reach + 1 {
+      if days[i].highest is some(other) {
+        other.flow < top.flow or (other.flow == top.flow and i >= at)
+      }
+    })
+    and (any i in at - reach..at + reach + 1 {
+      days[i].lowest is some(other) and other.flow < top.flow
+    })
+}
+
+spec fn is_peak_of(peak: Peak, days: [Day], at: Int, reach: Reach) -> Bool {
+  has_peak(days, at, reach)
+    and days[at].highest == peak.sample
+    and peak.is_near_gap == any i in at - 1..at + 2 { not days[i].has_coverage(100) }
+}
+
 fn peak_on(days: [Day], at: Int, reach: Reach) -> Peak? {
   require reach <= at < days.size - reach
+  claim (result is not none) == has_peak(days, at, reach)
+  claim if result is some(peak) { is_peak_of(peak, days, at, reach) }
   claim if result is some(peak) {
     days[at].highest == some(peak.sample) and every i in at - reach..at + reach + 1 {
       if days[i].highest is some(other) { other.flow <= peak.sample.flow }
@@ -44,6 +65,16 @@ pub proof fn one_peak_a_storm(days: [Day], a: Int, b: Int, reach: Reach) {
   claim peak_on(days, a, reach) is none or peak_on(days, b, reach) is none
 }
 
+spec fn is_in_date_order(days: [Day]) -> Bool {
+  every j in 0..days.size {
+    every i in 0..j {
+      if days[i].highest is some(earlier) and days[j].highest is some(later) {
+        earlier.at < later.at
+      }
+    }
+  }
+}
+
 // Returns the peaks, highest first. `days` has no day missing, and has `reach` more at each end
 // than are searched, so that the tail of an earlier storm isn't taken for a peak.
 pub fn find(days: [Day], reach: Reach) -> List<Peak> {
@@ -51,8 +82,36 @@ pub fn find(days: [Day], reach: Reach) -> List<Peak> {
     any at in reach..days.size - reach { peak_on(days, at, reach) == some(peak) }
   }
 
+  claim every at in 0..days.size {
+    if has_peak(days, at, reach) { result.any(peak => is_peak_of(peak, days, at, reach)) }
+  }
+
+  // The earliest wins a tie, and so none is listed twice.
+  claim if is_in_date_order(days) {
+    every j in 0..result.size {
+      every i in 0..j {
+        (a, b) = (result[i].sample, result[j].sample)
+        a.flow > b.flow or (a.flow == b.flow and a.at < b.at)
+      }
+    }
+  }
+
   var found = List<Peak>()
   for at in reach..days.size - reach {
+    invariant every peak in found {
+      any day in reach..at { peak_on(days, day, reach) == some(peak) }
+    }
+
+    invariant every day in 0..at {
+      if has_peak(days, day, reach) { found.any(peak => is_peak_of(peak, days, day, reach)) }
+    }
+
+    invariant if is_in_date_order(days) {
+      every j in 0..found.size {
+        every i in 0..j { found[i].sample.at < found[j].sample.at }
+      }
+    }
+
     if peak_on(days, at, reach) is some(peak) { found.push(peak) }
   }
 

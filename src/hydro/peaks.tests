@@ -10,6 +10,10 @@ test "a storm with two crests has one peak, and the highest storm comes first" {
   expect peak_days(flows, 1) == [9, 5, 3]
 }
 
+test "the earlier of two equal storms comes first" {
+  expect peak_days([1, 4, 1, 7, 1, 4, 1], 1) == [3, 1, 5]
+}
+
 test "a flat top peaks once, and a steady or falling creek doesn't peak" {
   expect peak_days([1, 1, 4, 4, 4, 4, 1, 1], 1) == [2]
   expect peak_days([2, 2, 2, 2, 2], 1) == []
