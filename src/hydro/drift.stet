@@ -38,6 +38,24 @@ pub fn compare(ruler: Reading, before: Reading?, after: Reading?, max_gap: Int) 
     result is some(found) and found.at == ruler.at and logged.height + found.offset == ruler.height
   }
 
+  claim if result is some(found) { found.at == ruler.at }
+
+  // Between two readings, the offset takes the straight line between them to the ruler.
+  spec is_recording = before is some(a) and after is some(b) and b.at - a.at <= max_gap
+  claim if is_recording and before is some(a) and after is some(b) {
+    implied = ruler.height.units - (result?.offset.units else 0)
+    result is not none and line.is_on(a.at, a.height.units, b.at, b.height.units, ruler.at, implied)
+  }
+
+  // In a gap, only the nearer reading stands in, and only within half an hour.
+  claim if not is_recording {
+    match [before, after].filter_map(it => it).min_by(it => (it.at - ruler.at).abs()) {
+      some(nearest) if -1800 <= nearest.at - ruler.at <= 1800 =>
+        result is some(found) and nearest.height + found.offset == ruler.height
+      else => result is none
+    }
+  }
+
   logged = try logger_height(ruler.at, before, after, max_gap)
   Comparison { at: ruler.at, offset: ruler.height - logged }
 }

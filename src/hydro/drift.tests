@@ -32,3 +32,12 @@ test "drift is spread between visits, and held outside them" {
   expect drift.correction(600) == Correction { offset: -0.03, is_provisional: false }
   expect drift.correction(601) == Correction { offset: -0.03, is_provisional: true }
 }
+
+test "the earlier reading stands in if a visit is midway across a gap" {
+  (ruler, low, high) = (
+    Reading { at: 600, height: 1 },
+    Reading { at: 0, height: 0.4 },
+    Reading { at: 1200, height: 0.8 },
+  )
+  expect compare(ruler, low, high, max_gap: 900)?.offset == 0.6
+}
