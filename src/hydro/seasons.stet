@@ -30,6 +30,13 @@ pub data Season { first: DayNumber, last: DayNumber }
 // Returns, in order, each whole season that has a day from `first` to `last`. A season lasts until
 // the next one starts.
 pub fn covering(starts: [Start], first: DayNumber, last: DayNumber) -> List<Season> {
+  claim every season in result {
+    season.first <= season.last and season.first <= last and first <= season.last
+  }
+
+  // No day falls between two seasons, or in both.
+  claim every i in 1..result.size { result[i].first == result[i - 1].last + 1 }
+
   var begins = List<DayNumber>()
   for year in Date.from_day_number(first).year - 1..=Date.from_day_number(last).year + 1 {
     for start in starts {
@@ -43,6 +50,11 @@ pub fn covering(starts: [Start], first: DayNumber, last: DayNumber) -> List<Seas
 
   var found = List<Season>()
   for i in 1..begins.size {
+    invariant every j in 1..found.size { found[j].first == found[j - 1].last + 1 }
+    invariant if found.last() is some(latest) {
+      first < begins[i - 1] and (begins[i - 1] > last or latest.last + 1 == begins[i - 1])
+    }
+
     if begins[i - 1] <= last and first < begins[i] {
       found.push(Season { first: begins[i - 1], last: begins[i] - 1 })
     }

@@ -35,4 +35,13 @@ test "seasons leave no day out and count none twice" (
   expect seasons[0].first <= first <= seasons[0].last
   expect seasons.last() is some(end) and end.first <= first + length <= end.last
   for i in 1..seasons.size { expect seasons[i].first == seasons[i - 1].last + 1 }
+
+  // A season runs from one of the starts until just before the next.
+  for season in seasons {
+    for number in season.first..=season.last + 1 {
+      date = Date.from_day_number(number)
+      is_start = starts.has(Start { month: date.month, day: date.day })
+      expect is_start == (number == season.first or number == season.last + 1)
+    }
+  }
 }
