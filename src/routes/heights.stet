@@ -80,6 +80,16 @@ data HeightView {
 HeightView is Json { writes_null = true }
 
 fn view(gauge: Gauge, reading: Reading) -> HeightView {
+  claim result.at == wire.timestamp(reading.at), result.height_m == reading.height
+  claim result.correction_m == gauge.drift.correction(reading.at).offset
+  claim result.provisional == gauge.drift.correction(reading.at).is_provisional
+  claim match gauge.convert(reading) {
+    some(sample) => result.flow_m3s == sample.flow
+      and result.curve_from == wire.timestamp(sample.curve_from)
+      and result.estimated == sample.labels.is_estimate
+    none => result.flow_m3s is none and result.curve_from is none and not result.estimated
+  }
+
   correction = gauge.drift.correction(reading.at)
   sample = gauge.convert(reading)
   HeightView {

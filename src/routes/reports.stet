@@ -47,7 +47,18 @@ fn Dates.days(self, station: Record) -> List<Day> {
 type Share = Decimal(2)
 
 // This rounds down, so that 100 means that nothing is missing.
-fn percent_of(part: Int, whole: Int) -> Share { Share.units(part * 10_000 / whole) }
+fn percent_of(part: Int, whole: Int) -> Share {
+  require part >= 0, whole > 0
+  claim result.units * whole <= part * 10_000 < (result.units + 1) * whole
+
+  Share.units(part * 10_000 / whole)
+}
+
+// Whether these are the labels of a figure that's made from the water of all these days.
+spec fn are_labels_of(estimated: Bool, provisional: Bool, within: [Day]) -> Bool {
+  estimated == within.any(day => day.water.labels.is_estimate)
+    and provisional == within.any(day => day.water.labels.is_provisional)
+}
 
 data DayView {
   date: Date,
@@ -65,6 +76,14 @@ DayView is Json { writes_null = true }
 data DayList is Json { days: List<DayView> }
 
 fn day_view(day: Day, min_coverage: Percent) -> DayView {
+  claim result.date == Date.from_day_number(day.number)
+  claim result.mean_m3s == day.water.mean(), result.measured_volume_m3 == day.water.volume()
+  claim result.min_m3s == day.lowest?.flow, result.max_m3s == day.highest?.flow
+  claim result.coverage_percent == percent_of(day.water.seconds, 86_400)
+  claim result.well_covered == day.has_coverage(min_coverage)
+  claim result.estimated == day.labels().is_estimate,
+    result.provisional == day.labels().is_provisional
+
   labels = day.labels()
   DayView {
     date: Date.from_day_number(day.number),
@@ -93,6 +112,16 @@ data SpellView is Json { from: Date, to: Date, mean_m3s: Flow, estimated: Bool, 
 data LowFlows is Json { driest_days: List<SpellView>, driest_weeks: List<SpellView> }
 
 fn driest(all_days: [Day], length: Length, min_coverage: Percent, limit: Limit) -> List<SpellView> {
+  claim if lows.driest(all_days, length, min_coverage, limit) returns spells {
+    result.size == spells.size and every i, spell in spells {
+      (view, within) = (result[i], all_days[spell.start..spell.start + length])
+      view.from == Date.from_day_number(within[0].number)
+        and view.to == Date.from_day_number(within[length - 1].number)
+        and -length <= 2 * (view.mean_m3s.units * length - spell.total) <= length
+        and are_labels_of(view.estimated, view.provisional, within)
+    }
+  }
+
   lows.driest(all_days, length, min_coverage, limit).map(spell => {
     within = all_days[spell.start..spell.start + length]
     labels = days.water_of(within).labels
@@ -140,6 +169,13 @@ SeasonView is Json { writes_null = true }
 data SeasonList is Json { seasons: List<SeasonView> }
 
 fn season_view(within: [Day]) -> SeasonView {
+  claim result.from == Date.from_day_number(within[0].number)
+  claim result.to == Date.from_day_number(within[within.size - 1].number)
+  claim result.measured_volume_m3 == days.water_of(within).volume()
+  claim result.mean_m3s == days.water_of(within).mean()
+  claim result.coverage_percent == percent_of(days.water_of(within).seconds, within.size * 86_400)
+  claim are_labels_of(result.estimated, result.provisional, within)
+
   water = days.water_of(within)
   SeasonView {
     from: Date.from_day_number(within[0].number),
@@ -185,6 +221,11 @@ data PeakView is Json {
 data PeakList is Json { peaks: List<PeakView> }
 
 fn peak_view(peak: Peak) -> PeakView {
+  claim result.at == wire.timestamp(peak.sample.at), result.flow_m3s == peak.sample.flow
+  claim result.near_gap == peak.is_near_gap
+  claim result.estimated == peak.sample.labels.is_estimate
+  claim result.provisional == peak.sample.labels.is_provisional
+
   PeakView {
     at: wire.timestamp(peak.sample.at),
     flow_m3s: peak.sample.flow,
@@ -226,6 +267,57 @@ data Exceedance is Json {
   by_flow: List<FlowView>,
 }
 
+fn exceedance_view(
+  all_days: [Day],
+  min_coverage: Percent,
+  percents: [Percent],
+  flows: [Flow],
+) -> Exceedance {
+  claim result.days_counted == all_days.count(day => day.has_coverage(min_coverage))
+  claim result.days_counted + result.days_left_out == all_days.size
+  claim result.days_estimated
+    == all_days.count(day => day.has_coverage(min_coverage) and day.water.labels.is_estimate)
+  claim result.by_percent.size == if result.days_counted == 0 { 0 } else { percents.size }
+  claim result.by_flow.size == if result.days_counted == 0 { 0 } else { flows.size }
+  claim if exceedance.rank(all_days, min_coverage) returns ranking {
+    every i, view in result.by_percent {
+      view.percent == percents[i]
+        and ranking.flow_reached(percents[i]) is some(found)
+        and view.flow_m3s == found.flow
+        and view.estimated == found.labels.is_estimate
+        and view.provisional == found.labels.is_provisional
+    }
+  }
+
+  claim every i, view in result.by_flow {
+    view.flow_m3s == flows[i]
+      and view.days == exceedance.count_reaching(all_days, min_coverage, flows[i].units)
+      and view.percent == percent_of(view.days, result.days_counted)
+  }
+
+  ranking = exceedance.rank(all_days, min_coverage)
+  counted = ranking.means.size
+  Exceedance {
+    days_counted: counted,
+    days_left_out: all_days.size - counted,
+    days_estimated: ranking.means.count(mean => mean.labels.is_estimate),
+    by_percent: percents.filter_map(percent => {
+      found = try ranking.flow_reached(percent)
+      PercentView {
+        percent,
+        flow_m3s: found.flow,
+        estimated: found.labels.is_estimate,
+        provisional: found.labels.is_provisional,
+      }
+    }),
+    by_flow: flows.filter_map(flow => {
+      if counted == 0 { return none }
+      reached = ranking.days_reaching(flow)
+      FlowView { flow_m3s: flow, days: reached, percent: percent_of(reached, counted) }
+    }),
+  }
+}
+
 fn show_exceedance(
   _: Anyone,
   request: Request,
@@ -236,27 +328,6 @@ fn show_exceedance(
   percents = if levels.percent.is_empty() { usual_percents } else { levels.percent }
   database.read(request, state => {
     opened = record.open(state, station)
-    all_days = dates.days(opened)
-    ranking = exceedance.rank(all_days, opened.min_coverage())
-    counted = ranking.means.size
-    Exceedance {
-      days_counted: counted,
-      days_left_out: all_days.size - counted,
-      days_estimated: ranking.means.count(mean => mean.labels.is_estimate),
-      by_percent: percents.filter_map(percent => {
-        found = try ranking.flow_reached(percent)
-        PercentView {
-          percent,
-          flow_m3s: found.flow,
-          estimated: found.labels.is_estimate,
-          provisional: found.labels.is_provisional,
-        }
-      }),
-      by_flow: levels.flow.filter_map(flow => {
-        if counted == 0 { return none }
-        reached = ranking.days_reaching(flow)
-        FlowView { flow_m3s: flow, days: reached, percent: percent_of(reached, counted) }
-      }),
-    }
+    exceedance_view(dates.days(opened), opened.min_coverage(), percents, levels.flow)
   })
 }
