@@ -6,7 +6,7 @@ import time
 import server/access_test { Customer }
 import server/request_search
 import server/scenarios { Reply, TestClient, anonymous, as_user, kill, start, wait }
-import ./model { Creek }
+import ./model { Creek, ModelDay, Tags }
 
 with scenarios
 
@@ -527,7 +527,9 @@ test "exceedance counts the well covered days" {
   })
 }
 
-fn minute_text(minute: Int) -> Text { "{Moment.from_seconds(1_780_272_000 + 60 * minute)}" }
+fn minute_text(minute: Int) -> Text {
+  "{Moment.from_seconds(1_780_272_000 + 60 * minute)}".replace(".000Z", "Z")
+}
 
 fn meters_text(mm: Int) -> Text { (F64(mm) / 1e3).to_fixed(3) }
 
@@ -555,13 +557,153 @@ fn post_creek(creek: Creek) {
   }
 }
 
-// The program rounds a flow at midnight, a day's mean and a week's, each by up to half a unit.
+// Stations whose rows are stored on each side of "mill"'s, and mustn't reach its reports.
+fn post_neighbors() {
+  for id in ["mil", "mill-2"] {
+    (logger, path, at) = (add_station(id), "/stations/{id}", "2026-06-05T12:00:30Z")
+    curve = `{"points":[{"height_m":0,"flow_m3s":50},{"height_m":1,"flow_m3s":60}]}`
+    expect hydrologist().put("{path}/curves/{at}", curve).status() == 201
+    expect hydrologist().post("{path}/visits", "\{\"at\":\"{at}\",\"ruler_m\":9}").status() == 201
+    for time in ["2026-05-01T00:00:00Z", at, "2026-07-01T00:00:00Z"] {
+      body = "\{\"heights\":[\{\"at\":\"{time}\",\"height_m\":5}]}"
+      expect logger.post("{path}/heights", body).status() == 200
+    }
+  }
+}
+
+// The program rounds a day's mean and a week's, each by up to half a unit.
 fn is_flow(reply: Reply, path: Str, expected: F64) -> Bool {
-  is_near(reply, path, expected, 1.5e-6)
+  is_near(reply, path, expected, 1.02e-6)
 }
 
 fn is_near(reply: Reply, path: Str, expected: F64, tolerance: F64) -> Bool {
   reply.json_at(path).to_float() is some(found) and (found - expected).abs() <= tolerance
+}
+
+// Returns a flow in milliliters a second, or none for a null.
+fn ml_at(reply: Reply, path: Str) -> Int? { reply.json_at(path).replace(".", "").to_int() }
+
+fn tags_at(reply: Reply, path: Str) -> Tags {
+  Tags {
+    is_estimate: reply.json_at("{path}.estimated") == "true",
+    is_provisional: reply.json_at("{path}.provisional") == "true",
+  }
+}
+
+fn date_text(day: Int) -> Text { minute_text(day * 1440)[..10] }
+
+fn dates_text(first: Int, last: Int) -> Text { "from={date_text(first)}&to={date_text(last)}" }
+
+// Returns the mean that's served for each day that counts. Ties are decided by those, so the other
+// reports are compared with them exactly.
+fn expect_days(creek: Creek, days: [ModelDay]) -> List<Int?> {
+  listed = read_mill("days?{dates_text(0, days.size - 1)}")
+  expect listed.int_at("days.size") == days.size
+  for i, day in days {
+    expect listed.text_at("days.{i}.date") == date_text(i)
+    expect is_near(listed, "days.{i}.coverage_percent", F64(day.minutes) / 14.4, 0.01)
+    expect listed.json_at("days.{i}.well_covered") == "{creek.counts(day)}"
+    expect ml_at(listed, "days.{i}.min_m3s") == day.lowest?.flow
+    expect ml_at(listed, "days.{i}.max_m3s") == day.highest?.flow
+    expect tags_at(listed, "days.{i}")
+      == model.merged([day.tags, day.lowest?.tags else Tags {}, day.highest?.tags else Tags {}])
+    if day.minutes == 0 {
+      expect listed.json_at("days.{i}.mean_m3s") == "null"
+      expect listed.json_at("days.{i}.measured_volume_m3") == "null"
+    } else {
+      expect is_flow(listed, "days.{i}.mean_m3s", day.mean())
+      expect is_near(listed, "days.{i}.measured_volume_m3", day.cubic_meters, 0.051)
+    }
+  }
+
+  List.filled_by(days.size, i => if creek.counts(days[i]) {
+    ml_at(listed, "days.{i}.mean_m3s")
+  } else {
+    none
+  })
+}
+
+// The dates asked for only touch these three seasons.
+fn expect_seasons(days: [ModelDay]) {
+  listed = read_mill("seasons?{dates_text(2, 10)}&start=06-02&start=06-06&start=06-11&start=06-13")
+  expect listed.int_at("seasons.size") == 3
+  for i, (first, last) in [(1, 4), (5, 9), (10, 11)] {
+    (path, within) = ("seasons.{i}", days[first..last + 1])
+    (minutes, volume) = (within.sum(day => day.minutes), within.sum(day => day.cubic_meters))
+    expect listed.text_at("{path}.from") == date_text(first)
+    expect listed.text_at("{path}.to") == date_text(last)
+    expect is_near(listed, "{path}.coverage_percent", F64(minutes) / F64(within.size) / 14.4, 0.01)
+    expect tags_at(listed, path) == model.merged(within.map(day => day.tags))
+    if minutes == 0 {
+      expect listed.json_at("{path}.measured_volume_m3") == "null"
+    } else {
+      expect is_near(listed, "{path}.measured_volume_m3", volume, 0.051)
+      expect is_flow(listed, "{path}.mean_m3s", volume / F64(60 * minutes))
+    }
+  }
+}
+
+fn expect_low_flows(creek: Creek, days: [ModelDay], means: [Int?]) {
+  listed = read_mill("low-flows?{dates_text(0, days.size - 1)}&limit=100")
+  for (list, length) in [("driest_days", 1), ("driest_weeks", 7)] {
+    starts = model.driest(means, length)
+    expect listed.int_at("{list}.size") == starts.size
+    for i, start in starts {
+      (path, within) = ("{list}.{i}", days[start..start + length])
+      expect listed.text_at("{path}.from") == date_text(start)
+      expect listed.text_at("{path}.to") == date_text(start + length - 1)
+      expect is_flow(listed, "{path}.mean_m3s", within.sum(day => day.mean()) / F64(length))
+      expect tags_at(listed, path) == model.merged(within.map(day => day.tags))
+    }
+
+    if creek.spell_means(days, length).first() is some(record) {
+      expect is_flow(listed, "{list}.0.mean_m3s", record)
+    }
+  }
+}
+
+fn expect_exceedance(days: [ModelDay], means: [Int?]) {
+  (percents, counted) = ([1, 25, 50, 90, 100], means.filter_map(mean => mean))
+  levels =
+    percents.map(it => "&percent={it}") + counted.map(ml => "&flow={(F64(ml) / 1e6).to_fixed(6)}")
+  found = read_mill("exceedance?{dates_text(0, days.size - 1)}{levels.join("")}")
+  tags = List.filled_by(days.size, i => (means[i], days[i].tags))
+  expect found.int_at("days_counted") == counted.size
+  expect found.int_at("days_left_out") == days.size - counted.size
+  expect found.int_at("days_estimated") == tags.count(it => it.0 is not none and it.1.is_estimate)
+  for i, level in counted {
+    expect found.int_at("by_flow.{i}.days") == counted.count(mean => mean >= level)
+  }
+
+  for i, percent in percents {
+    reached =
+      counted.filter(level => counted.count(mean => mean >= level) * 100 >= percent * counted.size)
+    flow = reached.max() else break
+    expect ml_at(found, "by_percent.{i}.flow_m3s") == flow
+    expect tags_at(found, "by_percent.{i}")
+      == model.merged(tags.filter(it => it.0 == flow).map(it => it.1))
+  }
+}
+
+fn expect_peaks(creek: Creek, days: [ModelDay], storm_days: Int) {
+  listed = read_mill("peaks?{dates_text(1, days.size - 2)}&storm_days={storm_days}")
+  peaks = creek.peaks(1, days.size - 2, storm_days)
+  expect listed.int_at("peaks.size") == peaks.size
+  for i, peak in peaks {
+    is_near_gap = days[peak.day - 1..peak.day + 2].any(day => day.minutes < 1440)
+    expect listed.text_at("peaks.{i}.at") == minute_text(peak.minute)
+    expect ml_at(listed, "peaks.{i}.flow_m3s") == peak.flow
+    expect listed.json_at("peaks.{i}.near_gap") == "{is_near_gap}"
+    expect tags_at(listed, "peaks.{i}") == peak.tags
+  }
+}
+
+// With no dates, a report runs from the station's day of its first height to that of its last.
+fn expect_default_dates(creek: Creek) {
+  on = creek.heights.map(mark => (mark.minute + creek.utc_offset).floor_div(1440))
+  listed = read_mill("days")
+  expect listed.text_at("days.0.date") == date_text(on[0])
+  expect listed.int_at("days.size") == on[on.size - 1] - on[0] + 1
 }
 
 test "the reports agree with a plain model" (seed: u64) {
@@ -569,46 +711,14 @@ test "the reports agree with a plain model" (seed: u64) {
   creek = model.make_creek(seed)
   days = creek.days()
   with_server(() => {
+    post_neighbors()
     post_creek(creek)
-    dates = "from=2026-06-01&to=2026-06-{model.day_count}"
-    listed = read_mill("days?{dates}")
-    expect listed.int_at("days.size") == days.size
-    for i, day in days {
-      expect is_near(listed, "days.{i}.coverage_percent", F64(day.minutes) / 14.4, 0.01)
-      if day.highest is some(highest) { expect is_flow(listed, "days.{i}.max_m3s", highest) }
-      if day.minutes == 0 {
-        expect listed.json_at("days.{i}.mean_m3s") == "null"
-        continue
-      }
-
-      expect is_flow(listed, "days.{i}.mean_m3s", day.mean())
-      expect is_near(listed, "days.{i}.measured_volume_m3", day.cubic_meters, 0.1)
-      expect listed.json_at("days.{i}.estimated") == "{day.is_estimate}"
-      expect listed.json_at("days.{i}.provisional") == "{day.is_provisional}"
-    }
-
-    season = read_mill("seasons?from=2026-06-03&to=2026-06-03&start=06-02&start=06-11")
-    expect is_near(
-      season,
-      "seasons.0.measured_volume_m3",
-      days[1..10].sum(day => day.cubic_meters),
-      0.5,
-    )
-
-    lows = read_mill("low-flows?{dates}&limit=100")
-    means = creek.spell_means(days, 1)
-    expect lows.int_at("driest_days.size") == means.size
-    for i, mean in means { expect is_flow(lows, "driest_days.{i}.mean_m3s", mean) }
-    match creek.spell_means(days, 7).first() {
-      some(mean) => expect is_flow(lows, "driest_weeks.0.mean_m3s", mean)
-      none => expect lows.int_at("driest_weeks.size") == 0
-    }
-
-    exceeded = read_mill("exceedance?{dates}&percent=50")
-    expect exceeded.int_at("days_counted") == means.size
-    if means.size > 0 {
-      expect is_flow(exceeded, "by_percent.0.flow_m3s", means[means.size / 2])
-    }
+    means = expect_days(creek, days)
+    expect_seasons(days)
+    expect_low_flows(creek, days, means)
+    expect_exceedance(days, means)
+    for storm_days in 1..=3 { expect_peaks(creek, days, storm_days) }
+    expect_default_dates(creek)
   })
 }
 

@@ -24,16 +24,26 @@ pub fn make_creek(seed: u64) -> Creek {
   var rng = random.new(seed)
   max_gap = [60, 120, 1440][rng.below(3)]
 
+  // If spikes are rare, only some days of a week are estimates. A steady creek has ties.
+  spike_odds = [40, 300][rng.below(2)]
+  ripple = [400, 400, 1][rng.below(3)]
+  has_gaps = rng.below(3) > 0
+
   var heights = List<Mark>(), minute = rng.below(900) - 900
   while minute < day_count * 1440 {
     heights.push(Mark {
       minute,
-      mm: if rng.below(40) == 0 { rng.below(2000) } else { 400 + rng.below(400) },
+      mm: if rng.below(spike_odds) == 0 { rng.below(2000) } else { 400 + rng.below(ripple) },
     })
 
     minute += match rng.below(100) {
-      0 => 1 + rng.below(2000)
-      1..=5 => max_gap + rng.below(2)
+      0 if has_gaps => 1 + rng.below(2000)
+      1..=5 => max_gap + if has_gaps { rng.below(2) } else { 0 }
+      6 if has_gaps => {
+        // This is a lone reading, which adds no water.
+        heights.push(Mark { minute: minute + max_gap + 1, mm: rng.below(2500) - 500 })
+        2 * (max_gap + 1)
+      }
       else => 1 + rng.below(60)
     }
   }
@@ -82,9 +92,19 @@ fn Creek.errors(self) -> List<(Int, Int)> {
   })
 }
 
-data Flowing { minute: Int, flow: Int, is_estimate: Bool, is_provisional: Bool }
+pub data Tags { is_estimate: Bool = false, is_provisional: Bool = false }
 
-fn Creek.flows(self) -> List<Flowing> {
+pub fn merged(all: [Tags]) -> Tags {
+  Tags {
+    is_estimate: all.any(tags => tags.is_estimate),
+    is_provisional: all.any(tags => tags.is_provisional),
+  }
+}
+
+// `day` is the station's, counted from 2026-06-01, and `flow` is in milliliters a second.
+pub data Flowing { minute: Int, day: Int, flow: Int, tags: Tags }
+
+pub fn Creek.flows(self) -> List<Flowing> {
   errors = @errors()
   @heights.filter_map(mark => {
     earlier = errors.last_where(error => error.0 <= mark.minute)
@@ -102,19 +122,23 @@ fn Creek.flows(self) -> List<Flowing> {
     while top < points.size - 1 and points[top].0 < mm { top += 1 }
     Flowing {
       minute: mark.minute,
+      day: (mark.minute + @utc_offset).floor_div(1440),
       flow: max(0, along(points[top - 1], points[top], mm)),
-      is_estimate: mm < points[0].0 or mm > points[points.size - 1].0,
-      is_provisional: earlier is none or later is none,
+      tags: Tags {
+        is_estimate: mm < points[0].0 or mm > points[points.size - 1].0,
+        is_provisional: earlier is none or later is none,
+      },
     }
   })
 }
 
+// `tags` are those of the flows that its water was worked out from.
 pub data ModelDay {
   minutes: Int = 0,
   cubic_meters: F64 = 0.0,
-  highest: F64? = none,
-  is_estimate: Bool = false,
-  is_provisional: Bool = false,
+  lowest: Flowing? = none,
+  highest: Flowing? = none,
+  tags: Tags = Tags {},
 }
 
 pub fn ModelDay.mean(self) -> F64 { @cubic_meters / F64(60 * @minutes) }
@@ -124,8 +148,9 @@ pub fn Creek.days(self) -> List<ModelDay> {
   var days = List.filled(day_count, ModelDay {})
   flows = @flows()
   for i, a in flows {
-    if edit days.get((a.minute + @utc_offset).floor_div(1440)) is some(day) {
-      day.highest = max(day.highest else 0.0, F64(a.flow) / 1e6)
+    if edit days.get(a.day) is some(day) {
+      if a.flow < (day.lowest?.flow else Int.max_value()) { day.lowest = a }
+      if a.flow > (day.highest?.flow else -1) { day.highest = a }
     }
 
     b = flows.get(i + 1) else break
@@ -135,23 +160,50 @@ pub fn Creek.days(self) -> List<ModelDay> {
       share = (F64(minute - a.minute) + 0.5) / F64(b.minute - a.minute)
       day.minutes += 1
       day.cubic_meters += 60.0 * (F64(a.flow) * (1.0 - share) + F64(b.flow) * share) / 1e6
-      day.is_estimate = day.is_estimate or a.is_estimate or b.is_estimate
-      day.is_provisional = day.is_provisional or a.is_provisional or b.is_provisional
+      day.tags = merged([day.tags, a.tags, b.tags])
     }
   }
 
   days
 }
 
+pub fn Creek.counts(self, day: ModelDay) -> Bool { day.minutes * 100 >= @min_coverage * 1440 }
+
 // The mean flow of each run of this many days that may set a record, lowest first.
 pub fn Creek.spell_means(self, days: [ModelDay], length: Int) -> List<F64> {
   var means = List<F64>()
   for start in 0..days.size - length + 1 {
     spell = days[start..start + length]
-    if spell.all(day => day.minutes * 100 >= @min_coverage * 1440) {
-      means.push(spell.sum(day => day.mean()) / F64(length))
-    }
+    if spell.all(day => @counts(day)) { means.push(spell.sum(day => day.mean()) / F64(length)) }
   }
 
   means.sorted_by(mean => mean)
+}
+
+// The first day of each low-flow record, driest first. `means` has each day's, to the milliliter,
+// or none if it doesn't count.
+pub fn driest(means: [Int?], length: Int) -> List<Int> {
+  starts = List
+    .filled_by(max(means.size - length + 1, 0), i => i)
+    .filter(start => means[start..start + length].all(mean => mean is not none))
+
+  var listed = List<Int>()
+  for start in starts.sorted_by(it => means[it..it + length].sum(mean => mean else 0)) {
+    if listed.all(other => (other - start).abs() >= length) { listed.push(start) }
+  }
+
+  listed
+}
+
+// The peaks on the days from `first` to `last`, highest first.
+pub fn Creek.peaks(self, first: Int, last: Int, storm_days: Int) -> List<Flowing> {
+  flows = @flows()
+  var peaks = List<Flowing>()
+  for day in first..=last {
+    storm = flows.filter(it => (it.day - day).abs() <= storm_days)
+    top = storm.sorted_by(it => -it.flow).first() else continue
+    if top.day == day and storm.any(it => it.flow < top.flow) { peaks.push(top) }
+  }
+
+  peaks.sorted_by(it => -it.flow)
 }
