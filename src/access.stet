@@ -5,7 +5,8 @@ import server/auth
 import server/config
 import server/http
 import server/saved_state { Tx }
-import ./state { database, hydrologist_role, State, Visit }
+import ./hydro/units { Instant }
+import ./state { database, hydrologist_role, State }
 
 pub type Hydrologist = http.Staff<Text>
 
@@ -33,12 +34,17 @@ pub fn permit_heights(state: State, tx: Tx, station: Str) {
 // Returns the name of a person who may post and read visits. A logger may do neither, since its key
 // is left in the field and visits have people's names.
 pub fn observer_name(state: State, user_id: Str, role: Int) -> Text {
+  claim succeeds == (role >= hydrologist_role or state.keys.row(user_id)?.holder == :volunteer)
+
   if role >= hydrologist_role { return user_id }
   if state.keys.get(user_id) is some(key) and key.holder is :volunteer { return key.name }
   fail error.forbidden("only a volunteer or a hydrologist may post or read visits")
 }
 
-pub fn permit_withdrawal(tx: Tx, visit: Visit) {
+// A logger is refused before the visit is looked up, or a 404 would tell it when visits were made.
+pub fn permit_withdrawal(state: State, tx: Tx, station: Str, at: Instant) {
+  _ = observer_name(state, tx.user_id, tx.role)
+  visit = error.found(state.visits.get((station, at)))
   if not (is_hydrologist(tx) or visit.observer_id == tx.user_id) {
     fail error.forbidden("only its observer or a hydrologist may withdraw a visit")
   }

@@ -6,6 +6,7 @@ import time
 import server/access_test { Customer }
 import server/request_search
 import server/scenarios { Reply, TestClient, anonymous, as_user, kill, start, wait }
+import server/two_worlds
 import ./model { Creek, ModelDay, Tags }
 
 with scenarios
@@ -773,5 +774,62 @@ test "when a key is revoked as it posts, the batch is either saved or refused as
 
     saved = read_mill("heights").int_at("heights.size")
     expect statuses == [204, if saved == 1 { 200 } else { 401 }]
+  })
+}
+
+// two_worlds asks for many reports up to today, and can't hold them if the record began long ago.
+const today = "2027-03-01T00:00:00Z"
+
+fn post_noted_visit(client: TestClient, note: Str) -> Reply {
+  body = json.object().put("at", today).put("ruler_m", 1).put("note", note).finish()
+  client.post("/stations/mill/visits", body)
+}
+
+test "a visit's correction is public, but not its observer or its note" {
+  set_time_limit(5m)
+
+  // It would make up a height from 2000, so the scene has the logger post its own.
+  two_worlds.run(with_server, except: ["POST /stations/:station/heights"], worlds => {
+    logger = rated_mill(`{"name":"Mill Creek","min_coverage_percent":1}`)
+    (val, wes) = (volunteer("val"), volunteer("wes"))
+    post_hourly(logger, "2027-03-01", ["0.5", "2"])
+    _ = worlds.secretly_either(
+      owner: hydrologist(),
+      outsiders: [logger, anonymous()],
+      () => post_noted_visit(val, "The gate's code is 1234"),
+      () => post_noted_visit(wes, ""),
+    )
+    expect post_heights(logger, [("2027-03-01T02:00:00Z", "0.5")]).status() == 200
+    expect post_heights(logger, [(today, "0.6")]).status() == 409
+    expect logger.delete("/stations/mill/visits/{today}").status() == 403
+    expect post_noted_visit(logger, "").status() == 403
+  })
+}
+
+test "a logger or a stranger can't tell that there's a visit, if it corrects nothing" {
+  set_time_limit(5m)
+
+  // A height from around that time is meant to be corrected by the visit, which then shows.
+  two_worlds.run(with_server, except: ["POST /stations/:station/heights"], worlds => {
+    (logger, val) = (rated_mill(), volunteer("val"))
+    _ = worlds.secretly(
+      owner: val,
+      outsiders: [logger, anonymous()],
+      () => post_noted_visit(val, "The logger is missing"),
+    )
+    expect logger.delete("/stations/mill/visits/{today}").status() == 403
+    expect post_noted_visit(logger, "").status() == 403
+  })
+}
+
+test "only a hydrologist can tell who has a key" {
+  set_time_limit(5m)
+  two_worlds.run(with_server, worlds => {
+    (logger, val) = (rated_mill(), volunteer("val"))
+    _ = worlds.secretly(
+      owner: hydrologist(),
+      outsiders: [logger, val, anonymous()],
+      () => hydrologist().post("/keys", `{"name":"Wes Hidden","role":"volunteer"}`),
+    )
   })
 }

@@ -9,6 +9,8 @@ import /src/access { Hydrologist }
 import /src/state { database, Holder, Key, Name, StationId }
 
 pub fn add_routes(edit router: http.Router<Text>) {
+  claim before http.Router.adds(_, route, _) { route.entry is :staff }
+
   router.read("GET /keys", list)
   router.write("POST /keys", issue)
   router.write("DELETE /keys/:id", revoke)

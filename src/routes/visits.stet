@@ -12,6 +12,8 @@ import /src/state { database, Note, StationId, Visit }
 import ./wire
 
 pub fn add_routes(edit router: http.Router<Text>) {
+  claim before http.Router.adds(_, route, _) { route.entry is :credential }
+
   router.read("GET /stations/:station/visits", list)
   router.write("POST /stations/:station/visits", add)
   router.write("DELETE /stations/:station/visits/:at", withdraw)
@@ -74,7 +76,7 @@ fn withdraw(
 ) -> Response {
   when = wire.instant(at)
   database.write(request, caller, (state, tx) => {
-    access.permit_withdrawal(tx, error.found(state.visits.get((station, when))))
+    access.permit_withdrawal(state, tx, station, when)
     state.visits.remove((station, when))
     http.empty(204)
   })
