@@ -5,7 +5,7 @@ import tasks
 import time
 import server/access_test { Customer }
 import server/request_search
-import server/scenarios { Reply, TestClient, anonymous, as_user, kill, start, wait }
+import server/scenarios { Reply, TestClient, anonymous, as_user, kill, power_loss, start, wait }
 import server/two_worlds
 import ./model { Creek, ModelDay, Tags }
 
@@ -39,6 +39,15 @@ test "a hydrologist sets up a station, which survives a crash" {
     expect hydrologist().put("/stations/mill", `{"name":"Mill Race"}`).status() == 200
     expect anonymous().get("/stations/mill").text_at("name") == "Mill Race"
     expect anonymous().get("/stations/pond").status() == 404
+  })
+}
+
+test "a station's id is 1 to 64 lower-case letters, digits and hyphens" {
+  with_server(() => {
+    expect hydrologist().put("/stations/{"az-09-ok".repeat(8)}", `{"name":"a"}`).status() == 201
+    for id in ["a".repeat(65), "Mill", "mill_2"] {
+      expect hydrologist().put("/stations/{id}", `{"name":"a"}`).status() == 404
+    }
   })
 }
 
@@ -163,6 +172,21 @@ test "a height from the future, or one that can't be real, is refused" {
   })
 }
 
+test "a height may be at each limit, and one that's past it refuses its whole batch" {
+  with_server(() => {
+    logger = add_station("mill")
+    for bad in [(one_pm, "100.001"), (one_pm, "-100.001"), ("2027-03-01T10:01:00Z", "0")] {
+      expect post_heights(logger, [(noon, "0.1"), bad]).status() == 400
+    }
+
+    limits = [("1900-01-01T00:00:00.9Z", "-100"), ("2027-03-01T10:00:00Z", "100")]
+    expect post_heights(logger, limits).status() == 200
+    listed = read_mill("heights")
+    expect column(listed, "heights", "at") == `"1900-01-01T00:00:00Z" "2027-03-01T10:00:00Z"`
+    expect column(listed, "heights", "height_m") == "-100.000 100.000"
+  })
+}
+
 test "a logger posts only to its own station, and only a hydrologist removes heights" {
   with_server(() => {
     logger = add_station("mill")
@@ -248,6 +272,12 @@ test "a table that isn't a curve is refused" {
     expect put_curve(hydrologist(), noon, [("2", "2"), ("1", "1")]).status() == 400
     expect put_curve(hydrologist(), noon, [("1", "2"), ("2", "1")]).status() == 400
     expect put_curve(hydrologist(), noon, [("1", "-1"), ("2", "1")]).status() == 400
+    expect put_curve(hydrologist(), noon, [("1", "1"), ("2", "10000.000001")]).status() == 400
+    expect put_curve(hydrologist(), "2200-01-01T00:00:00Z", bent).status() == 400
+
+    // A flat stretch is allowed.
+    flat = [("1", "10000"), ("2", "10000")]
+    expect put_curve(hydrologist(), "2199-12-31T23:59:59Z", flat).status() == 201
   })
 }
 
@@ -304,6 +334,21 @@ test "a visit can be sent again, but can't overwrite another" {
     listed = val.get("/stations/mill/visits")
     expect column(listed, "visits", "ruler_m") == "0.400 0.600"
     expect column(listed, "visits", "observer") == `"val" "hana"`
+  })
+}
+
+test "when two volunteers post a visit for the same time, just one is saved" {
+  with_server(() => {
+    _ = add_station("mill")
+    clients = [volunteer("val"), volunteer("wes")]
+    statuses = simulate(only: [], () => {
+      tasks.map_index(2, i => post_visit(clients[i], noon, "0.4").status())
+    })
+
+    expect statuses.has(409)
+    winner = statuses.find(201) else panic("neither was saved")
+    expect hydrologist().get("/stations/mill/visits").text_at("visits.0.observer")
+      == ["val", "wes"][winner]
   })
 }
 
@@ -369,6 +414,30 @@ test "a station's record doesn't use another's heights or curves" {
   })
 }
 
+test "a removal takes only its own station's rows, and only those asked for" {
+  with_server(() => {
+    (logger, at) = (add_station("mill"), "2026-06-05T12:00:30Z")
+    post_neighbors()
+    _ = post_heights(logger, [(noon, "0.1"), (one_pm, "0.2"), (two_pm, "0.3")])
+    expect hydrologist().delete("/stations/mill/curves/{at}").status() == 404
+    expect hydrologist().delete("/stations/mill/visits/{at}").status() == 404
+    expect read_mill("curves").int_at("curves.size") == 0
+    expect hydrologist().get("/stations/mill/visits").int_at("visits.size") == 0
+
+    expect hydrologist().delete("/stations/mill/heights?from={two_pm}&to={noon}").status() == 400
+    _ = hydrologist().delete("/stations/mill/heights?from={one_pm}&to={one_pm}")
+    expect column(read_mill("heights"), "heights", "height_m") == "0.100 0.300"
+
+    // A removed height can be posted again, with another value.
+    expect post_heights(logger, [(one_pm, "0.25")]).int_at("added") == 1
+    everything = "from=1900-01-01T00:00:00Z&to=2199-12-31T23:59:59Z"
+    expect hydrologist().delete("/stations/mill/heights?{everything}").int_at("removed") == 3
+    for id in ["mil", "mill-2"] {
+      expect anonymous().get("/stations/{id}/heights").int_at("heights.size") == 3
+    }
+  })
+}
+
 // Posts a height for each hour from the start of a day in UTC, apart from those that are "".
 fn post_hourly(logger: TestClient, date: Str, heights: [Str]) {
   midnight = time.parse("{date}T00:00:00Z") else panic("that isn't a date")
@@ -422,6 +491,54 @@ test "days begin at the station's midnight, and one with no heights has no flow"
     expect read_mill("days?from=2026-06-02&to=2026-06-01").status() == 400
     expect read_mill("days?to=2200-01-01").status() == 400
     expect anonymous().get("/stations/pond/days").status() == 404
+  })
+}
+
+test "heights and visits outlast their keys, their curve, new settings and a power failure" {
+  with_server(() => {
+    (logger, val) = (rated_mill(), volunteer("val"))
+    _ = post_heights(logger, [(noon, "0.1"), (one_pm, "0.2")])
+    _ = post_visit(val, noon, "0.4")
+    for _ in 0..2 {
+      id = hydrologist().get("/keys").text_at("keys.0.id")
+      expect hydrologist().delete("/keys/{id}").status() == 204
+    }
+
+    expect hydrologist().delete("/stations/mill/curves/2000-01-01T00:00:00Z").status() == 204
+    expect hydrologist().put("/stations/mill", `{"name":"Mill Race"}`).status() == 200
+    power_loss()
+    start([])
+    expect column(read_mill("heights"), "heights", "height_m") == "0.100 0.200"
+    expect column(read_mill("heights"), "heights", "correction_m") == "0.300 0.300"
+    expect column(hydrologist().get("/stations/mill/visits"), "visits", "observer") == `"val"`
+    expect post_heights(logger, [(two_pm, "0.3")]).status() == 401
+    expect post_visit(val, one_pm, "0.4").status() == 401
+  })
+}
+
+test "a station's new settings replace all of the old, and apply to its whole record" {
+  with_server(() => {
+    old_settings =
+      `{"name":"a","utc_offset_minutes":60,"max_gap_minutes":59,"min_coverage_percent":1}`
+    post_hourly(rated_mill(old_settings), "2026-06-01", List.filled(7, "1"))
+    expect column(read_mill("days"), "days", "coverage_percent") == "0.00"
+
+    expect hydrologist().put("/stations/mill", `{"name":"b"}`).body
+      == `{"id":"mill","name":"b","utc_offset_minutes":0,"max_gap_minutes":120,"min_coverage_percent":90}`
+    expect column(read_mill("days"), "days", "coverage_percent") == "25.00"
+    expect column(read_mill("days"), "days", "well_covered") == "false"
+  })
+}
+
+test "a stretch of just the longest gap counts, even with one second of it in the day" {
+  with_server(() => {
+    _ = post_heights(rated_mill(), [
+      ("2026-05-31T22:00:01Z", "1"),
+      ("2026-06-01T00:00:01Z", "1"),
+      ("2026-06-01T23:59:59Z", "1"),
+      ("2026-06-02T01:59:59Z", "1"),
+    ])
+    expect column(read_mill("days"), "days", "measured_volume_m3") == "7199.0 2.0 7199.0"
   })
 }
 
