@@ -117,6 +117,11 @@ test "a logger's key is for a station that exists" {
     ] {
       expect hydrologist().post("/keys", body).status() == 400
     }
+
+    listed = hydrologist().get("/keys")
+    id = listed.json_at("keys.0.id")
+    expect listed.json_at("keys")
+      == `[{"id":` + id + `,"name":"mill","role":"logger","station":"mill"}]`
   })
 }
 
@@ -334,6 +339,17 @@ test "a visit can be sent again, but can't overwrite another" {
     listed = val.get("/stations/mill/visits")
     expect column(listed, "visits", "ruler_m") == "0.400 0.600"
     expect column(listed, "visits", "observer") == `"val" "hana"`
+  })
+}
+
+test "a visit keeps its note, and another note is another visit" {
+  with_server(() => {
+    _ = add_station("mill")
+    val = volunteer("val")
+    expect post_noted_visit(val, "Ice on the ruler").status() == 201
+    expect post_noted_visit(val, "No ice").status() == 409
+    expect post_noted_visit(volunteer("val"), "Ice on the ruler").status() == 409
+    expect val.get("/stations/mill/visits").text_at("visits.0.note") == "Ice on the ruler"
   })
 }
 
@@ -642,6 +658,26 @@ test "exceedance counts the well covered days" {
     expect column(found, "by_flow", "percent") == "66.66 0.00"
     expect read_mill("exceedance").int_at("by_percent.size") == 15
     expect read_mill("exceedance?percent=0").status() == 400
+  })
+}
+
+test "the reports have the defaults that README.md gives, and use the station's own coverage" {
+  with_server(() => {
+    // One height each noon covers just half of the first day. The creek repeats every eight days.
+    logger = rated_mill(`{"name":"a","max_gap_minutes":1440,"min_coverage_percent":50}`)
+    pattern = ["0.9", "0.1", "0.8", "0.1", "0.1", "0.7", "0.1", "0.1"]
+    post_hourly(logger, "2026-06-01", List.filled_by(96 * 24, hour => {
+      if hour % 24 == 12 { pattern[hour / 24 % 8] } else { "" }
+    }))
+
+    lows = read_mill("low-flows")
+    expect lows.int_at("driest_days.size") == 10 and lows.int_at("driest_weeks.size") == 10
+    expect read_mill("low-flows?to=2026-06-07").int_at("driest_weeks.size") == 1
+    expect read_mill("peaks").int_at("peaks.size") == 10
+    expect column(read_mill("peaks?from=2026-06-09&to=2026-06-16"), "peaks", "flow_m3s")
+      == "0.900000 0.700000"
+    expect column(read_mill("exceedance"), "by_percent", "percent")
+      == "1 2 5 10 20 30 40 50 60 70 80 90 95 98 99"
   })
 }
 
