@@ -171,3 +171,28 @@ pub proof fn parts_add_up(samples: [Sample], start: Int, cut: Int, end: Int, max
   claim seconds_covered(samples, start, cut, max_gap) + seconds_covered(samples, cut, end, max_gap)
     == seconds_covered(samples, start, end, max_gap)
 }
+
+// A day only needs the samples within `max_gap` of it, which are those from `low` until `high`.
+pub proof fn far_samples_add_nothing(
+  samples: [Sample],
+  low: Int,
+  high: Int,
+  start: Int,
+  end: Int,
+  max_gap: Int,
+) {
+  require 0 <= low <= high <= samples.size
+  require every i in 0..low { samples[i].at < start - max_gap }
+  require every i in high..samples.size { samples[i].at > end + max_gap }
+  claim area_under(samples[low..high], start, end, max_gap)
+    == area_under(samples, start, end, max_gap)
+  claim seconds_covered(samples[low..high], start, end, max_gap)
+    == seconds_covered(samples, start, end, max_gap)
+
+  if samples.size > 0 {
+    rest = samples.size - 1
+    far_samples_add_nothing(samples[..rest], min(low, rest), min(high, rest), start, end, max_gap)
+    last_stretch(samples, start, end, max_gap)
+    last_stretch(samples[low..high], start, end, max_gap)
+  }
+}

@@ -18,3 +18,19 @@ proof fn rounding_is_small(rise: Int, from: Int, to: Int, span: Int) {
     prove 2 * rise * (to - from) * span <= rise * (to - from) * (to + from) <= 0
   }
 }
+
+// The last sample adds just the stretch that ends at it.
+proof fn last_stretch(samples: [Sample], start: Int, end: Int, max_gap: Int) {
+  spec rest = samples.size - 1
+  claim if rest >= 1 {
+    area_under(samples, start, end, max_gap)
+      == area_under(samples[..rest], start, end, max_gap)
+        + area(samples[rest - 1], samples[rest], start, end, max_gap)
+  }
+
+  claim if rest >= 1 {
+    seconds_covered(samples, start, end, max_gap)
+      == seconds_covered(samples[..rest], start, end, max_gap)
+        + covered(samples[rest - 1], samples[rest], start, end, max_gap)
+  }
+}
