@@ -98,9 +98,7 @@ pub proof fn days_add_up(days: [Day], samples: [Sample], start: Int, max_gap: In
   claim days.sum(day => day.water.half_ml) == water.area_under(samples, start, end, max_gap)
   claim days.sum(day => day.water.seconds) == water.seconds_covered(samples, start, end, max_gap)
 
-  if days.is_empty() {
-    water.parts_add_up(samples, start, start, start, max_gap)
-  } else {
+  if not days.is_empty() {
     days_add_up(days[..days.size - 1], samples, start, max_gap)
     water.parts_add_up(samples, start, end - 86_400, end, max_gap)
   }

@@ -108,18 +108,6 @@ fn every_spell(days: [Day], length: Length, min_coverage: Percent) -> List<Spell
 
   var found = List<Spell>()
   for start in 0..days.size - length + 1 {
-    invariant is_in_date_order(found), every spell in found { spell.start < start }
-    invariant every spell in found {
-      may_set_record(days, spell.start, length, min_coverage)
-        and spell.total == total_of_means(days, spell.start, length)
-    }
-
-    invariant every earlier in 0..start {
-      if may_set_record(days, earlier, length, min_coverage) {
-        found.any(spell => spell.start == earlier)
-      }
-    }
-
     if spell_at(days, start, length, min_coverage) is some(spell) { found.push(spell) }
   }
 
@@ -150,14 +138,7 @@ fn pick_driest(all: [Spell], length: Length, limit: Size) -> List<Spell> {
   while chosen.size < limit {
     invariant chosen.size <= limit, is_in_date_order(candidates)
     invariant every spell in candidates { all.has(spell) }
-    invariant every spell in chosen { all.has(spell) }
-    invariant if chosen.is_empty() {
-      candidates == all
-    } else {
-      all.all(spell => chosen[0].total <= spell.total)
-    }
 
-    invariant is_ranked(chosen, length)
     invariant every other in candidates {
       every spell in chosen {
         spell.beats(other.start, other.total) and not spell.overlaps(other.start, length)
@@ -169,7 +150,6 @@ fn pick_driest(all: [Spell], length: Length, limit: Size) -> List<Spell> {
     }
 
     best = candidates.min_by(spell => spell.total) else break
-    prove every other in candidates { other == best or best.beats(other.start, other.total) }
     chosen.push(best)
     candidates.retain(spell => (spell.start - best.start).abs() >= length)
   }

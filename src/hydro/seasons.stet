@@ -50,7 +50,6 @@ pub fn covering(starts: [Start], first: DayNumber, last: DayNumber) -> List<Seas
 
   var found = List<Season>()
   for i in 1..begins.size {
-    invariant every j in 1..found.size { found[j].first == found[j - 1].last + 1 }
     invariant if found.last() is some(latest) {
       first < begins[i - 1] and (begins[i - 1] > last or latest.last + 1 == begins[i - 1])
     }

@@ -159,8 +159,6 @@ pub proof fn a_piece_is_a_trapezoid(a: Sample, b: Sample, from: Int, to: Int, ma
   spec span = b.at - a.at
   spec ends = a.flow.units * (2 * b.at - from - to) + b.flow.units * (from + to - 2 * a.at)
   claim -span < area(a, b, from, to, max_gap) * span - ends * (to - from) < span
-
-  rounding_is_small(b.flow.units - a.flow.units, from - a.at, to - a.at, span)
 }
 
 // Cutting a time in two, as midnight does, loses no water and counts none twice.

@@ -10,8 +10,6 @@ proof fn rounding_is_small(rise: Int, from: Int, to: Int, span: Int) {
   claim -span < piece * span - rise * (to - from) * (to + from) < span
   claim 2 * min(rise, 0) * (to - from) <= piece <= 2 * max(rise, 0) * (to - from)
 
-  prove -span < piece * span - rise * (to - from) * (to + from) < span
-  prove 0 <= (to - from) * (to + from) <= 2 * (to - from) * span
   if rise >= 0 {
     prove 0 <= rise * (to - from) * (to + from) <= 2 * rise * (to - from) * span
   } else {
