@@ -25,6 +25,8 @@ SPEC.md is a brief, so each of these is a decision that the council may want to 
 6. A height that was accepted is never overwritten, and is kept until a hydrologist removes it.
 7. Only a hydrologist changes curves, a logger writes only its own station's heights, and a volunteer
    writes only their own visits.
+8. Midnight neither loses nor adds water, so a season's volume is all that was measured in it, once.
+9. Only volunteers and hydrologists see a visit's observer and note, and only hydrologists see keys.
 
 ## Other rules
 - A station's days begin at midnight in one fixed offset from UTC, with no daylight saving.
@@ -39,6 +41,7 @@ SPEC.md is a brief, so each of these is a decision that the council may want to 
   within 30 minutes stands in. With none, the visit has no effect until such a height arrives.
 - Every visit that can be compared is believed, however large its correction. To mend a mistake,
   withdraw the visit and post it again. A second, different visit at the same time gets 409.
+- A logger that tries to withdraw a visit gets 403, whether or not there's one at that time.
 - A revoked key's heights and visits stay. A removed height can be posted again.
 - Flow changes evenly from one converted height to the next, even across a change of curve.
 - A day's lowest and highest flows are among its own readings.

@@ -63,17 +63,29 @@ Anyone may read the reports. Each takes the dates `from` and `to`, which are bot
 - `near_gap`: there's a gap on a peak's day or the one on either side, so the true peak may have been higher.
 
 ## What's proved, and what's only tested
-Proved of the calculations in src/hydro/, for all inputs, in calls that return:
+### Proved
+Of the calculations in src/hydro/, for all inputs, in calls that return:
 - A height gets its flow from the latest of the station's curves that had begun when it was measured, after its correction is added. With no such curve it gets no flow.
 - That flow is on the table's straight segment, to the nearest milliliter a second, or zero where that's negative. It's labeled as an estimate exactly when the corrected height is outside the table.
-- If the logger has a reading at a visit's time, the corrected height equals the ruler. Between visits the correction follows a straight line, to the millimeter, and outside them it's held.
-- A day's water is the area under its converted flows, and a gap adds neither water nor coverage. For the stretch that crosses midnight, it's only proved to be between the flows at its two ends. A day's or a season's water is labeled as an estimate exactly when a flow that went into it was.
-- Every day of a driest day or week has enough coverage, and the first one listed is the driest of all that do.
-- Exceedance ranks only days with enough coverage, and a percent's flow is the highest that was reached on that share of them.
-- A peak is the highest flow of its storm, and no storm has two.
+- A visit's correction takes the logger's height to the ruler's. That height is the one at the visit's time, or on the line between the two around it, or in a gap the nearer one within 30 minutes. Between visits the correction follows a straight line, to the millimeter, and outside them it's held and is provisional.
+- A day's water is the area under its converted flows, to half a milliliter where midnight cuts a stretch, and a gap adds neither water nor coverage. Days in a row add up to exactly the water and coverage of their whole time, so a season loses none and counts none twice.
+- A day's lowest and highest flows are among its own readings. It's labeled as an estimate, or as provisional, exactly when one of those two is, or a flow that went into its water.
+- Every day of a driest day or week has enough coverage. They're listed driest first, the earliest wins a tie, and no two share a day. One is left out only if it overlaps a listed one that beats it, or the list is full of those that do.
+- Exceedance ranks each day with enough coverage once, and no other. A percent's flow is the highest daily mean that was reached on that share of them, and has the labels of the water of each day with that mean.
+- A peak is the highest flow of its storm, and no storm has two. Each storm's peak is found, and they're sorted highest first, with the earliest winning a tie.
+- Seasons that are listed one after another neither overlap nor skip a day.
 
-Proved of every route, and also checked at each write: a height or a visit is never overwritten; heights come from the station's own logger or a hydrologist, and only a hydrologist removes them; visits come from a volunteer or a hydrologist, and only the observer or a hydrologist withdraws one; only a hydrologist changes stations, curves and keys. This trusts sign-in and the store.
+Of the replies: each listed height, day, season, low-flow record, peak and exceedance flow has the figures and both labels that those calculations gave. A driest day, a week or a season has the labels of the water of all of its days.
 
-Only tested: sign-in and who may read; fetching the right rows for a calculation and putting its answers and labels in a reply; time zones and the dates of seasons; comparing a visit that falls between readings; the order of lists after a low-flow record, and of peaks; and that a crash or a full disk loses no accepted height. Days, seasons, low flows and exceedance are compared with a separate minute-by-minute model on made-up creeks. Overflow is checked at run time, and test/largest.py tries the greatest flow and ten years of heights.
+Of every route, and also checked at each write: a height or a visit is never overwritten; heights come from the station's own logger or a hydrologist, and only a hydrologist removes them; visits come from a volunteer or a hydrologist, and only the observer or a hydrologist withdraws one; only a hydrologist changes stations, curves and keys. It's also proved that the routes on keys are only for a hydrologist, and that those on visits need a sign-in. All of this trusts sign-in and the store.
+
+### Only tested
+- **What's handed to the proved code.** The proofs begin after a station's curves, visits and heights have been fetched, and end before a reply is written as JSON. So fetching the right rows in order, time zones, the dates of seasons, which days and settings a report is given, and cutting the peaks to `limit` are tested. The five reports are compared with a separate minute-by-minute model on made-up creeks, in their figures, dates and labels.
+- **That valid requests are accepted,** and save what was sent. A server that refused everything would keep the rules on writes.
+- **Sign-in and privacy.** A logger can't read visits. Strangers and loggers get the same replies whoever made a visit and whatever its note says, and only a hydrologist's replies depend on a key that hasn't been used. A visit's correction is public, so its time and reading can be worked out from the heights.
+- **Failures and races.** A crash or a full disk loses no accepted height, and of two different heights or visits that are posted at once for the same time, just one is saved.
+
+### Checked at run time
+Overflow, and the limits that are written on types, such as a height's range, a curve's rising points and the order of a station's curves and visits. test/largest.py tries the greatest flow and ten years of heights.
 
 With 3.5 million heights at one station, which is a century at one every 15 minutes, the server took about 95 MB at rest and a second to start, and a report on all of them took 0.8 s.
