@@ -640,6 +640,32 @@ test "a storm's peak is its highest reading, whichever dates are asked for" {
   })
 }
 
+test "an outage doesn't make a second storm of the first one's tail" {
+  with_server(() => {
+    // The creek peaks on the 2nd and then only falls. The logger is out on the 4th and the 5th.
+    falling = List.filled_by(8 * 24, hour => meters_text(1024 - hour))
+    post_hourly(rated_mill(), "2026-11-01", List.filled_by(falling.size, hour => match hour {
+      0..=23 => "0.2"
+      72..=119 => ""
+      else => falling[hour][..]
+    }))
+
+    expect column(read_mill("peaks"), "peaks", "at") == `"2026-11-02T00:00:00Z"`
+    expect read_mill("peaks?from=2026-11-05").int_at("peaks.size") == 0
+  })
+}
+
+test "a record that begins steady or falling doesn't begin with a peak" {
+  steady_hours = each(1, 30)
+  with_server(() => {
+    post_hourly(rated_mill(), "2026-11-01", List.filled_by(4 * 24, hour => {
+      if hour < steady_hours { "1" } else { "0.9" }
+    }))
+
+    expect column(read_mill("peaks"), "peaks", "at") == ""
+  })
+}
+
 test "exceedance counts the well covered days" {
   with_server(() => {
     logger = rated_mill()
