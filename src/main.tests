@@ -902,6 +902,47 @@ test "the reports agree with a plain model" (seed: u64) {
   })
 }
 
+// A logger that reports after some hours, with a height in tenths of a meter.
+type HoursLater = Int where 1 <= it <= 150
+type Tenths = Int where 0 <= it <= 9
+type PatchyRecord = List<(HoursLater, Tenths)> where it.size <= 12
+type StormDays = Int where 1 <= it <= 3
+
+test "whatever outages there are, each peak is a rise, and no clear rise is missed" (
+  steps: PatchyRecord,
+  curve_hour: HoursLater,
+  from_hour: HoursLater,
+  storm_days: StormDays,
+) {
+  set_time_limit(120s)
+  marks = List.filled_by(steps.size, i => model.Mark {
+    minute: 60 * steps[..i + 1].sum(step => step.0),
+    mm: 100 * steps[i].1,
+  })
+
+  with_server(() => {
+    post_neighbors()
+    heights = marks.map(mark => (minute_text(mark.minute), meters_text(mark.mm)))
+    _ = post_heights(add_station("mill"), heights.map(it => (it.0[..], it.1[..])))
+    _ = put_curve(hydrologist(), minute_text(60 * curve_hour), bent)
+    first_day = from_hour / 24
+    peaks = read_mill("peaks?from={date_text(first_day)}&storm_days={storm_days}&limit=100")
+    listed = List.filled_by(peaks.int_at("peaks.size"), i => peaks.text_at("peaks.{i}.at"))
+
+    rated = marks.filter(mark => mark.minute >= 60 * curve_hour)
+    for i, mark in rated {
+      is_rise = i > 0 and rated[i - 1].mm < mark.mm
+      near = rated.filter(it => (it.minute / 1440 - mark.minute / 1440).abs() <= storm_days)
+      is_clear = near.all(it => it == mark or it.mm < mark.mm) and mark.minute / 1440 >= first_day
+      if listed.has(minute_text(mark.minute)) {
+        expect is_rise
+      } else {
+        expect not (is_rise and is_clear)
+      }
+    }
+  })
+}
+
 test "a key that's revoked while its request is arriving saves nothing" {
   with_server(() => {
     slow_logger = add_station("mill").with_slow_body(10s)
