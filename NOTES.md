@@ -47,7 +47,7 @@ SPEC.md is a brief, so each of these is a decision that the council may want to 
 - A day's lowest and highest flows are among its own readings.
 - A week's flow is the mean of its seven daily means. All seven are within the dates asked for, and
   listed weeks share no day. The earliest wins a tie, for low flows and for peaks.
-- A peak may be on a day with any coverage. A steady flow isn't a peak, and nor is the tail of a storm
-  that peaked just outside the dates asked for.
+- A peak may be on a day with any coverage. It's higher than the reading before it, however long an
+  outage lies between. So a steady flow, a storm's tail and the record's first flow aren't peaks.
 - A season is reported whole, even if the dates cover only part of it. None starts on February 29.
 - Percentages are rounded down, so a coverage of 100 means that nothing is missing.

@@ -666,6 +666,19 @@ test "a record that begins steady or falling doesn't begin with a peak" {
   })
 }
 
+test "a flood that rose during an outage is a peak, even with just one height" {
+  with_server(() => {
+    _ = post_heights(rated_mill(), [
+      ("2026-01-01T00:00:00Z", "0.2"),
+      ("2026-11-10T00:00:00Z", "2"),
+      ("2026-11-20T00:00:00Z", "0.2"),
+    ])
+    listed = read_mill("peaks?from=2026-11-10")
+    expect column(listed, "peaks", "flow_m3s") == "9.000000"
+    expect column(listed, "peaks", "near_gap") == "true"
+  })
+}
+
 test "exceedance counts the well covered days" {
   with_server(() => {
     logger = rated_mill()

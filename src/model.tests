@@ -202,7 +202,8 @@ pub fn Creek.peaks(self, first: Int, last: Int, storm_days: Int) -> List<Flowing
   for day in first..=last {
     storm = flows.filter(it => (it.day - day).abs() <= storm_days)
     top = storm.sorted_by(it => -it.flow).first() else continue
-    if top.day == day and storm.any(it => it.flow < top.flow) { peaks.push(top) }
+    previous = flows.last_where(it => it.minute < top.minute) else continue
+    if top.day == day and previous.flow < top.flow { peaks.push(top) }
   }
 
   peaks.sorted_by(it => -it.flow)

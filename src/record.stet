@@ -4,7 +4,7 @@ import time { DayNumber }
 import ./hydro/days { Day, day_seconds }
 import ./hydro/drift { Comparison, Drift }
 import ./hydro/gauge { DatedCurve, Gauge }
-import ./hydro/units { first_instant, last_instant, Percent, Reading }
+import ./hydro/units { first_instant, Instant, last_instant, Percent, Reading }
 import ./state { State, Station }
 
 // A station as it is in one State.
@@ -21,13 +21,17 @@ fn Record.utc_offset(self) -> Int { @station.utc_offset_minutes * 60 }
 
 fn Record.max_gap(self) -> Int { @station.max_gap_minutes * 60 }
 
+fn Record.last_reading_up_to(self, at: Instant) -> Reading? {
+  rows = @state.heights.all().under(@id).through((@id, at)).reversed().limit(1)
+  rows.map(row => Reading { at: row.key().1, height: row.value() }).first()
+}
+
 // Returns none if the logger has no heights from around that time, which it may yet send.
 pub fn Record.compare(self, ruler: Reading) -> Comparison? {
-  up_to = @state.heights.all().under(@id).through((@id, ruler.at)).reversed().limit(1)
   after = @state.heights.all().under(@id).after((@id, ruler.at)).limit(1)
   drift.compare(
     ruler,
-    up_to.map(row => Reading { at: row.key().1, height: row.value() }).first(),
+    @last_reading_up_to(ruler.at),
     after.map(row => Reading { at: row.key().1, height: row.value() }).first(),
     @max_gap(),
   )
@@ -60,7 +64,10 @@ pub fn Record.days(self, first: DayNumber, last: DayNumber) -> List<Day> {
     // No height is outside this range, so the clamps leave none out.
     from = (start - @max_gap()).clamp(first_instant, last_instant)
     to = (start + day_seconds + @max_gap()).clamp(first_instant, last_instant)
-    rows = @state.heights.all().from((@id, from)).through((@id, to))
+
+    // After an outage, it takes the height before it to tell whether the creek has risen.
+    earlier = @last_reading_up_to(from)?.at else from
+    rows = @state.heights.all().from((@id, earlier)).through((@id, to))
     samples =
       rows.filter_map(row => gauge.convert(Reading { at: row.key().1, height: row.value() }))
     summaries.push(days.summarize(number, start, samples, @max_gap()))

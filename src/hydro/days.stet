@@ -7,7 +7,13 @@ import ./water { Water }
 pub const day_seconds = 86_400
 
 // `lowest` and `highest` are among the day's own samples, and the earliest wins a tie.
-pub data Day { number: DayNumber, water: Water, lowest: Sample?, highest: Sample? }
+pub data Day {
+  number: DayNumber,
+  water: Water,
+  lowest: Sample?,
+  highest: Sample?,
+  before_highest: Sample?,  // The last sample before `highest`, however long before.
+}
 
 // Whether `found` is a sample of the day that begins at `start`, and the day had no earlier one
 // with that flow.
@@ -19,7 +25,7 @@ spec fn is_first_with_its_flow(found: Sample, samples: [Sample], start: Int) -> 
 }
 
 // Summarizes the day that begins at `start`. The samples are in order of time, and include those
-// within `max_gap` seconds of the day.
+// within `max_gap` seconds of the day, and the last one before it.
 pub fn summarize(number: DayNumber, start: Int, samples: [Sample], max_gap: Int) -> Day {
   claim result.number == number
   claim result.water == water.total(samples, start, start + 86_400, max_gap)
@@ -35,13 +41,26 @@ pub fn summarize(number: DayNumber, start: Int, samples: [Sample], max_gap: Int)
   claim if result.lowest is some(low) { is_first_with_its_flow(low, samples, start) }
   claim if result.highest is some(high) { is_first_with_its_flow(high, samples, start) }
 
+  claim if result.highest is some(high) {
+    match result.before_highest {
+      some(previous) => any i, sample in samples {
+        sample == previous
+          and sample.at < high.at
+          and samples[i + 1..].all(later => later.at >= high.at)
+      }
+      none => samples.all(sample => sample.at >= high.at)
+    }
+  }
+
   end = start + day_seconds
   own = samples.filter(sample => start <= sample.at < end)
+  highest = own.max_by(sample => sample.flow)
   Day {
     number,
     water: water.total(samples, start, end, max_gap),
     lowest: own.min_by(sample => sample.flow),
-    highest: own.max_by(sample => sample.flow),
+    highest,
+    before_highest: samples.last_where(sample => highest is some(high) and sample.at < high.at),
   }
 }
 

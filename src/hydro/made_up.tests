@@ -8,10 +8,12 @@ import ./water { Water }
 pub fn steady_day(number: Int, flow: Flow, seconds: Int = 86_400) -> Day {
   sample = Sample { at: number * 86_400, flow, labels: Labels {}, curve_from: 0 }
   water = Water { seconds, half_ml: 2 * flow.units * seconds }
-  Day { number, water, lowest: sample, highest: sample }
+  Day { number, water, lowest: sample, highest: sample, before_highest: none }
 }
 
 // Whole days from 1970-01-01 on, with these flows in cubic meters per second.
 pub fn steady_days(flows: [Int]) -> List<Day> {
-  List.filled_by(flows.size, i => steady_day(i, Flow(flows[i])))
+  var days = List.filled_by(flows.size, i => steady_day(i, Flow(flows[i])))
+  for i in 1..days.size { days[i].before_highest = days[i - 1].highest }
+  days
 }

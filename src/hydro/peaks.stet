@@ -8,8 +8,8 @@ pub type Reach = Int where 1 <= it <= 30
 // If there's a gap on a peak's day or the one on either side, the true peak may have been missed.
 pub data Peak { sample: Sample, is_near_gap: Bool }
 
-// A day has a peak if its highest flow is the highest within `reach` days, and the creek was lower
-// at some time in those days. The earliest wins a tie.
+// A day has a peak if its highest flow is the highest within `reach` days, and the creek rose to it
+// from the reading before. The earliest wins a tie.
 spec fn has_peak(days: [Day], at: Int, reach: Reach) -> Bool {
   reach <= at < days.size - reach
     and days[at].highest is some(top)
@@ -18,9 +18,8 @@ spec fn has_peak(days: [Day], at: Int, reach: Reach) -> Bool {
         other.flow < top.flow or (other.flow == top.flow and i >= at)
       }
     })
-    and (any i in at - reach..at + reach + 1 {
-      days[i].lowest is some(other) and other.flow < top.flow
-    })
+    and days[at].before_highest is some(previous)
+    and previous.flow < top.flow
 }
 
 spec fn is_peak_of(peak: Peak, days: [Day], at: Int, reach: Reach) -> Bool {
@@ -41,18 +40,19 @@ fn peak_on(days: [Day], at: Int, reach: Reach) -> Peak? {
 
   // A rise to a flow that no other day of the storm reaches is never missed.
   claim if days[at].highest is some(high)
-      and days[at].lowest is some(low)
-      and low.flow < high.flow {
+      and days[at].before_highest is some(previous)
+      and previous.flow < high.flow {
     result is not none or any i in at - reach..at + reach + 1 {
       i != at and days[i].highest is some(other) and other.flow >= high.flow
     }
   }
 
   top = try days[at].highest
+  previous = try days[at].before_highest
+  if previous.flow >= top.flow { return none }
   (before, storm) = (days[at - reach..at], days[at - reach..at + reach + 1])
   if storm.any(day => day.highest is some(other) and other.flow > top.flow) { return none }
   if before.any(day => day.highest?.flow == top.flow) { return none }
-  if not storm.any(day => day.lowest is some(other) and other.flow < top.flow) { return none }
   Peak {
     sample: top,
     is_near_gap: days[at - 1..at + 2].any(day => day.water.seconds < day_seconds),
@@ -80,6 +80,15 @@ spec fn is_in_date_order(days: [Day]) -> Bool {
 pub fn find(days: [Day], reach: Reach) -> List<Peak> {
   claim every peak in result {
     any at in reach..days.size - reach { peak_on(days, at, reach) == some(peak) }
+  }
+
+  // A creek that's steady or falling has no peak, whatever gaps its record has.
+  claim every peak in result {
+    days.any(
+      day => day.highest == peak.sample
+        and day.before_highest is some(previous)
+        and previous.flow < peak.sample.flow
+    )
   }
 
   claim every at in 0..days.size {
