@@ -11,7 +11,10 @@ SPEC.md is a brief, so each of these is a decision that the council may want to 
 - **What's the correction before the first visit, or after the last?** That visit's is held, and the
   flows are labeled provisional.
 - **What if a logger is moved or reset?** The jump is spread between visits, as drift is. To confine
-  it, post one ruler reading from just before the move and one from just after.
+  it, post one ruler reading timed at the logger's last height before the move, or a little earlier,
+  and one at its first height afterward, or a little later. A reading between those two heights is
+  compared with part of the jump, and that error is spread with no label. The alternative is to let
+  a visit say that the logger was moved.
 - **Who may read?** Anyone may read stations, curves, heights and flows. Visits and keys have
   people's names, so they aren't public.
 

@@ -415,6 +415,24 @@ test "drift is spread between visits, even if the heights arrive after them" {
   })
 }
 
+test "a logger's move is confined by a visit at or beyond the height on each side of it" {
+  // The logger is moved between its heights at minutes 600 and 615.
+  (before, after) = (each(600, 590), each(615, 625))
+  with_server(() => {
+    minutes = List.filled_by(97, i => 15 * i)
+    heights = minutes.map(it => (minute_text(it), if it <= 600 { "0.5" } else { "0.8" }))
+    _ = post_heights(rated_mill(), heights.map(it => (it.0[..], it.1)))
+    for minute in [0, before, after, 1440] {
+      expect post_visit(hydrologist(), minute_text(minute), "0.5").status() == 201
+    }
+
+    listed = read_mill("heights")
+    for i, minute in minutes {
+      if not (before < minute < after) { expect ml_at(listed, "heights.{i}.flow_m3s") == 500_000 }
+    }
+  })
+}
+
 test "a station's record doesn't use another's heights or curves" {
   with_server(() => {
     _ = add_station("mill")
