@@ -73,14 +73,14 @@ Of the calculations in src/hydro/, for all inputs, in calls that return:
 - Every day of a driest day or week has enough coverage. They're listed driest first, the earliest wins a tie, and no two share a day. One is left out only if it overlaps a listed one that beats it, or the list is full of those that do.
 - Exceedance ranks each day with enough coverage once, and no other. A percent's flow is the highest daily mean that was reached on that share of them, and has the labels of the water of each day with that mean.
 - A peak is higher than the reading before it, and is the highest flow within `storm_days` days, so no two are that close. Every such flow is found, and they're sorted highest first, with the earliest winning a tie.
-- Seasons that are listed one after another neither overlap nor skip a day.
+- Each day that's asked for is in exactly one of the listed seasons.
 
 Of the replies: each listed height, day, season, low-flow record, peak and exceedance flow has the figures and both labels that those calculations gave. A driest day, a week or a season has the labels of the water of all of its days.
 
 Of every route, and also checked at each write: a height or a visit is never overwritten; heights come from the station's own logger or a hydrologist, and only a hydrologist removes them; visits come from a volunteer or a hydrologist, and only the observer or a hydrologist withdraws one; only a hydrologist changes stations, curves and keys. It's also proved that the routes on keys are only for a hydrologist, and that those on visits need a sign-in. All of this trusts sign-in and the store.
 
 ### Only tested
-- **What's handed to the proved code.** The proofs begin after a station's curves, visits and heights have been fetched, and end before a reply is written as JSON. So fetching the right rows in order (such as the last height before an outage), time zones, the dates of seasons, which days and settings a report is given, and cutting the peaks to `limit` are tested. The five reports are compared with a separate minute-by-minute model on made-up creeks, in their figures, dates and labels.
+- **What's handed to the proved code.** The proofs begin after a station's curves, visits and heights have been fetched, and end before a reply is written as JSON. So fetching the right rows in order (such as the last height before an outage), time zones, the dates on which seasons begin, which days and settings a report is given, and cutting the peaks to `limit` are tested. The five reports are compared with a separate minute-by-minute model on made-up creeks, in their figures, dates and labels.
 - **That valid requests are accepted,** and save what was sent. A server that refused everything would keep the rules on writes.
 - **Sign-in and privacy.** A logger can't read visits. Strangers and loggers get the same replies whoever made a visit and whatever its note says, and only a hydrologist's replies depend on a key that hasn't been used. A visit's correction is public, so its time and reading can be worked out from the heights.
 - **Failures and races.** A crash or a full disk loses no accepted height, and of two different heights or visits that are posted at once for the same time, just one is saved.

@@ -34,24 +34,51 @@ pub fn covering(starts: [Start], first: DayNumber, last: DayNumber) -> List<Seas
     season.first <= season.last and season.first <= last and first <= season.last
   }
 
+  // The seasons take in all of the dates.
+  spec is_asked = not starts.is_empty() and first <= last
+  claim if is_asked {
+    result.size > 0 and result[0].first <= first and last <= result[result.size - 1].last
+  }
+
   // No day falls between two seasons, or in both.
   claim every i in 1..result.size { result[i].first == result[i - 1].last + 1 }
 
   var begins = List<DayNumber>()
-  for year in Date.from_day_number(first).year - 1..=Date.from_day_number(last).year + 1 {
-    for start in starts {
+  (first_year, last_year) = (Date.from_day_number(first).year, Date.from_day_number(last).year)
+  for year in first_year - 1..last_year + 2 {
+    invariant if is_asked and year >= first_year { begins.any(day => day <= first) }
+    invariant if is_asked and year > last_year + 1 { begins.any(day => day > last) }
+
+    for i, start in starts {
+      invariant if is_asked and (year >= first_year or i > 0) { begins.any(day => day <= first) }
+      invariant if year > last_year and i > 0 { begins.any(day => day > last) }
+
       date = Date.of(year, start.month, start.day) else panic("every year of a record has this day")
       begins.push(date.day_number())
     }
   }
 
+  prove if is_asked {
+    begins.any(day => day <= first) and begins.any(day => day > last)
+  }
+
   begins.sort()
+  prove if is_asked { begins[0] <= first and last < begins[begins.size - 1] }
   begins.dedup()
+  prove if is_asked { begins[0] <= first and last < begins[begins.size - 1] }
 
   var found = List<Season>()
   for i in 1..begins.size {
     invariant if found.last() is some(latest) {
       first < begins[i - 1] and (begins[i - 1] > last or latest.last + 1 == begins[i - 1])
+    }
+
+    invariant if is_asked {
+      match found.last() {
+        none => begins[i - 1] <= first
+        some(latest) =>
+          found[0].first <= first and (latest.last >= last or latest.last + 1 == begins[i - 1])
+      }
     }
 
     if begins[i - 1] <= last and first < begins[i] {
