@@ -46,24 +46,17 @@ pub fn covering(starts: [Start], first: DayNumber, last: DayNumber) -> List<Seas
   var begins = List<DayNumber>()
   (first_year, last_year) = (Date.from_day_number(first).year, Date.from_day_number(last).year)
   for year in first_year - 1..last_year + 2 {
-    invariant if is_asked and year >= first_year { begins.any(day => day <= first) }
     invariant if is_asked and year > last_year + 1 { begins.any(day => day > last) }
 
     for i, start in starts {
       invariant if is_asked and (year >= first_year or i > 0) { begins.any(day => day <= first) }
-      invariant if year > last_year and i > 0 { begins.any(day => day > last) }
 
       date = Date.of(year, start.month, start.day) else panic("every year of a record has this day")
       begins.push(date.day_number())
     }
   }
 
-  prove if is_asked {
-    begins.any(day => day <= first) and begins.any(day => day > last)
-  }
-
   begins.sort()
-  prove if is_asked { begins[0] <= first and last < begins[begins.size - 1] }
   begins.dedup()
   prove if is_asked { begins[0] <= first and last < begins[begins.size - 1] }
 

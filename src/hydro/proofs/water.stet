@@ -10,6 +10,7 @@ proof fn rounding_is_small(rise: Int, from: Int, to: Int, span: Int) {
   claim -span < piece * span - rise * (to - from) * (to + from) < span
   claim 2 * min(rise, 0) * (to - from) <= piece <= 2 * max(rise, 0) * (to - from)
 
+  // Rising or falling, the exact piece lies between none of the rise and all of it.
   if rise >= 0 {
     prove 0 <= rise * (to - from) * (to + from) <= 2 * rise * (to - from) * span
   } else {
