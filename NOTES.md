@@ -7,7 +7,17 @@ SPEC.md is a brief, so each of these is a decision that the council may want to 
   a gap. A hydrologist can set both numbers for each station.
 - **How is a curve extended?** Along the straight line of its end segment, and never below zero. Real
   curves bend upward, so an estimated flood is probably too low.
-- **May an estimated flow set a record?** Yes, and the record is labeled as an estimate.
+- **May an estimated flow set a record?** Yes, and the record is labeled as an estimate. So a day of a
+  logger's error code of -99.9 is the driest, until it's removed. Each station could have a range.
+- **Should a ruler reading that's far from the logger's be believed?** It is. Typing 0.05 for 0.5 can
+  set a low-flow record with no label. A large correction could wait for a hydrologist.
+- **Should one bad height refuse its whole batch?** It does, so a logger that resends a batch with a
+  -9999 in it never gets the rest saved. The good heights could be saved and the bad ones listed.
+- **How much of a rise makes a storm?** Any, so in a dry spell a millimeter's ripple is a peak.
+- **Should a day's lowest and highest take in the flow at midnight?** They don't, and its mean does. So
+  if a flood arrives after the day's last reading, the mean can be above the highest.
+- **How much may one key store?** There's no quota, so a stolen logger's key can fill the server's
+  memory until it's revoked and its heights are removed.
 - **What's the correction before the first visit, or after the last?** That visit's is held, and the
   flows are labeled provisional.
 - **What if a logger is moved or reset?** The jump is spread between visits, as drift is. To confine
@@ -16,7 +26,7 @@ SPEC.md is a brief, so each of these is a decision that the council may want to 
   compared with part of the jump, and that error is spread with no label. The alternative is to let
   a visit say that the logger was moved.
 - **Who may read?** Anyone may read stations, curves, heights and flows. Visits and keys have
-  people's names, so they aren't public.
+  people's names, so they aren't public. Corrections are, and show a visit's time and reading.
 
 ## Rules that must always hold
 1. Each height uses the curve that was in force when it was measured, whenever either was posted.
@@ -35,6 +45,8 @@ SPEC.md is a brief, so each of these is a decision that the council may want to 
 - A station's days begin at midnight in one fixed offset from UTC, with no daylight saving.
 - A station's id is 1 to 64 lower-case letters, digits and hyphens. Its `PUT` replaces all of its
   settings, which then apply to its whole record. A station can't be removed.
+- A name is at most 200 bytes, and a visit's note 2,000.
+- A damaged `cursor`, or one from another station, gets the first page of heights.
 - Times are from 1900 to 2199, and a fraction of a second is dropped. A height or a visit that's over
   an hour in the future is refused. A curve may start in the future.
 - A height is from -100 to 100 m, so a logger's -9999 is refused, along with the rest of its batch.
