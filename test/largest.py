@@ -107,7 +107,10 @@ def check_greatest_flow():
     call("POST", "flood/visits", {"at": "1900-01-01T00:00:00Z", "ruler_m": 100}, 201)
     assert call("GET", "flood/seasons?start=01-01")["seasons"][4]["measured_volume_m3"] == 4e9 * 86_400 * 366
     assert call("GET", "flood/low-flows")["driest_weeks"][0]["mean_m3s"] == 4e9
-    assert call("GET", "flood/peaks?storm_days=30")["peaks"] == []
+
+    # The flow doubled between 1900 and 1904, and a flat top peaks once.
+    peaks = call("GET", "flood/peaks?storm_days=30")["peaks"]
+    assert [(it["at"], it["flow_m3s"], it["near_gap"]) for it in peaks] == [("1904-01-01T00:00:00Z", 4e9, True)]
 
 
 server = start()
