@@ -7,7 +7,7 @@ import server/access_test { Customer }
 import server/request_search
 import server/scenarios { Reply, TestClient, anonymous, as_user, kill, power_loss, start, wait }
 import server/two_worlds
-import ./model { Creek, ModelDay, Tags }
+import ./model { Creek, Mark, ModelDay, Tags }
 
 with scenarios
 
@@ -946,7 +946,7 @@ test "whatever outages there are, each peak is a rise, and no clear rise is miss
   storm_days: StormDays,
 ) {
   set_time_limit(120s)
-  marks = List.filled_by(steps.size, i => model.Mark {
+  marks = List.filled_by(steps.size, i => Mark {
     minute: 60 * steps[..i + 1].sum(step => step.0),
     mm: 100 * steps[i].1,
   })
@@ -970,6 +970,66 @@ test "whatever outages there are, each peak is a rise, and no clear rise is miss
       } else {
         expect not (is_rise and is_clear)
       }
+    }
+  })
+}
+
+// Sets up "mill" with a curve on which the flow equals the height, and returns its logger.
+fn plain_mill(settings: Str = `{"name":"Mill Creek"}`) -> TestClient {
+  logger = add_station("mill", settings)
+  _ = put_curve(hydrologist(), new_year, [("0", "0"), ("10", "10")])
+  logger
+}
+
+fn post_marks(logger: TestClient, marks: [Mark]) {
+  heights = marks.map(mark => (minute_text(mark.minute), meters_text(mark.mm)))
+  expect post_heights(logger, heights.map(it => (it.0[..], it.1[..]))).status() == 200
+}
+
+// The minutes at which the 3rd and the 5th of June begin.
+const june_3 = 2880
+const june_5 = 5760
+
+// Half a meter every 15 minutes, from the start of the 1st through the start of the 5th.
+fn steady_creek() -> List<Mark> { List.filled_by(385, i => Mark { minute: 15 * i, mm: 500 }) }
+
+fn visit_mill(minute: Int, mm: Int) -> Reply {
+  post_visit(hydrologist(), minute_text(minute), meters_text(mm))
+}
+
+fn visits_column(field: Str) -> Text {
+  column(hydrologist().get("/stations/mill/visits"), "visits", field)
+}
+
+fn four_days(field: Str) -> Text { column(read_mill("days?to=2026-06-04"), "days", field) }
+
+// Returns one field of each of "mill"'s heights, as JSON.
+fn of_heights(field: Str) -> List<Text> {
+  json.parse(read_mill("heights").body).at("heights").items().map(it => it.at(field).json())
+}
+
+fn expect_steady_flows() {
+  expect of_heights("flow_m3s") == List.filled(385, Text("0.500000"))
+  expect read_mill("low-flows").json_at("driest_days.0.mean_m3s") == "0.500000"
+  expect read_mill("peaks").int_at("peaks.size") == 0
+}
+
+test "a mistyped ruler reading is doubtful, and changes no flow" {
+  are_heights_first = each(true, false)
+  with_server(() => {
+    logger = plain_mill()
+    if are_heights_first { post_marks(logger, steady_creek()) }
+    for (minute, mm) in [(0, 500), (june_3, 50), (june_5, 500)] { _ = visit_mill(minute, mm) }
+    if not are_heights_first { post_marks(logger, steady_creek()) }
+
+    for _ in 0..2 {
+      expect four_days("mean_m3s") == "0.500000 0.500000 0.500000 0.500000"
+      expect_steady_flows()
+      expect not of_heights("provisional").has("true")
+      expect visits_column("correction_m") == "0.000 -0.450 0.000"
+      expect visits_column("doubtful") == "false true false"
+      kill()
+      start([])
     }
   })
 }
