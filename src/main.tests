@@ -1034,6 +1034,27 @@ test "a mistyped ruler reading is doubtful, and changes no flow" {
   })
 }
 
+// Honest readings are from 0.5 to 0.55 m, so a slip is over 0.1 m from any of them.
+type HonestMm = Int where 500 <= it <= 550
+type SlipMm = Int where -100_000 <= it <= 100_000 and not (400 <= it <= 650)
+type HonestVisits = List<(HoursLater, HonestMm)> where it.size <= 4
+type Slips = List<(HoursLater, SlipMm)> where it.size <= 4
+
+test "whichever ruler readings are far off, the record is as if they'd never been made" (
+  honest: HonestVisits,
+  slips: Slips,
+) {
+  set_time_limit(120s)
+  with_server(() => {
+    post_marks(plain_mill(), steady_creek())
+    for (hour, mm) in honest { _ = visit_mill(30 * hour, mm) }
+    paths = ["low-flows", "days", "peaks", "heights"]
+    before = paths.map(path => read_mill(path).body)
+    for (hour, mm) in slips { _ = visit_mill(30 * hour - 20, mm) }
+    for i, path in paths { expect read_mill(path).body == before[i] }
+  })
+}
+
 test "a key that's revoked while its request is arriving saves nothing" {
   with_server(() => {
     slow_logger = add_station("mill").with_slow_body(10s)
