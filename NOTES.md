@@ -9,8 +9,6 @@ SPEC.md is a brief, so each of these is a decision that the council may want to 
   curves bend upward, so an estimated flood is probably too low.
 - **May an estimated flow set a record?** Yes, and the record is labeled as an estimate. So a day of a
   logger's error code of -99.9 is the driest, until it's removed. Each station could have a range.
-- **Should a ruler reading that's far from the logger's be believed?** It is. Typing 0.05 for 0.5 can
-  set a low-flow record with no label. A large correction could wait for a hydrologist.
 - **Should one bad height refuse its whole batch?** It does, so a logger that resends a batch with a
   -9999 in it never gets the rest saved. The good heights could be saved and the bad ones listed.
 - **How much of a rise makes a storm?** Any, so in a dry spell a millimeter's ripple is a peak.
@@ -34,7 +32,8 @@ SPEC.md is a brief, so each of these is a decision that the council may want to 
 3. A flow from beyond its curve's range is labeled as an estimate, and so is each flow or volume
    that's made from it.
 4. A day with too little coverage never sets a low-flow record, and a gap never counts as no water.
-5. At a visit the corrected height agrees with the ruler, and drift is spread evenly between visits.
+5. At every visit that counts, the corrected height agrees with the ruler, and drift is spread evenly
+   between those visits. A doubtful visit changes no flow or label.
 6. A height that was accepted is never overwritten, and is kept until a hydrologist removes it.
 7. Only a hydrologist changes curves, a logger writes only its own station's heights, and a volunteer
    writes only their own visits.
@@ -54,8 +53,10 @@ SPEC.md is a brief, so each of these is a decision that the council may want to 
   10,000 m³/s. A height from before the first curve has no flow, and counts as a gap.
 - A visit is compared with the logger's height interpolated to that time. In a gap, the nearest height
   within 30 minutes stands in. With none, the visit has no effect until such a height arrives.
-- Every visit that can be compared is believed, however large its correction. To mend a mistake,
-  withdraw the visit and post it again. A second, different visit at the same time gets 409.
+- A visit that can't be compared isn't doubtful. Heights that arrive late, a withdrawal or a new
+  `max_drift_m` can change which visits are.
+- A second visit at the same time gets 409 if anything differs, even a flag.
+- Visits that were saved before there was a `checked` flag are checked.
 - A logger that tries to withdraw a visit gets 403, whether or not there's one at that time.
 - A revoked key's heights and visits stay. A removed height can be posted again.
 - Flow changes evenly from one converted height to the next, even across a change of curve.

@@ -58,6 +58,8 @@ test "a station's settings have to make sense" {
       `{"name":"a","min_coverage_percent":0}`,
       `{"name":"a","max_gap_minutes":0}`,
       `{"name":"a","utc_offset_minutes":900}`,
+      `{"name":"a","max_drift_m":0}`,
+      `{"name":"a","max_drift_m":200.001}`,
     ] {
       expect hydrologist().put("/stations/mill", body).status() == 400
     }
@@ -321,8 +323,10 @@ test "a flow from beyond the curve is labeled as an estimate" {
   })
 }
 
-fn post_visit(client: TestClient, at: Str, ruler: Str) -> Reply {
-  client.post("/stations/mill/visits", "\{\"at\":\"{at}\",\"ruler_m\":{ruler}}")
+// Each of `flags` is sent as true.
+fn post_visit(client: TestClient, at: Str, ruler: Str, flags: [Str] = []) -> Reply {
+  more = flags.map(flag => ",\"{flag}\":true").join("")
+  client.post("/stations/mill/visits", "\{\"at\":\"{at}\",\"ruler_m\":{ruler}{more}}")
 }
 
 test "a visit can be sent again, but can't overwrite another" {
@@ -390,7 +394,7 @@ test "drift is spread between visits, even if the heights arrive after them" {
     (logger, val) = (add_station("mill"), volunteer("val"))
     _ = put_curve(hydrologist(), new_year, bent)
     expect post_visit(val, noon, "0.5").json_at("correction_m") == "null"
-    _ = post_visit(val, two_pm, "0.7")
+    _ = post_visit(val, two_pm, "0.7", ["checked"])
 
     // The logger wasn't recording at this visit, so it says nothing about drift.
     _ = post_visit(val, "2026-06-05T00:00:00Z", "1.5")
@@ -423,7 +427,7 @@ test "a logger's move is confined by a visit at or beyond the height on each sid
     heights = minutes.map(it => (minute_text(it), if it <= 600 { "0.5" } else { "0.8" }))
     _ = post_heights(rated_mill(), heights.map(it => (it.0[..], it.1)))
     for minute in [0, before, after, 1440] {
-      expect post_visit(hydrologist(), minute_text(minute), "0.5").status() == 201
+      expect post_visit(hydrologist(), minute_text(minute), "0.5", ["checked"]).status() == 201
     }
 
     listed = read_mill("heights")
@@ -532,7 +536,7 @@ test "heights and visits outlast their keys, their curve, new settings and a pow
   with_server(() => {
     (logger, val) = (rated_mill(), volunteer("val"))
     _ = post_heights(logger, [(noon, "0.1"), (one_pm, "0.2")])
-    _ = post_visit(val, noon, "0.4")
+    _ = post_visit(val, noon, "0.4", ["checked"])
     for _ in 0..2 {
       id = hydrologist().get("/keys").text_at("keys.0.id")
       expect hydrologist().delete("/keys/{id}").status() == 204
@@ -552,13 +556,13 @@ test "heights and visits outlast their keys, their curve, new settings and a pow
 
 test "a station's new settings replace all of the old, and apply to its whole record" {
   with_server(() => {
-    old_settings =
-      `{"name":"a","utc_offset_minutes":60,"max_gap_minutes":59,"min_coverage_percent":1}`
+    old_settings = `{"name":"a","utc_offset_minutes":60,"max_gap_minutes":59,"min_coverage_percent":1,"max_drift_m":200}`
     post_hourly(rated_mill(old_settings), "2026-06-01", List.filled(7, "1"))
     expect column(read_mill("days"), "days", "coverage_percent") == "0.00"
 
     expect hydrologist().put("/stations/mill", `{"name":"b"}`).body
-      == `{"id":"mill","name":"b","utc_offset_minutes":0,"max_gap_minutes":120,"min_coverage_percent":90}`
+      == `{"id":"mill","name":"b","utc_offset_minutes":0,"max_gap_minutes":120,`
+        + `"min_coverage_percent":90,"max_drift_m":0.100}`
     expect column(read_mill("days"), "days", "coverage_percent") == "25.00"
     expect column(read_mill("days"), "days", "well_covered") == "false"
   })
@@ -751,11 +755,12 @@ fn post_creek(creek: Creek) {
     .put("utc_offset_minutes", creek.utc_offset)
     .put("max_gap_minutes", creek.max_gap)
     .put("min_coverage_percent", creek.min_coverage)
+    .put("max_drift_m", F64(creek.max_drift) / 1e3)
     .finish()
   logger = add_station("mill", settings)
   for visit in creek.visits {
-    expect post_visit(hydrologist(), minute_text(visit.minute), meters_text(visit.mm)).status()
-      == 201
+    flags = ["checked"].filter(_ => visit.is_checked)
+    expect visit_mill(visit.minute, visit.mm, flags).status() == 201
   }
 
   heights = creek.heights.reversed().map(mark => (minute_text(mark.minute), meters_text(mark.mm)))
@@ -791,7 +796,7 @@ fn is_near(reply: Reply, path: Str, expected: F64, tolerance: F64) -> Bool {
   reply.json_at(path).to_float() is some(found) and (found - expected).abs() <= tolerance
 }
 
-// Returns a flow in milliliters a second, or none for a null.
+// Returns a flow in milliliters a second or a length in millimeters, or none for a null.
 fn ml_at(reply: Reply, path: Str) -> Int? { reply.json_at(path).replace(".", "").to_int() }
 
 fn tags_at(reply: Reply, path: Str) -> Tags {
@@ -909,6 +914,14 @@ fn expect_peaks(creek: Creek, days: [ModelDay], storm_days: Int) {
   }
 }
 
+fn expect_visits(creek: Creek) {
+  listed = hydrologist().get("/stations/mill/visits")
+  for i, finding in creek.findings() {
+    expect ml_at(listed, "visits.{i}.correction_m") == finding.error
+    expect listed.json_at("visits.{i}.doubtful") == "{finding.is_doubtful}"
+  }
+}
+
 // With no dates, a report runs from the station's day of its first height to that of its last.
 fn expect_default_dates(creek: Creek) {
   on = creek.heights.map(mark => (mark.minute + creek.utc_offset).floor_div(1440))
@@ -924,6 +937,7 @@ test "the reports agree with a plain model" (seed: u64) {
   with_server(() => {
     post_neighbors()
     post_creek(creek)
+    expect_visits(creek)
     means = expect_days(creek, days)
     expect_seasons(days)
     expect_low_flows(creek, days, means)
@@ -993,8 +1007,12 @@ const june_5 = 5760
 // Half a meter every 15 minutes, from the start of the 1st through the start of the 5th.
 fn steady_creek() -> List<Mark> { List.filled_by(385, i => Mark { minute: 15 * i, mm: 500 }) }
 
-fn visit_mill(minute: Int, mm: Int) -> Reply {
-  post_visit(hydrologist(), minute_text(minute), meters_text(mm))
+fn visit_mill(minute: Int, mm: Int, flags: [Str] = []) -> Reply {
+  post_visit(hydrologist(), minute_text(minute), meters_text(mm), flags)
+}
+
+fn withdraw_visit(minute: Int) {
+  expect hydrologist().delete("/stations/mill/visits/{minute_text(minute)}").status() == 204
 }
 
 fn visits_column(field: Str) -> Text {
@@ -1031,6 +1049,41 @@ test "a mistyped ruler reading is doubtful, and changes no flow" {
       kill()
       start([])
     }
+  })
+}
+
+test "a doubtful visit is confirmed by withdrawing it, and posting it again as checked" {
+  with_server(() => {
+    post_marks(plain_mill(), steady_creek())
+    for minute in [0, june_5] { _ = visit_mill(minute, 500) }
+    for status in [201, 200] {
+      slip = visit_mill(june_3, 50)
+      expect slip.status() == status and slip.json_at("doubtful") == "true"
+    }
+
+    expect visit_mill(june_3, 50, ["checked"]).status() == 409
+    withdraw_visit(june_3)
+    expect visit_mill(june_3, 50, ["checked"]).json_at("doubtful") == "false"
+    expect visit_mill(june_3, 50).status() == 409
+    expect visits_column("checked") == "false true false"
+    expect visits_column("doubtful") == "false false true"
+    expect four_days("mean_m3s") == "0.387484 0.162484 0.050000 0.050000"
+    expect four_days("provisional") == "false false true true"
+  })
+}
+
+test "a station's max_drift_m says which of its visits are doubtful" {
+  with_server(() => {
+    post_marks(plain_mill(), steady_creek())
+    for (minute, mm) in [(0, 600), (june_3, 700), (june_5, 801)] { _ = visit_mill(minute, mm) }
+    expect visits_column("doubtful") == "false false true"
+    expect four_days("mean_m3s").ends_with(" 0.700000")
+    expect four_days("provisional") == "false false true true"
+
+    _ = hydrologist().put("/stations/mill", `{"name":"Mill Creek","max_drift_m":0.101}`)
+    expect visits_column("doubtful") == "false false false"
+    expect four_days("mean_m3s").ends_with(" 0.775740")
+    expect four_days("provisional") == "false false false false"
   })
 }
 
@@ -1113,7 +1166,7 @@ test "when a key is revoked as it posts, the batch is either saved or refused as
 const today = "2027-03-01T00:00:00Z"
 
 fn post_noted_visit(client: TestClient, note: Str) -> Reply {
-  body = json.object().put("at", today).put("ruler_m", 1).put("note", note).finish()
+  body = json.object().put("at", today).put("ruler_m", 0.6).put("note", note).finish()
   client.post("/stations/mill/visits", body)
 }
 

@@ -5,6 +5,8 @@ import random
 // A height in millimeters, some minutes after 2026-06-01T00:00Z.
 pub data Mark { minute: Int, mm: Int }
 
+pub data RulerMark { minute: Int, mm: Int, is_checked: Bool }
+
 // Each point is a height in millimeters and a flow in milliliters a second.
 pub data Table { from: Int, points: List<(Int, Int)> }
 
@@ -13,8 +15,9 @@ pub data Creek {
   utc_offset: Int,
   max_gap: Int,
   min_coverage: Int,
+  max_drift: Int,
   heights: List<Mark>,
-  visits: List<Mark>,
+  visits: List<RulerMark>,
   tables: List<Table>,
 }
 
@@ -48,10 +51,15 @@ pub fn make_creek(seed: u64) -> Creek {
     }
   }
 
-  var visits = List<Mark>()
-  for third in 0..3 {
+  var visits = List<RulerMark>()
+  periods = [3, 12][rng.below(2)]
+  for period in 0..periods {
     if rng.below(4) > 0 {
-      visits.push(Mark { minute: third * 6000 + rng.below(6000), mm: 500 + rng.below(200) })
+      visits.push(RulerMark {
+        minute: period * 18_000 / periods + rng.below(18_000 / periods),
+        mm: 500 + rng.below(200),
+        is_checked: rng.below(5) == 0,
+      })
     }
   }
 
@@ -68,28 +76,49 @@ pub fn make_creek(seed: u64) -> Creek {
   }
 
   utc_offset = [-480, 0, 345][rng.below(3)]
-  Creek { utc_offset, max_gap, min_coverage: 50 + rng.below(51), heights, visits, tables }
+  (min_coverage, max_drift) = (50 + rng.below(51), [100, 200, 200_000][rng.below(3)])
+  Creek { utc_offset, max_gap, min_coverage, max_drift, heights, visits, tables }
 }
 
 fn along(a: (Int, Int), b: (Int, Int), x: Int) -> Int {
   a.1 + ((F64((b.1 - a.1) * (x - a.0)) / F64(b.0 - a.0)).round().to_int() else panic("it's small"))
 }
 
-// The ruler less the logger, at each visit that the logger has a height for.
-fn Creek.errors(self) -> List<(Int, Int)> {
-  @visits.filter_map(visit => {
-    earlier = @heights.last_where(mark => mark.minute <= visit.minute)
-    later = @heights.first_where(mark => mark.minute > visit.minute)
-    if earlier is some(a) and later is some(b) and b.minute - a.minute <= @max_gap {
-      return some(
-        (visit.minute, visit.mm - along((a.minute, a.mm), (b.minute, b.mm), visit.minute))
-      )
-    }
+// The ruler less the logger, or none if the logger has no height for that visit.
+fn Creek.error_at(self, visit: RulerMark) -> Int? {
+  earlier = @heights.last_where(mark => mark.minute <= visit.minute)
+  later = @heights.first_where(mark => mark.minute > visit.minute)
+  if earlier is some(a) and later is some(b) and b.minute - a.minute <= @max_gap {
+    return visit.mm - along((a.minute, a.mm), (b.minute, b.mm), visit.minute)
+  }
 
-    nearest = try @heights.min_by(mark => (mark.minute - visit.minute).abs())
-    if (nearest.minute - visit.minute).abs() > 30 { return none }
-    some((visit.minute, visit.mm - nearest.mm))
-  })
+  nearest = try @heights.min_by(mark => (mark.minute - visit.minute).abs())
+  if (nearest.minute - visit.minute).abs() > 30 { return none }
+  visit.mm - nearest.mm
+}
+
+pub data Finding { minute: Int, error: Int?, is_doubtful: Bool }
+
+// What each visit found.
+pub fn Creek.findings(self) -> List<Finding> {
+  var findings = List<Finding>()
+  for visit in @visits {
+    error = @error_at(visit)
+    last = findings.filter(it => not it.is_doubtful).filter_map(it => it.error).last() else 0
+    is_far = error is some(mm) and (mm - last).abs() > @max_drift
+    findings.push(Finding {
+      minute: visit.minute,
+      error,
+      is_doubtful: is_far and not visit.is_checked,
+    })
+  }
+
+  findings
+}
+
+// The time and the error of each visit that counts.
+fn Creek.errors(self) -> List<(Int, Int)> {
+  @findings().filter(it => not it.is_doubtful).filter_map(it => some((it.minute, try it.error)))
 }
 
 pub data Tags { is_estimate: Bool = false, is_provisional: Bool = false }

@@ -2,6 +2,7 @@
 import error
 import time { DayNumber }
 import ./hydro/days { Day, day_seconds }
+import ./hydro/doubt { ComparedVisit }
 import ./hydro/drift { Comparison, Drift }
 import ./hydro/gauge { DatedCurve, Gauge }
 import ./hydro/units { first_instant, Instant, last_instant, Percent, Reading }
@@ -37,13 +38,20 @@ pub fn Record.compare(self, ruler: Reading) -> Comparison? {
   )
 }
 
+pub fn Record.drift(self) -> Drift {
+  compared = @state.visits.all().under(@id).filter_map(row => {
+    visit = row.value()
+    comparison = try @compare(Reading { at: row.key().1, height: visit.ruler })
+    ComparedVisit { comparison, is_checked: visit.is_checked }
+  })
+
+  doubt.believed_drift(compared, @station.max_drift)
+}
+
 pub fn Record.gauge(self) -> Gauge {
   curves =
     @state.curves.all().under(@id).map(row => DatedCurve { from: row.key().1, curve: row.value() })
-  rulers = @state.visits.all()
-    .under(@id)
-    .map(row => Reading { at: row.key().1, height: row.value().ruler })
-  Gauge { curves, drift: Drift { visits: rulers.filter_map(ruler => @compare(ruler)) } }
+  Gauge { curves, drift: @drift() }
 }
 
 // The days of the first and last heights, or none if there aren't any.

@@ -2,6 +2,7 @@
 import error
 import server/saved_state { Tx }
 import server/store
+import ./hydro/doubt { MaxDrift }
 import ./hydro/rating { Curve }
 import ./hydro/units { Height, Instant, Percent }
 
@@ -20,12 +21,19 @@ pub data Station {
   utc_offset_minutes: UtcOffsetMinutes,  // This says when the station's days begin.
   max_gap_minutes: GapMinutes,           // Nothing is known between heights that are further apart.
   min_coverage_percent: Percent,         // A day with less can't set a low-flow record.
+  max_drift: MaxDrift = 0.1,             // A visit that shows more is doubtful.
 }
 
 pub type Note = Text where it.size <= 2000
 
 // The observer's name is copied here, so that it outlasts their key.
-pub data Visit { ruler: Height, observer_id: Text, observer: Text, note: Note }
+pub data Visit {
+  ruler: Height,
+  observer_id: Text,
+  observer: Text,
+  note: Note,
+  is_checked: Bool = true,  // This default is for visits that were saved before there was a flag.
+}
 
 // Whom a key was issued to. A logger belongs to one station, and a volunteer may visit any.
 pub type Holder = logger(station: Text) | volunteer

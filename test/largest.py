@@ -104,7 +104,7 @@ def check_greatest_flow():
     heights = [{"at": f"{day}T00:00:00Z", "height_m": 100} for day in days]
     heights.append({"at": "1900-01-01T00:00:00Z", "height_m": -100})
     call("POST", "flood/heights", {"heights": heights})
-    call("POST", "flood/visits", {"at": "1900-01-01T00:00:00Z", "ruler_m": 100}, 201)
+    call("POST", "flood/visits", {"at": "1900-01-01T00:00:00Z", "ruler_m": 100, "checked": True}, 201)
     assert call("GET", "flood/seasons?start=01-01")["seasons"][4]["measured_volume_m3"] == 4e9 * 86_400 * 366
     assert call("GET", "flood/low-flows")["driest_weeks"][0]["mean_m3s"] == 4e9
 

@@ -63,6 +63,13 @@ pub fn compare(ruler: Reading, before: Reading?, after: Reading?, max_gap: Int) 
 pub data Drift { visits: List<Comparison> }
   where every i in 1..visits.size { visits[i - 1].at < visits[i].at }
 
+// Whether the visit at this time is one of those that correct the heights.
+pub fn Drift.counts(self, at: Instant) -> Bool {
+  claim result == @visits.any(visit => visit.at == at)
+
+  @visits.get(@visits.partition_point(visit => visit.at < at))?.at == at
+}
+
 // A correction is provisional unless there's a visit on each side of it.
 pub data Correction { offset: Offset, is_provisional: Bool }
 

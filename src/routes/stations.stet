@@ -4,6 +4,7 @@ import json { Json }
 import server/http { Anyone, Request, Response }
 import server/verbs { Verbs }
 import /src/access { Hydrologist }
+import /src/hydro/doubt { MaxDrift }
 import /src/hydro/units { Percent }
 import /src/state { database, GapMinutes, Name, Station, StationId, UtcOffsetMinutes }
 
@@ -18,6 +19,7 @@ data Settings is Json {
   utc_offset_minutes: UtcOffsetMinutes = 0,
   max_gap_minutes: GapMinutes = 120,
   min_coverage_percent: Percent = 90,
+  max_drift_m: MaxDrift = 0.1,
 }
 
 data StationView is Json {
@@ -26,11 +28,18 @@ data StationView is Json {
   utc_offset_minutes: Int,
   max_gap_minutes: Int,
   min_coverage_percent: Int,
+  max_drift_m: MaxDrift,
 }
 
 fn view(id: Str, station: Station) -> StationView {
-  Station { name, utc_offset_minutes, max_gap_minutes, min_coverage_percent } = station
-  StationView { id, name, utc_offset_minutes, max_gap_minutes, min_coverage_percent }
+  StationView {
+    id,
+    name: station.name,
+    utc_offset_minutes: station.utc_offset_minutes,
+    max_gap_minutes: station.max_gap_minutes,
+    min_coverage_percent: station.min_coverage_percent,
+    max_drift_m: station.max_drift,
+  }
 }
 
 data StationList is Json { stations: List<StationView> }
@@ -46,8 +55,14 @@ fn show(_: Anyone, station: StationId) -> StationView {
 }
 
 fn set_up(caller: Hydrologist, request: Request, station: StationId, sent: Settings) -> Response {
-  Settings { name, utc_offset_minutes, max_gap_minutes, min_coverage_percent } = sent
-  row = Station { name, utc_offset_minutes, max_gap_minutes, min_coverage_percent }
+  row = Station {
+    name: sent.name,
+    utc_offset_minutes: sent.utc_offset_minutes,
+    max_gap_minutes: sent.max_gap_minutes,
+    min_coverage_percent: sent.min_coverage_percent,
+    max_drift: sent.max_drift_m,
+  }
+
   database.write(request, caller, (state, _) => {
     status: u16 = if state.stations.has(station) { 200 } else { 201 }
     state.stations.put(station, row)

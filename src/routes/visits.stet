@@ -5,7 +5,7 @@ import time { Timestamp }
 import server/http { Request, Response, SignedIn }
 import server/verbs { Verbs }
 import /src/access
-import /src/hydro/drift { Offset }
+import /src/hydro/drift { Drift, Offset }
 import /src/hydro/units { Height, Instant, Reading }
 import /src/record { Record }
 import /src/state { database, Note, StationId, Visit }
@@ -19,19 +19,31 @@ pub fn add_routes(edit router: http.Router<Text>) {
   router.write("DELETE /stations/:station/visits/:at", withdraw)
 }
 
-data NewVisit is Json { at: Timestamp, ruler_m: Height, note: Note = "" }
+data NewVisit is Json { at: Timestamp, ruler_m: Height, note: Note = "", checked: Bool = false }
 
 // The correction is null until the logger has sent heights from around the visit.
-data VisitView { at: Timestamp, ruler_m: Height, correction_m: Offset?, observer: Text, note: Text }
+data VisitView {
+  at: Timestamp,
+  ruler_m: Height,
+  correction_m: Offset?,
+  doubtful: Bool,
+  checked: Bool,
+  observer: Text,
+  note: Text,
+}
+
 VisitView is Json { writes_null = true }
 
 data VisitList is Json { visits: List<VisitView> }
 
-fn view(station: Record, at: Instant, visit: Visit) -> VisitView {
+fn view(station: Record, drift: Drift, at: Instant, visit: Visit) -> VisitView {
+  comparison = station.compare(Reading { at, height: visit.ruler })
   VisitView {
     at: wire.timestamp(at),
     ruler_m: visit.ruler,
-    correction_m: station.compare(Reading { at, height: visit.ruler })?.offset,
+    correction_m: comparison?.offset,
+    doubtful: comparison is not none and not drift.counts(at),
+    checked: visit.is_checked,
     observer: visit.observer,
     note: visit.note,
   }
@@ -42,29 +54,34 @@ fn list(caller: SignedIn<Text>, request: Request, station: StationId) -> VisitLi
   database.read(request, state => {
     opened = record.open(state, station)
     _ = access.observer_name(state, user_id, role)
-    rows = state.visits.all().under(station)
-    VisitList { visits: rows.map(row => view(opened, row.key().1, row.value())) }
+    (drift, rows) = (opened.drift(), state.visits.all().under(station))
+    VisitList { visits: rows.map(row => view(opened, drift, row.key().1, row.value())) }
   })
 }
 
 // It's safe to send a visit again.
 fn add(caller: SignedIn<Text>, request: Request, station: StationId, sent: NewVisit) -> Response {
   database.write(request, caller, (state, tx) => {
-    opened = record.open(state, station)
+    _ = error.found(state.stations.get(station))
     observer = access.observer_name(state, tx.user_id, tx.role)
     at = wire.measured_at(sent.at, tx.now)
-    visit = Visit { ruler: sent.ruler_m, observer_id: tx.user_id, observer, note: sent.note }
-    shown = view(opened, at, visit)
-    if state.visits.get((station, at)) is some(recorded) {
-      if recorded != visit {
-        fail error.conflict("there's another visit at that time", code: "visit_differs")
-      }
-
-      return http.json_of(200, shown)
+    visit = Visit {
+      ruler: sent.ruler_m,
+      observer_id: tx.user_id,
+      observer,
+      note: sent.note,
+      is_checked: sent.checked,
     }
 
-    state.visits.insert((station, at), visit)
-    http.json_of(201, shown)
+    is_new = not state.visits.has((station, at))
+    if is_new {
+      state.visits.insert((station, at), visit)
+    } else if state.visits.get((station, at)) != visit {
+      fail error.conflict("there's another visit at that time", code: "visit_differs")
+    }
+
+    opened = record.open(state, station)
+    http.json_of(if is_new { 201 } else { 200 }, view(opened, opened.drift(), at, visit))
   })
 }
 

@@ -1,0 +1,23 @@
+import ./drift { Offset }
+
+// There's a visit each second, and this returns the times of those that count.
+fn counted(offsets: [Offset], checked: [Int] = []) -> List<Int> {
+  visits = List.filled_by(offsets.size, at => ComparedVisit {
+    comparison: Comparison { at, offset: offsets[at] },
+    is_checked: checked.has(at),
+  })
+
+  believed_drift(visits, 0.1).visits.map(visit => Int(visit.at))
+}
+
+test "a visit may be just max_drift from the last that counts, or from zero" {
+  expect counted([0.1, 0.2, 0.1, 0, -0.1]) == [0, 1, 2, 3, 4]
+  expect counted([0.101, -0.101, -0.1, 0.001, -0.201]) == [2]
+  expect counted([]) == []
+}
+
+test "doubtful visits don't confirm each other" { expect counted([0, 0.5, 0.5, 0]) == [0, 3] }
+
+test "a checked visit counts, and the next is measured from it" {
+  expect counted([200, -200, 0, -199.9], checked: [0, 1]) == [0, 1, 3]
+}
