@@ -1108,6 +1108,33 @@ test "whichever ruler readings are far off, the record is as if they'd never bee
   })
 }
 
+test "a moved logger changes no flow, if a visit says that it was moved" {
+  with_server(() => {
+    post_marks(
+      plain_mill(),
+      steady_creek().map(mark => {
+        Mark { ..mark, mm: if mark.minute < june_3 + 735 { 500 } else { 800 } }
+      }),
+    )
+
+    for minute in [0, june_3 + 725, june_5] { _ = visit_mill(minute, 500) }
+    expect visit_mill(june_3 + 730, 500, ["logger_moved"]).status() == 201
+    expect visits_column("correction_m") == "0.000 0.000 -0.300 -0.300"
+    expect visits_column("doubtful") == "false false false false"
+    expect visits_column("logger_moved") == "false false true false"
+    expect_steady_flows()
+    expect not of_heights("provisional").has("true")
+    expect four_days("coverage_percent") == "100.00 100.00 100.00 100.00"
+    expect visit_mill(june_3 + 730, 500).status() == 409
+
+    // The heights before the move no longer have a visit on each side.
+    withdraw_visit(june_3 + 725)
+    expect_steady_flows()
+    expect of_heights("provisional")
+      == steady_creek().map(mark => "{0 < mark.minute <= june_3 + 720}")
+  })
+}
+
 test "a key that's revoked while its request is arriving saves nothing" {
   with_server(() => {
     slow_logger = add_station("mill").with_slow_body(10s)
