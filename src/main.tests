@@ -1135,6 +1135,41 @@ test "a moved logger changes no flow, if a visit says that it was moved" {
   })
 }
 
+// The logger is moved some minutes after the last move, to where it reads this many centimeters.
+type MinutesLater = Int where 1 <= it <= 200
+type Centimeters = Int where 0 <= it <= 300
+type Moves = List<(MinutesLater, Centimeters)> where it.size <= 5
+type VisitTimes = List<MinutesLater> where it.size <= 5
+
+test "however a logger is moved, a steady creek has a steady flow" (
+  steps: Moves,
+  visit_steps: VisitTimes,
+) {
+  set_time_limit(120s)
+  moves = List.filled_by(steps.size, i => Mark {
+    minute: steps[..i + 1].sum(step => step.0),
+    mm: 10 * steps[i].1,
+  })
+
+  with_server(() => {
+    post_marks(
+      plain_mill(),
+      steady_creek().map(mark => {
+        Mark { ..mark, mm: moves.last_where(move => move.minute <= mark.minute)?.mm else 500 }
+      }),
+    )
+
+    for move in moves {
+      expect visit_mill(move.minute, 500, ["logger_moved"]).status() == 201
+    }
+
+    for i in 0..visit_steps.size { _ = visit_mill(visit_steps[..i + 1].sum(), 500) }
+    expect_steady_flows()
+    expect not visits_column("doubtful").contains("true")
+    expect four_days("coverage_percent") == "100.00 100.00 100.00 100.00"
+  })
+}
+
 test "a key that's revoked while its request is arriving saves nothing" {
   with_server(() => {
     slow_logger = add_station("mill").with_slow_body(10s)
