@@ -18,11 +18,6 @@ SPEC.md is a brief, so each of these is a decision that the council may want to 
   memory until it's revoked and its heights are removed.
 - **What's the correction before the first visit, or after the last?** That visit's is held, and the
   flows are labeled provisional.
-- **What if a logger is moved or reset?** The jump is spread between visits, as drift is. To confine
-  it, post one ruler reading timed at the logger's last height before the move, or a little earlier,
-  and one at its first height afterward, or a little later. A reading between those two heights is
-  compared with part of the jump, and that error is spread with no label. The alternative is to let
-  a visit say that the logger was moved.
 - **Who may read?** Anyone may read stations, curves, heights and flows. Visits and keys have
   people's names, so they aren't public. Corrections are, and show a visit's time and reading.
 
@@ -33,7 +28,8 @@ SPEC.md is a brief, so each of these is a decision that the council may want to 
    that's made from it.
 4. A day with too little coverage never sets a low-flow record, and a gap never counts as no water.
 5. At every visit that counts, the corrected height agrees with the ruler, and drift is spread evenly
-   between those visits. A doubtful visit changes no flow or label.
+   between those visits. A doubtful visit changes no flow or label, and no correction reaches across
+   a move.
 6. A height that was accepted is never overwritten, and is kept until a hydrologist removes it.
 7. Only a hydrologist changes curves, a logger writes only its own station's heights, and a volunteer
    writes only their own visits.
@@ -52,7 +48,9 @@ SPEC.md is a brief, so each of these is a decision that the council may want to 
 - A curve has two or more points, with heights that rise, and flows that never fall and are at most
   10,000 m³/s. A height from before the first curve has no flow, and counts as a gap.
 - A visit is compared with the logger's height interpolated to that time. In a gap, the nearest height
-  within 30 minutes stands in. With none, the visit has no effect until such a height arrives.
+  within 30 minutes stands in. With none, the visit corrects nothing until such a height arrives.
+- Between two moves with no visit that can be compared, heights aren't corrected, and are provisional.
+  That goes for the time before the first move and after the last, too.
 - A visit that can't be compared isn't doubtful. Heights that arrive late, a withdrawal or a new
   `max_drift_m` can change which visits are.
 - A second visit at the same time gets 409 if anything differs, even a flag.

@@ -43,7 +43,7 @@ Heights are in meters, with up to three decimals, and flows in cubic meters a se
 | `POST …/heights` | its logger | Saves up to 10,000 heights, all or none. A repeat is harmless, and a different height for a recorded time gets 409 |
 | `GET …/heights` | anyone | Each height with its correction, curve and flow. Takes the times `from` and `to`, `limit` (1000), and as `cursor` the last page's `next` |
 | `DELETE …/heights?from=TIME&to=TIME` | hydrologist | Removes up to 10,000 bad heights, and says if there are `more` |
-| `POST …/visits`, `GET …/visits` | volunteers | Ruler readings, with an optional `note` and the flag `checked` (false). Each is shown with its `correction_m`, and whether it's `doubtful` |
+| `POST …/visits`, `GET …/visits` | volunteers | Ruler readings, with an optional `note` and the flags `checked` and `logger_moved` (both false). Each is shown with its `correction_m`, and whether it's `doubtful` |
 | `DELETE …/visits/TIME` | its observer | Withdraws a visit |
 
 Anyone may read the reports. Each takes the dates `from` and `to`, which are both included, and default to the station's first and last heights.
@@ -57,7 +57,7 @@ Anyone may read the reports. Each takes the dates `from` and `to`, which are bot
 | `GET …/exceedance` | The daily mean that was equaled or exceeded on each `percent` of days, and how many days reached each `flow`. Both may be repeated, as in `percent=50&percent=95&flow=0.25` |
 
 - `estimated`: a height behind the figure was beyond its curve's range.
-- `provisional`: a height behind it doesn't have a visit that counts on each side, so its drift isn't known.
+- `provisional`: a height behind it doesn't have a visit that counts on each side with no move between, so its drift isn't known.
 - `coverage_percent`: how much of the time lies between converted heights that are at most `max_gap_minutes` apart. Gaps aren't filled, so a mean or a `measured_volume_m3` is for the covered time only.
 - `well_covered`: the day has `min_coverage_percent`. Low flows and exceedance use only such days.
 - `near_gap`: there's a gap on a peak's day or the one on either side, so the true peak may have been higher.
@@ -66,6 +66,12 @@ Anyone may read the reports. Each takes the dates `from` and `to`, which are bot
 **A mistyped ruler reading.** Visits that can be compared with the logger are taken in order of time. One is `doubtful` if its correction is more than `max_drift_m` (0.001 to 200) from that of the last visit that counts, or from zero if there's none. The others count. A doubtful visit changes no flow or label. A visit with `"checked": true` is never doubtful, so to confirm one, withdraw it and post it again that way.
 - A slip within `max_drift_m` counts, and so does any slip that's posted as checked. Later visits are measured from it, so it can make the honest ones doubtful.
 - Real drift of more than `max_drift_m` is doubted too, as is a logger that was set up that far from the ruler. Visits then stay doubtful, and flows stay provisional, until one is confirmed. Only the visit's reply and the list of visits say so.
+
+**A moved logger.** Read the ruler just before the move, and again just after it, and post the second reading with `"logger_moved": true`. That visit splits the record, even while it can't be compared. Heights and visits before its time, and those from its time on, are compared and corrected as separate records. Water and coverage run across the split as usual.
+- From a move on, the first visit that can be compared is never doubtful, so a slip in that one counts.
+- The split is at the visit's time. A height that was logged during the move, or after it but before that time, gets the old correction, so have a hydrologist remove it.
+- Beside a move, a visit is compared with the nearest height on its own side, within 30 minutes. If the creek rose or fell meanwhile, that's taken for the logger's error.
+- A move that nobody flags is taken for drift if it's within `max_drift_m`. A larger one makes the later visits doubtful, and its jump stays in the flows, which are provisional.
 
 ## What's proved, and what's only tested
 ### Proved

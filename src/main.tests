@@ -759,7 +759,7 @@ fn post_creek(creek: Creek) {
     .finish()
   logger = add_station("mill", settings)
   for visit in creek.visits {
-    flags = ["checked"].filter(_ => visit.is_checked)
+    flags = ["checked"].filter(_ => visit.is_checked) + ["logger_moved"].filter(_ => visit.is_move)
     expect visit_mill(visit.minute, visit.mm, flags).status() == 201
   }
 

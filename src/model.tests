@@ -5,7 +5,7 @@ import random
 // A height in millimeters, some minutes after 2026-06-01T00:00Z.
 pub data Mark { minute: Int, mm: Int }
 
-pub data RulerMark { minute: Int, mm: Int, is_checked: Bool }
+pub data RulerMark { minute: Int, mm: Int, is_checked: Bool, is_move: Bool }
 
 // Each point is a height in millimeters and a flow in milliliters a second.
 pub data Table { from: Int, points: List<(Int, Int)> }
@@ -59,6 +59,7 @@ pub fn make_creek(seed: u64) -> Creek {
         minute: period * 18_000 / periods + rng.below(18_000 / periods),
         mm: 500 + rng.below(200),
         is_checked: rng.below(5) == 0,
+        is_move: rng.below(5) == 0,
       })
     }
   }
@@ -99,26 +100,34 @@ fn Creek.error_at(self, visit: RulerMark) -> Int? {
 
 pub data Finding { minute: Int, error: Int?, is_doubtful: Bool }
 
+// The separate records that moves split this one into.
+fn Creek.parts(self) -> List<Creek> {
+  moves = @visits.filter(visit => visit.is_move)
+  List.filled_by(moves.size + 1, i => {
+    from = moves.get(i - 1)?.minute else Int.min_value()
+    until = moves.get(i)?.minute else Int.max_value()
+    Creek {
+      ..self,
+      heights: @heights.filter(mark => from <= mark.minute < until),
+      visits: @visits.filter(visit => from <= visit.minute < until),
+    }
+  })
+}
+
+pub fn Creek.findings(self) -> List<Finding> { @parts().flat_map(part => part.findings_of_part()) }
+
 // What each visit found.
-pub fn Creek.findings(self) -> List<Finding> {
+fn Creek.findings_of_part(self) -> List<Finding> {
   var findings = List<Finding>()
   for visit in @visits {
     error = @error_at(visit)
-    last = findings.filter(it => not it.is_doubtful).filter_map(it => it.error).last() else 0
-    is_far = error is some(mm) and (mm - last).abs() > @max_drift
-    findings.push(Finding {
-      minute: visit.minute,
-      error,
-      is_doubtful: is_far and not visit.is_checked,
-    })
+    last = findings.filter(it => not it.is_doubtful).filter_map(it => it.error).last()
+    is_far = error is some(mm) and (mm - (last else 0)).abs() > @max_drift
+    is_exempt = visit.is_checked or (@visits[0].is_move and last is none)
+    findings.push(Finding { minute: visit.minute, error, is_doubtful: is_far and not is_exempt })
   }
 
   findings
-}
-
-// The time and the error of each visit that counts.
-fn Creek.errors(self) -> List<(Int, Int)> {
-  @findings().filter(it => not it.is_doubtful).filter_map(it => some((it.minute, try it.error)))
 }
 
 pub data Tags { is_estimate: Bool = false, is_provisional: Bool = false }
@@ -133,8 +142,11 @@ pub fn merged(all: [Tags]) -> Tags {
 // `day` is the station's, counted from 2026-06-01, and `flow` is in milliliters a second.
 pub data Flowing { minute: Int, day: Int, flow: Int, tags: Tags }
 
-pub fn Creek.flows(self) -> List<Flowing> {
-  errors = @errors()
+pub fn Creek.flows(self) -> List<Flowing> { @parts().flat_map(part => part.flows_of_part()) }
+
+fn Creek.flows_of_part(self) -> List<Flowing> {
+  counted = @findings_of_part().filter(it => not it.is_doubtful)
+  errors = counted.filter_map(it => some((it.minute, try it.error)))
   @heights.filter_map(mark => {
     earlier = errors.last_where(error => error.0 <= mark.minute)
     later = errors.first_where(error => error.0 >= mark.minute)

@@ -5,6 +5,7 @@ import ./hydro/days { Day, day_seconds }
 import ./hydro/doubt { ComparedVisit }
 import ./hydro/drift { Comparison, Drift }
 import ./hydro/gauge { DatedCurve, Gauge }
+import ./hydro/moves { Moves }
 import ./hydro/units { first_instant, Instant, last_instant, Percent, Reading }
 import ./state { State, Station }
 
@@ -28,24 +29,30 @@ fn Record.last_reading_up_to(self, at: Instant) -> Reading? {
 }
 
 // Returns none if the logger has no heights from around that time, which it may yet send.
-pub fn Record.compare(self, ruler: Reading) -> Comparison? {
+pub fn Record.compare(self, ruler: Reading, moves: Moves) -> Comparison? {
   after = @state.heights.all().under(@id).after((@id, ruler.at)).limit(1)
   drift.compare(
     ruler,
     @last_reading_up_to(ruler.at),
     after.map(row => Reading { at: row.key().1, height: row.value() }).first(),
+    moves,
     @max_gap(),
   )
 }
 
 pub fn Record.drift(self) -> Drift {
+  // A move splits the record even if its visit can't be compared.
+  times = @state.visits.all()
+    .under(@id)
+    .filter_map(row => if row.value().was_logger_moved { row.key().1 } else { none })
+  moves = Moves { times }
   compared = @state.visits.all().under(@id).filter_map(row => {
     visit = row.value()
-    comparison = try @compare(Reading { at: row.key().1, height: visit.ruler })
+    comparison = try @compare(Reading { at: row.key().1, height: visit.ruler }, moves)
     ComparedVisit { comparison, is_checked: visit.is_checked }
   })
 
-  doubt.believed_drift(compared, @station.max_drift)
+  doubt.believed_drift(compared, moves, @station.max_drift)
 }
 
 pub fn Record.gauge(self) -> Gauge {

@@ -33,6 +33,7 @@ pub data Visit {
   observer: Text,
   note: Note,
   is_checked: Bool = true,  // This default is for visits that were saved before there was a flag.
+  was_logger_moved: Bool = false,
 }
 
 // Whom a key was issued to. A logger belongs to one station, and a volunteer may visit any.

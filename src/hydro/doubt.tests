@@ -1,13 +1,14 @@
 import ./drift { Offset }
+import ./units { Instant }
 
 // There's a visit each second, and this returns the times of those that count.
-fn counted(offsets: [Offset], checked: [Int] = []) -> List<Int> {
+fn counted(offsets: [Offset], checked: [Int] = [], moves: [Instant] = []) -> List<Int> {
   visits = List.filled_by(offsets.size, at => ComparedVisit {
     comparison: Comparison { at, offset: offsets[at] },
     is_checked: checked.has(at),
   })
 
-  believed_drift(visits, 0.1).visits.map(visit => Int(visit.at))
+  believed_drift(visits, Moves { times: copy moves }, 0.1).visits.map(visit => Int(visit.at))
 }
 
 test "a visit may be just max_drift from the last that counts, or from zero" {
@@ -20,4 +21,10 @@ test "doubtful visits don't confirm each other" { expect counted([0, 0.5, 0.5, 0
 
 test "a checked visit counts, and the next is measured from it" {
   expect counted([200, -200, 0, -199.9], checked: [0, 1]) == [0, 1, 3]
+}
+
+test "the first visit from a move on counts, and the next is measured from it" {
+  expect counted([0, 0.5, 0, 0.6], moves: [1]) == [0, 1, 3]
+  expect counted([0.5, 0], moves: [each(first_instant, -1, 0)]) == [0]
+  expect counted([0.5, 0], moves: [2]) == [1]
 }

@@ -1,5 +1,6 @@
 // A logger drifts. Each visit shows how far off it is, and the change is spread between visits.
 import ./line
+import ./moves { Moves }
 import ./units { Height, Instant, Meters, Reading }
 
 // What has to be added to a logger's height to match the ruler.
@@ -30,8 +31,15 @@ fn logger_height(at: Instant, before: Reading?, after: Reading?, max_gap: Int) -
 // The logger's error at one visit.
 pub data Comparison { at: Instant, offset: Offset }
 
-// Compares the ruler with the logger's last reading up to that time, and its first one after.
-pub fn compare(ruler: Reading, before: Reading?, after: Reading?, max_gap: Int) -> Comparison? {
+// Compares the ruler with the logger's last reading up to that time, and its first one after. A
+// reading from across a move isn't used.
+pub fn compare(
+  ruler: Reading,
+  before: Reading?,
+  after: Reading?,
+  moves: Moves,
+  max_gap: Int,
+) -> Comparison? {
   require if before is some(earlier) { earlier.at <= ruler.at }
   require if after is some(later) { later.at > ruler.at }
   claim if before is some(logged) and logged.at == ruler.at {
@@ -41,26 +49,33 @@ pub fn compare(ruler: Reading, before: Reading?, after: Reading?, max_gap: Int) 
   claim if result is some(found) { found.at == ruler.at }
 
   // Between two readings, the offset takes the straight line between them to the ruler.
-  spec is_recording = before is some(a) and after is some(b) and b.at - a.at <= max_gap
+  spec is_recording = before is some(a)
+    and after is some(b)
+    and b.at - a.at <= max_gap
+    and not moves.splits(a.at, b.at)
   claim if is_recording and before is some(a) and after is some(b) {
     implied = ruler.height.units - (result?.offset.units else 0)
     result is not none and line.is_on(a.at, a.height.units, b.at, b.height.units, ruler.at, implied)
   }
 
-  // In a gap, only the nearer reading stands in, and only within half an hour.
+  // In a gap or beside a move, only the nearer reading stands in, and only within half an hour.
   claim if not is_recording {
-    match [before, after].filter_map(it => it).min_by(it => (it.at - ruler.at).abs()) {
+    usable = [before, after].filter_map(it => it).filter(it => not moves.splits(it.at, ruler.at))
+    match usable.min_by(it => (it.at - ruler.at).abs()) {
       some(nearest) if -1800 <= nearest.at - ruler.at <= 1800 =>
         result is some(found) and nearest.height + found.offset == ruler.height
       else => result is none
     }
   }
 
-  logged = try logger_height(ruler.at, before, after, max_gap)
+  own_before = if before is some(a) and moves.splits(a.at, ruler.at) { none } else { before }
+  own_after = if after is some(b) and moves.splits(ruler.at, b.at) { none } else { after }
+  logged = try logger_height(ruler.at, own_before, own_after, max_gap)
   Comparison { at: ruler.at, offset: ruler.height - logged }
 }
 
-pub data Drift { visits: List<Comparison> }
+// `visits` are those that count.
+pub data Drift { visits: List<Comparison>, moves: Moves }
   where every i in 1..visits.size { visits[i - 1].at < visits[i].at }
 
 // Whether the visit at this time is one of those that correct the heights.
@@ -70,10 +85,16 @@ pub fn Drift.counts(self, at: Instant) -> Bool {
   @visits.get(@visits.partition_point(visit => visit.at < at))?.at == at
 }
 
-// A correction is provisional unless there's a visit on each side of it.
+// A correction is provisional unless there's a visit on each side of it, with no move between.
 pub data Correction { offset: Offset, is_provisional: Bool }
 
-// Before the first visit and after the last, that visit's offset is held.
+// Whether a visit is in the same part of the record as this time.
+spec fn Drift.reaches(self, visit: Comparison, at: Instant) -> Bool {
+  not @moves.splits(visit.at, at)
+}
+
+// Before the first visit of its part of the record, and after the last, that visit's offset is
+// held.
 pub fn Drift.correction(self, at: Instant) -> Correction {
   claim every visit in @visits {
     if visit.at == at { result.offset == visit.offset }
@@ -81,19 +102,29 @@ pub fn Drift.correction(self, at: Instant) -> Correction {
 
   claim every i in 1..@visits.size {
     (a, b) = (@visits[i - 1], @visits[i])
-    if a.at <= at <= b.at {
+    if a.at <= at <= b.at and not @moves.splits(a.at, b.at) {
       line.is_on(a.at, a.offset.units, b.at, b.offset.units, at, result.offset.units)
         and min(a.offset, b.offset) <= result.offset <= max(a.offset, b.offset)
     }
   }
 
-  claim if @visits.first() is some(first) and at < first.at { result.offset == first.offset }
-  claim if @visits.last() is some(last) and at > last.at { result.offset == last.offset }
-  claim if @visits.is_empty() { result.offset == 0 }
-  claim result.is_provisional == (@visits.all(v => v.at < at) or @visits.all(v => v.at > at))
+  claim if @visits.first_where(v => @reaches(v, at)) is some(first) and at < first.at {
+    result.offset == first.offset
+  }
+
+  claim if @visits.last_where(v => @reaches(v, at)) is some(last) and at > last.at {
+    result.offset == last.offset
+  }
+
+  claim if not @visits.any(v => @reaches(v, at)) { result.offset == 0 }
+  claim result.is_provisional
+    == not (@visits.any(v => @reaches(v, at) and v.at <= at)
+      and @visits.any(v => @reaches(v, at) and v.at >= at))
 
   made = @visits.partition_point(visit => visit.at <= at)
-  match (@visits.get(made - 1), @visits.get(made)) {
+  before = if @visits.get(made - 1) is some(a) and not @moves.splits(a.at, at) { a } else { none }
+  after = if @visits.get(made) is some(b) and not @moves.splits(at, b.at) { b } else { none }
+  match (before, after) {
     (some(a), some(b)) => Correction {
       offset: Meters.units(line.value_at(a.at, a.offset.units, b.at, b.offset.units, at)),
       is_provisional: false,

@@ -1,5 +1,5 @@
 fn offset_at(at: Instant, before: Reading?, after: Reading?) -> Offset? {
-  compare(Reading { at, height: 1 }, before, after, max_gap: 7200)?.offset
+  compare(Reading { at, height: 1 }, before, after, Moves {}, max_gap: 7200)?.offset
 }
 
 test "a visit is compared with the logger's height between two readings" {
@@ -24,6 +24,7 @@ test "drift is spread between visits, and held outside them" {
       Comparison { at: 200, offset: 0.05 },
       Comparison { at: 600, offset: -0.03 },
     ],
+    moves: Moves {},
   }
 
   expect drift.correction(99) == Correction { offset: 0.01, is_provisional: true }
@@ -39,5 +40,29 @@ test "the earlier reading stands in if a visit is midway across a gap" {
     Reading { at: 0, height: 0.4 },
     Reading { at: 1200, height: 0.8 },
   )
-  expect compare(ruler, low, high, max_gap: 900)?.offset == 0.6
+  expect compare(ruler, low, high, Moves {}, max_gap: 900)?.offset == 0.6
+}
+
+test "a visit isn't compared with a reading from across a move" {
+  (low, high) = (Reading { at: 0, height: 0.4 }, Reading { at: 3000, height: 0.8 })
+  (at, moved, offset): (Instant, Instant, Offset?) = each(
+    (1500, 0, 0.4),
+    (100, 3000, 0.6),
+    (1200, 1200, 0.2),
+    (1199, 1199, none),
+    (1801, 3000, none),
+  )
+  found = compare(Reading { at, height: 1 }, low, high, Moves { times: [moved] }, max_gap: 7200)
+  expect found?.offset == offset
+}
+
+test "each part of the record is corrected by its own visits, or not at all" {
+  drift = Drift {
+    visits: [Comparison { at: 100, offset: 0.01 }, Comparison { at: 400, offset: 0.5 }],
+    moves: Moves { times: [200, 300, 500] },
+  }
+
+  (at, offset): (Instant, Offset) =
+    each((199, 0.01), (200, 0), (299, 0), (300, 0.5), (499, 0.5), (500, 0))
+  expect drift.correction(at) == Correction { offset, is_provisional: true }
 }

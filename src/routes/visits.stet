@@ -19,7 +19,13 @@ pub fn add_routes(edit router: http.Router<Text>) {
   router.write("DELETE /stations/:station/visits/:at", withdraw)
 }
 
-data NewVisit is Json { at: Timestamp, ruler_m: Height, note: Note = "", checked: Bool = false }
+data NewVisit is Json {
+  at: Timestamp,
+  ruler_m: Height,
+  note: Note = "",
+  checked: Bool = false,
+  logger_moved: Bool = false,
+}
 
 // The correction is null until the logger has sent heights from around the visit.
 data VisitView {
@@ -28,6 +34,7 @@ data VisitView {
   correction_m: Offset?,
   doubtful: Bool,
   checked: Bool,
+  logger_moved: Bool,
   observer: Text,
   note: Text,
 }
@@ -37,13 +44,14 @@ VisitView is Json { writes_null = true }
 data VisitList is Json { visits: List<VisitView> }
 
 fn view(station: Record, drift: Drift, at: Instant, visit: Visit) -> VisitView {
-  comparison = station.compare(Reading { at, height: visit.ruler })
+  comparison = station.compare(Reading { at, height: visit.ruler }, drift.moves)
   VisitView {
     at: wire.timestamp(at),
     ruler_m: visit.ruler,
     correction_m: comparison?.offset,
     doubtful: comparison is not none and not drift.counts(at),
     checked: visit.is_checked,
+    logger_moved: visit.was_logger_moved,
     observer: visit.observer,
     note: visit.note,
   }
@@ -71,6 +79,7 @@ fn add(caller: SignedIn<Text>, request: Request, station: StationId, sent: NewVi
       observer,
       note: sent.note,
       is_checked: sent.checked,
+      was_logger_moved: sent.logger_moved,
     }
 
     is_new = not state.visits.has((station, at))
