@@ -1170,6 +1170,33 @@ test "however a logger is moved, a steady creek has a steady flow" (
   })
 }
 
+const up_to_3_m = `{"name":"Mill Creek","min_height_m":0,"max_height_m":3}`
+
+// Posts pairs of a minute and a height, which is sent as it's written.
+fn post_at_minutes(logger: TestClient, heights: [(Int, Str)]) -> Reply {
+  times = heights.map(it => minute_text(it.0))
+  post_heights(logger, List.filled_by(heights.size, i => (times[i][..], heights[i].1)))
+}
+
+test "a logger's -9999 doesn't cost the rest of its batch" {
+  with_server(() => {
+    expect post_heights(add_station("mill"), [(noon, "0.5"), (one_pm, "-9999")]).body
+      == `{"added":1,"already_recorded":0,"skipped":["2026-06-01T13:00:00Z"]}`
+  })
+}
+
+test "heights outside a station's range are skipped, and a conflict still refuses its batch" {
+  with_server(() => {
+    logger = plain_mill(up_to_3_m)
+    batch = [(0, "0.5"), (15, "-9999"), (30, "-99.9"), (45, "3")]
+    skipped = `"skipped":["2026-06-01T00:15:00Z","2026-06-01T00:30:00Z"]}`
+    expect post_at_minutes(logger, batch).body == `{"added":2,"already_recorded":0,` + skipped
+    expect post_at_minutes(logger, batch).body == `{"added":0,"already_recorded":2,` + skipped
+    expect post_at_minutes(logger, [(0, "0.6"), (60, "-9999"), (75, "0.5")]).status() == 409
+    expect of_heights("height_m") == ["0.500", "3.000"]
+  })
+}
+
 test "a key that's revoked while its request is arriving saves nothing" {
   with_server(() => {
     slow_logger = add_station("mill").with_slow_body(10s)
