@@ -1197,6 +1197,77 @@ test "heights outside a station's range are skipped, and a conflict still refuse
   })
 }
 
+// A logger sends a height in half meters or an error code, for one of a few times.
+type HalfMeters = Int where -4 <= it <= 4
+type Minute = Int where 0 <= it <= 9
+type CodeNumber = Int where 0 <= it < error_codes.size
+type Sent = height(HalfMeters) | code(CodeNumber)
+type SentBatch = List<(Minute, Sent)> where it.size <= 6
+type SentBatches = List<SentBatch> where it.size <= 3
+
+// Some have too many digits to be a height, and the last two are just past the widest range that's
+// drawn.
+const error_codes = [
+  "-9999",
+  "-99.9",
+  "99.9999",
+  "-6999.12345",
+  "9.9e37",
+  "-3.4028235E38",
+  "1e999",
+  `"-9999"`,
+  "2.0000000000000000001",
+  "-2.001",
+]
+
+test "whatever a batch has, just its heights in range are saved, unless two disagree" (
+  a: HalfMeters,
+  b: HalfMeters,
+  batches: SentBatches,
+) {
+  set_time_limit(120s)
+  (low, high) = (500 * min(a, b), 500 * max(a, b))
+  settings =
+    "\{\"name\":\"a\",\"min_height_m\":{meters_text(low)},\"max_height_m\":{meters_text(high)}}"
+  with_server(() => {
+    if low == high {
+      expect hydrologist().put("/stations/mill", settings).status() == 400
+      return
+    }
+
+    logger = add_station("mill", settings)
+    var saved = Map<Int, Int>()
+    for batch in batches {
+      var texts = List<Text>(), skipped = List<Text>(), after = copy saved, disagree = false
+      for (minute, sent) in batch {
+        texts.push(match sent {
+          :height(halves) => meters_text(500 * halves)
+          :code(i) => error_codes[i]
+        })
+
+        if sent is :height(halves) and low <= 500 * halves <= high {
+          if after.get_or_insert(minute, 500 * halves) != 500 * halves { disagree = true }
+        } else {
+          skipped.push(minute_text(minute))
+        }
+      }
+
+      reply =
+        post_at_minutes(logger, List.filled_by(batch.size, i => (Int(batch[i].0), texts[i][..])))
+      expect reply.status() == if disagree { 409 } else { 200 }
+      if not disagree {
+        added = after.size - saved.size
+        expect reply.int_at("added") == added and reply.json_at("skipped") == json.encode(skipped)
+        expect reply.int_at("already_recorded") == batch.size - added - skipped.size
+        saved = after
+      }
+
+      expect of_heights("height_m")
+        == saved.keys().sorted().map(minute => meters_text(saved[minute]))
+    }
+  })
+}
+
 test "a key that's revoked while its request is arriving saves nothing" {
   with_server(() => {
     slow_logger = add_station("mill").with_slow_body(10s)
