@@ -7,10 +7,7 @@ SPEC.md is a brief, so each of these is a decision that the council may want to 
   a gap. A hydrologist can set both numbers for each station.
 - **How is a curve extended?** Along the straight line of its end segment, and never below zero. Real
   curves bend upward, so an estimated flood is probably too low.
-- **May an estimated flow set a record?** Yes, and the record is labeled as an estimate. So a day of a
-  logger's error code of -99.9 is the driest, until it's removed. Each station could have a range.
-- **Should one bad height refuse its whole batch?** It does, so a logger that resends a batch with a
-  -9999 in it never gets the rest saved. The good heights could be saved and the bad ones listed.
+- **May an estimated flow set a record?** Yes, and the record is labeled as an estimate.
 - **How much of a rise makes a storm?** Any, so in a dry spell a millimeter's ripple is a peak.
 - **Should a day's lowest and highest take in the flow at midnight?** They don't, and its mean does. So
   if a flood arrives after the day's last reading, the mean can be above the highest.
@@ -35,6 +32,7 @@ SPEC.md is a brief, so each of these is a decision that the council may want to 
    writes only their own visits.
 8. Midnight neither loses nor adds water, so a season's volume is all that was measured in it, once.
 9. Only volunteers and hydrologists see a visit's observer and note, and only hydrologists see keys.
+10. A height outside its station's range is never saved, and never costs the rest of its batch.
 
 ## Other rules
 - A station's days begin at midnight in one fixed offset from UTC, with no daylight saving.
@@ -44,7 +42,9 @@ SPEC.md is a brief, so each of these is a decision that the council may want to 
 - A damaged `cursor`, or one from another station, gets the first page of heights.
 - Times are from 1900 to 2199, and a fraction of a second is dropped. A height or a visit that's over
   an hour in the future is refused. A curve may start in the future.
-- A height is from -100 to 100 m, so a logger's -9999 is refused, along with the rest of its batch.
+- A ruler reading or a curve's height is from -100 to 100 m, whatever the station's range is.
+- A logger's height outside the range is skipped however many digits it has, as with 9.9e37 or
+  -99.9999. Its time still has to be valid, and is listed in UTC.
 - A curve has two or more points, with heights that rise, and flows that never fall and are at most
   10,000 m³/s. A height from before the first curve has no flow, and counts as a gap.
 - A visit is compared with the logger's height interpolated to that time. In a gap, the nearest height

@@ -13,7 +13,8 @@ Each height is corrected for drift, converted by the curve in force when it was 
 Set up a station and its curve, post some heights and a visit, and read the day's flow:
 
     MILL=127.0.0.1:8080/stations/mill AUTH="Authorization: Bearer $TOKEN"
-    curl -H "$AUTH" -X PUT $MILL --json '{"name": "Mill Creek", "utc_offset_minutes": -480}'
+    curl -H "$AUTH" -X PUT $MILL --json '{"name": "Mill Creek", "utc_offset_minutes": -480,
+      "min_height_m": 0, "max_height_m": 3}'
     curl -H "$AUTH" -X PUT $MILL/curves/2026-01-01T00:00:00Z --json '{"points": [
       {"height_m": 0.1, "flow_m3s": 0}, {"height_m": 0.5, "flow_m3s": 0.4}, {"height_m": 1, "flow_m3s": 2.4}]}'
     curl -H "$AUTH" $MILL/heights --json '{"heights": [
@@ -36,11 +37,11 @@ Heights are in meters, with up to three decimals, and flows in cubic meters a se
 | Route | Who | What |
 |-|-|-|
 | `GET /stations`, `GET …` | anyone | Stations and their settings |
-| `PUT …` | hydrologist | Sets `name`, `utc_offset_minutes` (0), `max_gap_minutes` (120), `min_coverage_percent` (90) and `max_drift_m` (0.1) |
+| `PUT …` | hydrologist | Sets `name`, `utc_offset_minutes` (0), `max_gap_minutes` (120), `min_coverage_percent` (90), `max_drift_m` (0.1), `min_height_m` (-100) and `max_height_m` (100) |
 | `GET /keys`, `POST /keys`, `DELETE /keys/ID` | hydrologist | Lists, issues and revokes keys |
 | `GET …/curves` | anyone | The curves |
 | `PUT` or `DELETE …/curves/TIME` | hydrologist | The curve that's in force from that time until the next one's |
-| `POST …/heights` | its logger | Saves up to 10,000 heights, all or none. A repeat is harmless, and a different height for a recorded time gets 409 |
+| `POST …/heights` | its logger | Takes up to 10,000 heights. It lists the times of those outside the station's range as `skipped`, and saves all of the rest or none. A repeat is harmless, and a different height for a recorded time gets 409 |
 | `GET …/heights` | anyone | Each height with its correction, curve and flow. Takes the times `from` and `to`, `limit` (1000), and as `cursor` the last page's `next` |
 | `DELETE …/heights?from=TIME&to=TIME` | hydrologist | Removes up to 10,000 bad heights, and says if there are `more` |
 | `POST …/visits`, `GET …/visits` | volunteers | Ruler readings, with an optional `note` and the flags `checked` and `logger_moved` (both false). Each is shown with its `correction_m`, and whether it's `doubtful` |
@@ -72,6 +73,11 @@ Anyone may read the reports. Each takes the dates `from` and `to`, which are bot
 - The split is at the visit's time. A height that was logged during the move, or after it but before that time, gets the old correction, so have a hydrologist remove it.
 - Beside a move, a visit is compared with the nearest height on its own side, within 30 minutes. If the creek rose or fell meanwhile, that's taken for the logger's error.
 - A move that nobody flags is taken for drift if it's within `max_drift_m`. A larger one makes the later visits doubtful, and its jump stays in the flows, which are provisional.
+
+**A logger's error codes.** Give each station a `min_height_m` and a higher `max_height_m`, from -100 to 100. A posted height outside that range, before correction, is skipped, whatever is saved for its time. Any other fault refuses the whole batch.
+- A code within the range is saved as a height. The default range lets -99.9 in, and no range that has real heights near zero keeps out a code of 0.
+- A real flood or drought beyond the range is skipped too, so leave room. Only the reply says so, and the heights have to be posted again once the range is wider.
+- Changing the range does nothing to heights already saved, so a hydrologist has to remove old codes. A `PUT` that leaves out the range sets it back to the default.
 
 ## What's proved, and what's only tested
 ### Proved

@@ -60,6 +60,10 @@ test "a station's settings have to make sense" {
       `{"name":"a","utc_offset_minutes":900}`,
       `{"name":"a","max_drift_m":0}`,
       `{"name":"a","max_drift_m":200.001}`,
+      `{"name":"a","min_height_m":-100.001}`,
+      `{"name":"a","max_height_m":100.001}`,
+      `{"name":"a","min_height_m":100}`,
+      `{"name":"a","min_height_m":2,"max_height_m":1}`,
     ] {
       expect hydrologist().put("/stations/mill", body).status() == 400
     }
@@ -167,24 +171,34 @@ test "a batch can be sent again, but can't overwrite a height" {
   })
 }
 
-test "a height from the future, or one that can't be real, is refused" {
+test "a height from the future, or one that can't be real, isn't saved" {
   with_server(() => {
     logger = add_station("mill")
     expect post_heights(logger, [("2027-03-01T09:30:00Z", "0.1")]).status() == 200
     expect post_heights(logger, [("2027-03-01T10:30:00Z", "0.1")]).status() == 400
     expect post_heights(logger, [("1899-12-31T23:59:59Z", "0.1")]).status() == 400
     expect post_heights(logger, [("2026-06-01T12:00:00", "0.1")]).status() == 400
-    expect post_heights(logger, [(noon, "-9999")]).status() == 400
-    expect post_heights(logger, [(noon, "0.1234")]).status() == 400
+    expect post_heights(logger, [(noon, "-9999")]).int_at("skipped.size") == 1
+    for bad in ["0.1234", "1e-30", "null", "true", `"NaN"`] {
+      refused = post_heights(logger, [(one_pm, "0.1"), (noon, bad)])
+      expect refused.status() == 400 and refused.text_at("field") == "heights[1].height_m"
+    }
+
+    expect read_mill("heights").int_at("heights.size") == 1
+    expect post_heights(logger, [(noon, `"0.5"`), (one_pm, "5e-1")]).int_at("added") == 2
   })
 }
 
-test "a height may be at each limit, and one that's past it refuses its whole batch" {
+test "a height may be at each limit, and a time that's past one refuses its whole batch" {
   with_server(() => {
     logger = add_station("mill")
-    for bad in [(one_pm, "100.001"), (one_pm, "-100.001"), ("2027-03-01T10:01:00Z", "0")] {
-      expect post_heights(logger, [(noon, "0.1"), bad]).status() == 400
+    for height in ["0", "-9999"] {
+      expect post_heights(logger, [(noon, "0.1"), ("2027-03-01T10:01:00Z", height)]).status() == 400
     }
+
+    expect post_heights(logger, [(one_pm, "100.001"), ("2026-06-01T05:00:00.5-07:00", "-100.001")])
+        .json_at("skipped")
+      == json.encode([one_pm, noon])
 
     limits = [("1900-01-01T00:00:00.9Z", "-100"), ("2027-03-01T10:00:00Z", "100")]
     expect post_heights(logger, limits).status() == 200
@@ -556,13 +570,15 @@ test "heights and visits outlast their keys, their curve, new settings and a pow
 
 test "a station's new settings replace all of the old, and apply to its whole record" {
   with_server(() => {
-    old_settings = `{"name":"a","utc_offset_minutes":60,"max_gap_minutes":59,"min_coverage_percent":1,"max_drift_m":200}`
+    old_settings =
+      `{"name":"a","utc_offset_minutes":60,"max_gap_minutes":59,"min_coverage_percent":1,`
+        + `"max_drift_m":200,"min_height_m":0,"max_height_m":1}`
     post_hourly(rated_mill(old_settings), "2026-06-01", List.filled(7, "1"))
     expect column(read_mill("days"), "days", "coverage_percent") == "0.00"
 
     expect hydrologist().put("/stations/mill", `{"name":"b"}`).body
       == `{"id":"mill","name":"b","utc_offset_minutes":0,"max_gap_minutes":120,`
-        + `"min_coverage_percent":90,"max_drift_m":0.100}`
+        + `"min_coverage_percent":90,"max_drift_m":0.100,"min_height_m":-100.000,"max_height_m":100.000}`
     expect column(read_mill("days"), "days", "coverage_percent") == "25.00"
     expect column(read_mill("days"), "days", "well_covered") == "false"
   })
@@ -1194,6 +1210,37 @@ test "heights outside a station's range are skipped, and a conflict still refuse
     expect post_at_minutes(logger, batch).body == `{"added":0,"already_recorded":2,` + skipped
     expect post_at_minutes(logger, [(0, "0.6"), (60, "-9999"), (75, "0.5")]).status() == 409
     expect of_heights("height_m") == ["0.500", "3.000"]
+  })
+}
+
+test "a new range leaves saved heights alone, and is for heights before their correction" {
+  with_server(() => {
+    logger = plain_mill()
+    _ = post_at_minutes(logger, [(0, "-99.9"), (15, "1")])
+    _ = visit_mill(15, 5000, ["checked"])
+    expect hydrologist().put("/stations/mill", up_to_3_m).status() == 200
+    again = post_at_minutes(logger, [(0, "-99.9"), (30, "-3"), (45, "2")])
+    expect again.int_at("skipped.size") == 2 and again.int_at("already_recorded") == 0
+    expect of_heights("height_m") == ["-99.900", "1.000", "2.000"]
+    expect of_heights("flow_m3s") == ["0.000000", "5.000000", "6.000000"]
+  })
+}
+
+test "a batch that's posted as the range changes is judged by just one range" {
+  with_server(() => {
+    logger = plain_mill()
+    replies = simulate(only: [], () => tasks.map_index(2, i => {
+      if i == 0 {
+        hydrologist().put("/stations/mill", up_to_3_m)
+      } else {
+        post_at_minutes(logger, [(0, "4"), (15, "1"), (30, "4")])
+      }
+    }))
+
+    expect replies.all(reply => reply.status() == 200)
+    was_narrowed = replies[1].int_at("skipped.size") == 2
+    expect of_heights("height_m").join(" ")
+      == if was_narrowed { "1.000" } else { "4.000 1.000 4.000" }
   })
 }
 

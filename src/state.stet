@@ -22,7 +22,9 @@ pub data Station {
   max_gap_minutes: GapMinutes,           // Nothing is known between heights that are further apart.
   min_coverage_percent: Percent,         // A day with less can't set a low-flow record.
   max_drift: MaxDrift = 0.1,             // A visit that shows more is doubtful.
-}
+  min_height: Height = -100,             // A height outside these is a logger's error code.
+  max_height: Height = 100,
+} where min_height < max_height
 
 pub type Note = Text where it.size <= 2000
 
@@ -106,6 +108,16 @@ pub State is saved_state.Stored {
       heights_ok,
     )
     proved require kept_heights_ok
+
+    // Heights that were saved before the range changed stay as they are.
+    range_ok = heights.all_changes(before.heights, ((id, _), _, now) => match now {
+      some(height) =>
+        stations.get(id) is some(station) and station.min_height <= height <= station.max_height
+      none => true
+    })
+
+    kept_range_ok = tx.keeps_rule("a new height is within its station's range", range_ok)
+    proved require kept_range_ok
 
     curves_ok = curves.all_changes(before.curves, (_, _, _) => is_hydrologist)
     kept_curves_ok = tx.keeps_rule("only a hydrologist changes a curve", curves_ok)

@@ -3,7 +3,14 @@
 import ./hydro/rating { Point }
 
 fn mill() -> Station {
-  Station { name: "Mill", utc_offset_minutes: 0, max_gap_minutes: 120, min_coverage_percent: 90 }
+  Station {
+    name: "Mill",
+    utc_offset_minutes: 0,
+    max_gap_minutes: 120,
+    min_coverage_percent: 90,
+    min_height: 0,
+    max_height: 3,
+  }
 }
 
 fn visit_by(id: Str) -> Visit { Visit { ruler: 1, observer_id: id, observer: id, note: "" } }
@@ -38,6 +45,14 @@ test "a height comes from its own logger, and is never overwritten" {
   expect who_may(state => state.heights.put(("mill", 1), 1)) == "hana mill"
   expect who_may(state => state.heights.put(("mill", 0), 2)) == ""
   expect who_may(state => state.heights.remove(("mill", 0))) == "hana"
+}
+
+test "a new height is within its station's range, and an old one needn't be" {
+  (height, allowed): (Height, Str) =
+    each((-0.001, ""), (0, "hana mill"), (3, "hana mill"), (3.001, ""))
+  expect who_may(state => state.heights.put(("mill", 1), height)) == allowed
+  expect who_may(state => state.heights.put(("pond", 1), height)) == ""
+  expect who_may(state => state.stations.put("mill", Station { ..mill(), min_height: 2 })) == "hana"
 }
 
 test "a visit comes from its observer, and is never overwritten" {

@@ -9,7 +9,8 @@ import /src/hydro/drift { Offset }
 import /src/hydro/gauge { Gauge }
 import /src/hydro/units { Flow, Height, Reading }
 import /src/record
-import /src/state { database, StationId }
+import /src/state { database, Station, StationId }
+import ./logged { Logged }
 import ./wire
 
 // The most heights that one request adds, lists or removes.
@@ -25,26 +26,37 @@ pub fn add_routes(edit router: http.Router<Text>) {
   })
 }
 
-data SentHeight is Json { at: Timestamp, height_m: Height }
+data SentHeight is Json { at: Timestamp, height_m: Logged }
 type SentHeights = List<SentHeight> where it.size <= batch_size
 data Batch is Json { heights: SentHeights }
-data Receipt is Json { added: Int, already_recorded: Int }
+data Receipt is Json { added: Int, already_recorded: Int, skipped: List<Timestamp> }
 
-// Saves all of the batch or none of it. It's safe to send a batch again.
+// Skips the heights that are outside the station's range, and saves all of the rest or none. It's
+// safe to send a batch again.
 fn add(caller: SignedIn<Text>, request: Request, station: StationId, batch: Batch) -> Response {
   database.write(request, caller, (state, tx) => {
-    _ = error.found(state.stations.get(station))
+    Station { min_height, max_height, .. } = error.found(state.stations.get(station))
     access.permit_heights(state, tx, station)
 
-    var added = 0
-    for sent in batch.heights {
-      reading = Reading { at: wire.measured_at(sent.at, tx.now), height: sent.height_m }
-      match state.heights.get((station, reading.at)) {
+    var added = 0, skipped = List<Timestamp>()
+    for i, sent in batch.heights {
+      at = wire.measured_at(sent.at, tx.now)
+      if sent.height_m.is_outside(min_height, max_height) {
+        skipped.push(wire.timestamp(at))
+        continue
+      }
+
+      height = error.check_field(
+        "heights[{i}].height_m",
+        sent.height_m.to_meters(),
+        "must have at most 3 digits after the point",
+      )
+      match state.heights.get((station, at)) {
         none => {
-          state.heights.insert((station, reading.at), reading.height)
+          state.heights.insert((station, at), height)
           added += 1
         }
-        some(recorded) => if recorded != reading.height {
+        some(recorded) => if recorded != height {
           fail error.conflict(
             "there's another height for {sent.at.moment()}",
             code: "height_differs",
@@ -53,7 +65,8 @@ fn add(caller: SignedIn<Text>, request: Request, station: StationId, batch: Batc
       }
     }
 
-    http.json_of(200, Receipt { added, already_recorded: batch.heights.size - added })
+    already_recorded = batch.heights.size - added - skipped.size
+    http.json_of(200, Receipt { added, already_recorded, skipped })
   })
 }
 

@@ -5,7 +5,7 @@ import server/http { Anyone, Request, Response }
 import server/verbs { Verbs }
 import /src/access { Hydrologist }
 import /src/hydro/doubt { MaxDrift }
-import /src/hydro/units { Percent }
+import /src/hydro/units { Height, Percent }
 import /src/state { database, GapMinutes, Name, Station, StationId, UtcOffsetMinutes }
 
 pub fn add_routes(edit router: http.Router<Text>) {
@@ -20,7 +20,9 @@ data Settings is Json {
   max_gap_minutes: GapMinutes = 120,
   min_coverage_percent: Percent = 90,
   max_drift_m: MaxDrift = 0.1,
-}
+  min_height_m: Height = -100,
+  max_height_m: Height = 100,
+} where min_height_m < max_height_m, "min_height_m must be below max_height_m"
 
 data StationView is Json {
   id: Text,
@@ -29,6 +31,8 @@ data StationView is Json {
   max_gap_minutes: Int,
   min_coverage_percent: Int,
   max_drift_m: MaxDrift,
+  min_height_m: Height,
+  max_height_m: Height,
 }
 
 fn view(id: Str, station: Station) -> StationView {
@@ -39,6 +43,8 @@ fn view(id: Str, station: Station) -> StationView {
     max_gap_minutes: station.max_gap_minutes,
     min_coverage_percent: station.min_coverage_percent,
     max_drift_m: station.max_drift,
+    min_height_m: station.min_height,
+    max_height_m: station.max_height,
   }
 }
 
@@ -61,6 +67,8 @@ fn set_up(caller: Hydrologist, request: Request, station: StationId, sent: Setti
     max_gap_minutes: sent.max_gap_minutes,
     min_coverage_percent: sent.min_coverage_percent,
     max_drift: sent.max_drift_m,
+    min_height: sent.min_height_m,
+    max_height: sent.max_height_m,
   }
 
   database.write(request, caller, (state, _) => {
