@@ -69,3 +69,16 @@ test "stations, curves and keys are for a hydrologist" {
   expect who_may(state => state.stations.put("pond", mill())) == "hana"
   expect who_may(state => state.stations.remove("mill")) == ""
 }
+
+// The store reads a field that an older release didn't save as its default.
+test "an old station gets the default settings, and an old visit is checked" {
+  station = Station {
+    name: "Old",
+    utc_offset_minutes: 0,
+    max_gap_minutes: 120,
+    min_coverage_percent: 90,
+  }
+
+  expect station.max_drift == 0.1 and station.min_height == -100 and station.max_height == 100
+  expect visit_by("val").is_checked and not visit_by("val").was_logger_moved
+}
