@@ -1315,6 +1315,51 @@ test "whatever a batch has, just its heights in range are saved, unless two disa
   })
 }
 
+// The mean, lowest and highest flow of the day at this position in the list.
+fn flows_of_day(day: Int) -> Text {
+  listed = read_mill("days")
+  ["mean_m3s", "min_m3s", "max_m3s"].map(field => listed.json_at("days.{day}.{field}")).join(" ")
+}
+
+fn listed_peaks() -> Text {
+  listed = read_mill("peaks")
+  "{column(listed, "peaks", "flow_m3s")} at {column(listed, "peaks", "at")}"
+}
+
+test "a flood that arrives at midnight is the highest flow of the day before" {
+  with_server(() => {
+    post_marks(
+      plain_mill(),
+      List.filled_by(49, hour => {
+        Mark { minute: 60 * hour, mm: if hour < 24 { 500 } else { 9000 } }
+      }),
+    )
+
+    expect flows_of_day(0) == "0.677083 0.500000 9.000000"
+    expect listed_peaks() == `9.000000 at "2026-06-02T00:00:00Z"`
+  })
+}
+
+test "the flow at midnight counts for both days, unless it's in a gap, and is never a peak" {
+  with_server(() => {
+    post_marks(
+      plain_mill(),
+      List.filled_by(48, hour => {
+        Mark { minute: 60 * hour + 30, mm: if hour < 24 { 500 } else { 9000 } }
+      }),
+    )
+
+    expect column(read_mill("days"), "days", "max_m3s") == "4.750000 9.000000"
+    expect column(read_mill("days"), "days", "min_m3s") == "0.500000 4.750000"
+    expect listed_peaks() == `9.000000 at "2026-06-02T00:30:00Z"`
+
+    stretch = "from=2026-06-02T00:30:00Z&to=2026-06-02T01:30:00Z"
+    expect hydrologist().delete("/stations/mill/heights?{stretch}").int_at("removed") == 2
+    expect column(read_mill("days"), "days", "max_m3s") == "0.500000 9.000000"
+    expect column(read_mill("days"), "days", "min_m3s") == "0.500000 9.000000"
+  })
+}
+
 test "a key that's revoked while its request is arriving saves nothing" {
   with_server(() => {
     slow_logger = add_station("mill").with_slow_body(10s)
