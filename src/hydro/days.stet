@@ -37,6 +37,13 @@ pub fn summarize(number: DayNumber, start: Int, samples: [Sample], max_gap: Int)
     }
   }
 
+  // The mean is never below the lowest flow or above the highest.
+  claim if max_gap <= 86_400 and result.water.seconds > 0 {
+    result.lowest is some(low)
+      and result.highest is some(high)
+      and low.flow.units <= result.rounded_mean() <= high.flow.units
+  }
+
   // Neither is borrowed from the day before or the day after.
   claim if result.lowest is some(low) { is_first_with_its_flow(low, samples, start) }
   claim if result.highest is some(high) { is_first_with_its_flow(high, samples, start) }
