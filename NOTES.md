@@ -9,8 +9,6 @@ SPEC.md is a brief, so each of these is a decision that the council may want to 
   curves bend upward, so an estimated flood is probably too low.
 - **May an estimated flow set a record?** Yes, and the record is labeled as an estimate.
 - **How much of a rise makes a storm?** Any, so in a dry spell a millimeter's ripple is a peak.
-- **Should a day's lowest and highest take in the flow at midnight?** They don't, and its mean does. So
-  if a flood arrives after the day's last reading, the mean can be above the highest.
 - **How much may one key store?** There's no quota, so a stolen logger's key can fill the server's
   memory until it's revoked and its heights are removed.
 - **What's the correction before the first visit, or after the last?** That visit's is held, and the
@@ -33,6 +31,7 @@ SPEC.md is a brief, so each of these is a decision that the council may want to 
 8. Midnight neither loses nor adds water, so a season's volume is all that was measured in it, once.
 9. Only volunteers and hydrologists see a visit's observer and note, and only hydrologists see keys.
 10. A height outside its station's range is never saved, and never costs the rest of its batch.
+11. A day's mean is never below its lowest flow or above its highest.
 
 ## Other rules
 - A station's days begin at midnight in one fixed offset from UTC, with no daylight saving.
@@ -58,7 +57,8 @@ SPEC.md is a brief, so each of these is a decision that the council may want to 
 - A logger that tries to withdraw a visit gets 403, whether or not there's one at that time.
 - A revoked key's heights and visits stay. A removed height can be posted again.
 - Flow changes evenly from one converted height to the next, even across a change of curve.
-- A day's lowest and highest flows are among its own readings.
+- The flow at midnight is rounded to the nearest milliliter a second, and a tie goes up. If it's the
+  same as a day's lowest or highest reading, the reading's labels are used.
 - A week's flow is the mean of its seven daily means. All seven are within the dates asked for, and
   listed weeks share no day. The earliest wins a tie, for low flows and for peaks.
 - A peak may be on a day with any coverage. It's higher than the reading before it, however long an

@@ -79,6 +79,10 @@ Anyone may read the reports. Each takes the dates `from` and `to`, which are bot
 - A real flood or drought beyond the range is skipped too, so leave room. Only the reply says so, and the heights have to be posted again once the range is wider.
 - Changing the range does nothing to heights already saved, so a hydrologist has to remove old codes. A `PUT` that leaves out the range sets it back to the default.
 
+**A flood at midnight.** A day's lowest and highest flows take in its own readings, and the flow at either midnight if its covered time reaches that. The flow there is on the straight line between the readings.
+- So a day's highest flow may never have been read, and may be above every peak on that day, since peaks are readings.
+- A midnight in a gap doesn't count, and a crest between two readings is still missed.
+
 ## What's proved, and what's only tested
 ### Proved
 Of the calculations in src/hydro/, for all inputs, in calls that return:

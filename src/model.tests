@@ -184,16 +184,20 @@ pub data ModelDay {
 
 pub fn ModelDay.mean(self) -> F64 { @cubic_meters / F64(60 * @minutes) }
 
+fn ModelDay.take_in(edit self, found: Flowing) {
+  if found.flow < (@lowest?.flow else Int.max_value()) { @lowest = found }
+  if found.flow > (@highest?.flow else -1) { @highest = found }
+}
+
 // The station's days from 2026-06-01 on.
 pub fn Creek.days(self) -> List<ModelDay> {
   var days = List.filled(day_count, ModelDay {})
   flows = @flows()
-  for i, a in flows {
-    if edit days.get(a.day) is some(day) {
-      if a.flow < (day.lowest?.flow else Int.max_value()) { day.lowest = a }
-      if a.flow > (day.highest?.flow else -1) { day.highest = a }
-    }
+  for it in flows {
+    if edit days.get(it.day) is some(day) { day.take_in(it) }
+  }
 
+  for i, a in flows {
     b = flows.get(i + 1) else break
     if b.minute - a.minute > @max_gap { continue }
     for minute in a.minute..b.minute {
@@ -202,6 +206,13 @@ pub fn Creek.days(self) -> List<ModelDay> {
       day.minutes += 1
       day.cubic_meters += 60.0 * (F64(a.flow) * (1.0 - share) + F64(b.flow) * share) / 1e6
       day.tags = merged([day.tags, a.tags, b.tags])
+      for edge in [minute, minute + 1] {
+        if (edge + @utc_offset) % 1440 != 0 { continue }
+        exact =
+          F64(a.flow * (b.minute - edge) + b.flow * (edge - a.minute)) / F64(b.minute - a.minute)
+        flow = exact.round().to_int() else panic("it's small")
+        day.take_in(Flowing { ..a, minute: edge, flow, tags: merged([a.tags, b.tags]) })
+      }
     }
   }
 

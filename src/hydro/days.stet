@@ -6,13 +6,15 @@ import ./water { Water }
 
 pub const day_seconds = 86_400
 
-// `lowest` and `highest` are among the day's own samples, and the earliest wins a tie.
+// `lowest` and `highest` are among the day's own samples, and the flows at the midnights that its
+// covered time reaches. A sample wins a tie with a midnight, and otherwise the earliest does.
 pub data Day {
   number: DayNumber,
   water: Water,
   lowest: Sample?,
   highest: Sample?,
-  before_highest: Sample?,  // The last sample before `highest`, however long before.
+  crest: Sample?,         // The highest of its own samples, which is what a storm peak has to be.
+  before_crest: Sample?,  // The last sample before `crest`, however long before.
 }
 
 // Whether `found` is a sample of the day that begins at `start`, and the day had no earlier one
@@ -24,6 +26,13 @@ spec fn is_first_with_its_flow(found: Sample, samples: [Sample], start: Int) -> 
     == found
 }
 
+// Whether `found` may be the lowest or the highest flow of the day that begins at `start`.
+spec fn is_of_day(found: Sample, samples: [Sample], start: Int, max_gap: Int) -> Bool {
+  is_first_with_its_flow(found, samples, start)
+    or (water.is_at_an_end(found, samples, start, start + 86_400, max_gap)
+      and not samples.any(it => start <= it.at < start + 86_400 and it.flow == found.flow))
+}
+
 // Summarizes the day that begins at `start`. The samples are in order of time, and include those
 // within `max_gap` seconds of the day, and the last one before it.
 pub fn summarize(number: DayNumber, start: Int, samples: [Sample], max_gap: Int) -> Day {
@@ -33,7 +42,19 @@ pub fn summarize(number: DayNumber, start: Int, samples: [Sample], max_gap: Int)
     if start <= sample.at < start + 86_400 {
       result.lowest is some(low)
         and result.highest is some(high)
-        and low.flow <= sample.flow <= high.flow
+        and result.crest is some(crest)
+        and low.flow <= sample.flow <= crest.flow <= high.flow
+    }
+  }
+
+  claim every i in 1..samples.size {
+    (a, b) = (samples[i - 1], samples[i])
+    every midnight in [start, start + 86_400] {
+      if water.reaches(a, b, midnight, start, start + 86_400, max_gap) {
+        result.lowest is some(low)
+          and result.highest is some(high)
+          and low.flow.units <= water.flow_at(a, b, midnight) <= high.flow.units
+      }
     }
   }
 
@@ -44,12 +65,13 @@ pub fn summarize(number: DayNumber, start: Int, samples: [Sample], max_gap: Int)
       and low.flow.units <= result.rounded_mean() <= high.flow.units
   }
 
-  // Neither is borrowed from the day before or the day after.
-  claim if result.lowest is some(low) { is_first_with_its_flow(low, samples, start) }
-  claim if result.highest is some(high) { is_first_with_its_flow(high, samples, start) }
+  // None is borrowed from the day before or the day after.
+  claim if result.lowest is some(low) { is_of_day(low, samples, start, max_gap) }
+  claim if result.highest is some(high) { is_of_day(high, samples, start, max_gap) }
+  claim if result.crest is some(crest) { is_first_with_its_flow(crest, samples, start) }
 
-  claim if result.highest is some(high) {
-    match result.before_highest {
+  claim if result.crest is some(high) {
+    match result.before_crest {
       some(previous) => any i, sample in samples {
         sample == previous
           and sample.at < high.at
@@ -61,13 +83,15 @@ pub fn summarize(number: DayNumber, start: Int, samples: [Sample], max_gap: Int)
 
   end = start + day_seconds
   own = samples.filter(sample => start <= sample.at < end)
-  highest = own.max_by(sample => sample.flow)
+  crest = own.max_by(sample => sample.flow)
+  flows = own + water.flows_at_ends(samples, start, end, max_gap)
   Day {
     number,
     water: water.total(samples, start, end, max_gap),
-    lowest: own.min_by(sample => sample.flow),
-    highest,
-    before_highest: samples.last_where(sample => highest is some(high) and sample.at < high.at),
+    lowest: flows.min_by(sample => sample.flow),
+    highest: flows.max_by(sample => sample.flow),
+    crest,
+    before_crest: samples.last_where(sample => crest is some(high) and sample.at < high.at),
   }
 }
 

@@ -8,23 +8,23 @@ pub type Reach = Int where 1 <= it <= 30
 // If there's a gap on a peak's day or the one on either side, the true peak may have been missed.
 pub data Peak { sample: Sample, is_near_gap: Bool }
 
-// A day has a peak if its highest flow is the highest within `reach` days, and the creek rose to it
-// from the reading before. The earliest wins a tie.
+// A day has a peak if its highest reading is the highest within `reach` days, and the creek rose to
+// it from the reading before. The earliest wins a tie.
 spec fn has_peak(days: [Day], at: Int, reach: Reach) -> Bool {
   reach <= at < days.size - reach
-    and days[at].highest is some(top)
+    and days[at].crest is some(top)
     and (every i in at - reach..at + reach + 1 {
-      if days[i].highest is some(other) {
+      if days[i].crest is some(other) {
         other.flow < top.flow or (other.flow == top.flow and i >= at)
       }
     })
-    and days[at].before_highest is some(previous)
+    and days[at].before_crest is some(previous)
     and previous.flow < top.flow
 }
 
 spec fn is_peak_of(peak: Peak, days: [Day], at: Int, reach: Reach) -> Bool {
   has_peak(days, at, reach)
-    and days[at].highest == peak.sample
+    and days[at].crest == peak.sample
     and peak.is_near_gap == any i in at - 1..at + 2 { not days[i].has_coverage(100) }
 }
 
@@ -33,26 +33,26 @@ fn peak_on(days: [Day], at: Int, reach: Reach) -> Peak? {
   claim (result is not none) == has_peak(days, at, reach)
   claim if result is some(peak) { is_peak_of(peak, days, at, reach) }
   claim if result is some(peak) {
-    days[at].highest == some(peak.sample) and every i in at - reach..at + reach + 1 {
-      if days[i].highest is some(other) { other.flow <= peak.sample.flow }
+    days[at].crest == some(peak.sample) and every i in at - reach..at + reach + 1 {
+      if days[i].crest is some(other) { other.flow <= peak.sample.flow }
     }
   }
 
   // A rise to a flow that no other day of the storm reaches is never missed.
-  claim if days[at].highest is some(high)
-      and days[at].before_highest is some(previous)
+  claim if days[at].crest is some(high)
+      and days[at].before_crest is some(previous)
       and previous.flow < high.flow {
     result is not none or any i in at - reach..at + reach + 1 {
-      i != at and days[i].highest is some(other) and other.flow >= high.flow
+      i != at and days[i].crest is some(other) and other.flow >= high.flow
     }
   }
 
-  top = try days[at].highest
-  previous = try days[at].before_highest
+  top = try days[at].crest
+  previous = try days[at].before_crest
   if previous.flow >= top.flow { return none }
   (before, storm) = (days[at - reach..at], days[at - reach..at + reach + 1])
-  if storm.any(day => day.highest is some(other) and other.flow > top.flow) { return none }
-  if before.any(day => day.highest?.flow == top.flow) { return none }
+  if storm.any(day => day.crest is some(other) and other.flow > top.flow) { return none }
+  if before.any(day => day.crest?.flow == top.flow) { return none }
   Peak {
     sample: top,
     is_near_gap: days[at - 1..at + 2].any(day => day.water.seconds < day_seconds),
@@ -68,9 +68,7 @@ pub proof fn one_peak_a_storm(days: [Day], a: Int, b: Int, reach: Reach) {
 spec fn is_in_date_order(days: [Day]) -> Bool {
   every j in 0..days.size {
     every i in 0..j {
-      if days[i].highest is some(earlier) and days[j].highest is some(later) {
-        earlier.at < later.at
-      }
+      if days[i].crest is some(earlier) and days[j].crest is some(later) { earlier.at < later.at }
     }
   }
 }
@@ -85,8 +83,8 @@ pub fn find(days: [Day], reach: Reach) -> List<Peak> {
   // A creek that's steady or falling has no peak, whatever gaps its record has.
   claim every peak in result {
     days.any(
-      day => day.highest == peak.sample
-        and day.before_highest is some(previous)
+      day => day.crest == peak.sample
+        and day.before_crest is some(previous)
         and previous.flow < peak.sample.flow
     )
   }

@@ -3,7 +3,7 @@
 part proofs/water
 
 import ./gauge { Labels, Sample }
-import ./units { CubicMeters, Cumecs, Flow }
+import ./units { CubicMeters, Cumecs, Flow, Instant }
 
 // The water that passed during the covered part of some time.
 pub data Water {
@@ -149,6 +149,69 @@ pub fn total(samples: [Sample], start: Int, end: Int, max_gap: Int) -> Water {
   }
 
   sum
+}
+
+// The flow on the straight line from `a` to `b` at this time, to the nearest unit. A tie rounds up.
+pub spec fn flow_at(a: Sample, b: Sample, at: Int) -> Int {
+  span = b.at - a.at
+  if span <= 0 { return a.flow.units }
+  weighted = a.flow.units * (b.at - at) + b.flow.units * (at - a.at)
+  (2 * weighted + span).floor_div(2 * span)
+}
+
+// line.value_at would round a tie down where the creek is falling, and no other flow is rounded so.
+fn sample_between(a: Sample, b: Sample, at: Instant) -> Sample {
+  require a.at < b.at, a.at <= at <= b.at
+  claim result.at == at, result.labels == a.labels.and_also(b.labels)
+  claim result.flow.units == flow_at(a, b, at)
+
+  (rise, span) = (i128(b.flow.units - a.flow.units), b.at - a.at)
+  flow = a.flow + Cumecs.units(Int((2 * rise * (at - a.at) + span).floor_div(2 * span)))
+  Sample { at, flow, labels: a.labels.and_also(b.labels), curve_from: a.curve_from }
+}
+
+// Whether the time that two samples in a row cover, from `start` to `end`, reaches `at`.
+pub spec fn reaches(a: Sample, b: Sample, at: Int, start: Int, end: Int, max_gap: Int) -> Bool {
+  covered(a, b, start, end, max_gap) > 0 and a.at <= at <= b.at
+}
+
+// Whether `found` is the flow at `start` or at `end`, and the covered time reaches it.
+pub spec fn is_at_an_end(
+  found: Sample,
+  samples: [Sample],
+  start: Int,
+  end: Int,
+  max_gap: Int,
+) -> Bool {
+  (found.at == start or found.at == end) and any i in 1..samples.size {
+    (a, b) = (samples[i - 1], samples[i])
+    reaches(a, b, found.at, start, end, max_gap)
+      and found.flow.units == flow_at(a, b, found.at)
+      and found.labels == a.labels.and_also(b.labels)
+  }
+}
+
+// Returns the flows at `start` and at `end`, leaving out one that the covered time doesn't reach.
+pub fn flows_at_ends(samples: [Sample], start: Int, end: Int, max_gap: Int) -> List<Sample> {
+  claim every found in result { is_at_an_end(found, samples, start, end, max_gap) }
+  claim every i in 1..samples.size {
+    (a, b) = (samples[i - 1], samples[i])
+    every at in [start, end] {
+      if reaches(a, b, at, start, end, max_gap) {
+        result.any(found => found.flow.units == flow_at(a, b, at))
+      }
+    }
+  }
+
+  var found = List<Sample>()
+  for i in 1..samples.size {
+    (a, b) = (samples[i - 1], samples[i])
+    if b.at - a.at > max_gap or max(a.at, start) >= min(b.at, end) { continue }
+    if a.at <= start { found.push(sample_between(a, b, start)) }
+    if b.at >= end { found.push(sample_between(a, b, end)) }
+  }
+
+  found
 }
 
 // Any piece of a stretch gets the area under the straight line, to within half a milliliter.
