@@ -1340,6 +1340,17 @@ test "a flood that arrives at midnight is the highest flow of the day before" {
   })
 }
 
+test "rounding doesn't take the mean above the highest on a day with one second covered" {
+  with_server(() => {
+    // The flow at midnight is 0.50000028, and the mean of the next second is 0.50000014.
+    _ = post_heights(plain_mill(), [
+      ("2026-06-01T23:00:01Z", "0.501"),
+      ("2026-06-02T00:00:01Z", "0.5"),
+    ])
+    expect flows_of_day(1) == "0.500000 0.500000 0.500000"
+  })
+}
+
 test "the flow at midnight counts for both days, unless it's in a gap, and is never a peak" {
   with_server(() => {
     post_marks(
