@@ -85,11 +85,24 @@ pub fn summarize(number: DayNumber, start: Int, samples: [Sample], max_gap: Int)
   own = samples.filter(sample => start <= sample.at < end)
   crest = own.max_by(sample => sample.flow)
   flows = own + water.flows_at_ends(samples, start, end, max_gap)
+  (lowest, highest) = (flows.min_by(sample => sample.flow), flows.max_by(sample => sample.flow))
+
+  // With no flow at all these bounds are empty, so no time is covered.
+  spec floor = lowest?.flow.units else 1
+  spec ceiling = highest?.flow.units else 0
+  prove every i in 1..samples.size {
+    water.stays_within(samples[i - 1], samples[i], start, end, max_gap, floor, ceiling)
+  }
+
+  if max_gap <= day_seconds {
+    proof water.the_mean_stays_within(samples, start, end, max_gap, floor, ceiling)
+  }
+
   Day {
     number,
     water: water.total(samples, start, end, max_gap),
-    lowest: flows.min_by(sample => sample.flow),
-    highest: flows.max_by(sample => sample.flow),
+    lowest,
+    highest,
     crest,
     before_crest: samples.last_where(sample => crest is some(high) and sample.at < high.at),
   }

@@ -67,12 +67,13 @@ spec fn most(a: Sample, b: Sample, start: Int, end: Int, max_gap: Int) -> Int {
   ends * covered(a, b, start, end, max_gap)
 }
 
-// The water from `a` until `at`, rounded down. The flow changes evenly from `a` to `b`.
+// The water from `a` until `at`, rounded toward what `a`'s flow would give. The flow changes evenly
+// from `a` to `b`.
 spec fn area_until(a: Sample, b: Sample, at: Int) -> Int {
   if b.at <= a.at { return 0 }
   elapsed = at - a.at
   rise = b.flow.units - a.flow.units
-  2 * a.flow.units * elapsed + (rise * elapsed * elapsed).floor_div(b.at - a.at)
+  2 * a.flow.units * elapsed + rise * elapsed * elapsed / (b.at - a.at)
 }
 
 // The water that passed in the covered seconds.
@@ -81,7 +82,8 @@ spec fn area(a: Sample, b: Sample, start: Int, end: Int, max_gap: Int) -> Int {
   area_until(a, b, min(b.at, end)) - area_until(a, b, max(a.at, start))
 }
 
-// Only this running total is rounded, so what one day loses by that, the next one gains.
+// Only this running total is rounded, so what one day loses by that, the next one gains. Dividing
+// toward zero moves each day's piece toward its own sample's flow, and so never past its extremes.
 fn half_ml_until(a: Sample, b: Sample, at: Int) -> i128 {
   require a.at < b.at, a.at <= at <= b.at
   claim result == area_until(a, b, at)
@@ -89,7 +91,7 @@ fn half_ml_until(a: Sample, b: Sample, at: Int) -> i128 {
   if at == a.at { return 0 }
   (first, last, elapsed) = (i128(a.flow.units), i128(b.flow.units), i128(at - a.at))
   if at == b.at { return (first + last) * elapsed }
-  2 * first * elapsed + ((last - first) * elapsed * elapsed).floor_div(b.at - a.at)
+  2 * first * elapsed + (last - first) * elapsed * elapsed / (b.at - a.at)
 }
 
 fn between(a: Sample, b: Sample, start: Int, end: Int, max_gap: Int) -> Water {
@@ -153,6 +155,9 @@ pub fn total(samples: [Sample], start: Int, end: Int, max_gap: Int) -> Water {
 
 // The flow on the straight line from `a` to `b` at this time, to the nearest unit. A tie rounds up.
 pub spec fn flow_at(a: Sample, b: Sample, at: Int) -> Int {
+  claim if at == a.at { result == a.flow.units },
+    if a.at < at and at == b.at { result == b.flow.units }
+
   span = b.at - a.at
   if span <= 0 { return a.flow.units }
   weighted = a.flow.units * (b.at - at) + b.flow.units * (at - a.at)
@@ -222,6 +227,50 @@ pub proof fn a_piece_is_a_trapezoid(a: Sample, b: Sample, from: Int, to: Int, ma
   spec span = b.at - a.at
   spec ends = a.flow.units * (2 * b.at - from - to) + b.flow.units * (from + to - 2 * a.at)
   claim -span < area(a, b, from, to, max_gap) * span - ends * (to - from) < span
+
+  rounding_is_small(b.flow.units - a.flow.units, from - a.at, to - a.at, span)
+}
+
+// Whether the flow is from `low` to `high` at both ends of the time that two samples cover.
+pub spec fn stays_within(
+  a: Sample,
+  b: Sample,
+  start: Int,
+  end: Int,
+  max_gap: Int,
+  low: Int,
+  high: Int,
+) -> Bool {
+  covered(a, b, start, end, max_gap) == 0
+    or (low <= flow_at(a, b, max(a.at, start)) <= high
+      and low <= flow_at(a, b, min(b.at, end)) <= high)
+}
+
+// If the flow stays within some bounds, so does its mean, once that's rounded.
+pub proof fn the_mean_stays_within(
+  samples: [Sample],
+  start: Int,
+  end: Int,
+  max_gap: Int,
+  low: Int,
+  high: Int,
+) {
+  require max_gap <= end - start
+  require every i in 1..samples.size {
+    stays_within(samples[i - 1], samples[i], start, end, max_gap, low, high)
+  }
+
+  spec seconds = seconds_covered(samples, start, end, max_gap)
+  spec half_ml = area_under(samples, start, end, max_gap)
+  claim (seconds == 0 and half_ml == 0)
+    or (seconds > 0 and (2 * low - 1) * seconds <= half_ml < (2 * high + 1) * seconds)
+
+  if samples.size > 1 {
+    rest = samples.size - 1
+    the_mean_stays_within(samples[..rest], start, end, max_gap, low, high)
+    last_stretch(samples, start, end, max_gap)
+    a_piece_stays_within(samples[rest - 1], samples[rest], start, end, max_gap, low, high)
+  }
 }
 
 // Cutting a time in two, as midnight does, loses no water and counts none twice.
