@@ -21,6 +21,18 @@ spec fn is_first_since_a_move(visit: Comparison, visits: [ComparedVisit], moves:
   )
 }
 
+spec fn is_doubtful(
+  visit: ComparedVisit,
+  visits: [ComparedVisit],
+  counted: [Comparison],
+  moves: Moves,
+  max_drift: MaxDrift,
+) -> Bool {
+  not visit.is_checked
+    and not is_first_since_a_move(visit.comparison, visits, moves)
+    and is_too_far(visit.comparison, counted, max_drift)
+}
+
 // Returns the drift that's shown by the visits that count, which are all but the doubtful ones.
 pub fn believed_drift(visits: [ComparedVisit], take moves: Moves, max_drift: MaxDrift) -> Drift {
   require every i in 1..visits.size { visits[i - 1].comparison.at < visits[i].comparison.at }
@@ -28,18 +40,34 @@ pub fn believed_drift(visits: [ComparedVisit], take moves: Moves, max_drift: Max
   claim every counted in result.visits { visits.any(visit => visit.comparison == counted) }
   claim every visit in visits {
     result.visits.has(visit.comparison)
-      == (visit.is_checked
-        or is_first_since_a_move(visit.comparison, visits, moves)
-        or not is_too_far(visit.comparison, result.visits, max_drift))
+      == not is_doubtful(visit, visits, result.visits, moves, max_drift)
   }
 
   var counted = List<Comparison>()
   for i, visit in visits {
+    invariant every found in counted {
+      any j in 0..i { visits[j].comparison == found }
+    }
+
+    invariant every j in 0..i {
+      counted.has(visits[j].comparison)
+        == not is_doubtful(visits[j], visits, counted, moves, max_drift)
+    }
+
     previous_at = visits.get(i - 1)?.comparison.at else first_instant - 1
+    is_first = moves.splits(previous_at, visit.comparison.at)
     change = visit.comparison.offset - (counted.last()?.offset else 0)
-    if visit.is_checked
-        or moves.splits(previous_at, visit.comparison.at)
-        or change.abs() <= max_drift {
+    prove every j in 0..i { visits[j].comparison.at <= previous_at }
+    prove every j in i..visits.size { visits[j].comparison.at >= visit.comparison.at }
+    prove every found in counted { found.at < visit.comparison.at }
+    prove is_first == is_first_since_a_move(visit.comparison, visits, moves)
+    prove (change.abs() > max_drift) == is_too_far(visit.comparison, counted, max_drift)
+    if visit.is_checked or is_first or change.abs() <= max_drift {
+      prove every j in 0..i + 1 {
+        is_too_far(visits[j].comparison, counted + [visit.comparison], max_drift)
+          == is_too_far(visits[j].comparison, counted, max_drift)
+      }
+
       counted.push(visit.comparison)
     }
   }

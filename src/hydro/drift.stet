@@ -116,7 +116,14 @@ pub fn Drift.correction(self, at: Instant) -> Correction {
     result.offset == last.offset
   }
 
-  claim if not @visits.any(v => @reaches(v, at)) { result.offset == 0 }
+  // No correction reaches across a move, however large the ones on its other side are.
+  claim if @visits.any(v => @reaches(v, at)) {
+    @visits.any(v => @reaches(v, at) and v.offset <= result.offset)
+      and @visits.any(v => @reaches(v, at) and v.offset >= result.offset)
+  } else {
+    result.offset == 0
+  }
+
   claim result.is_provisional
     == not (@visits.any(v => @reaches(v, at) and v.at <= at)
       and @visits.any(v => @reaches(v, at) and v.at >= at))
@@ -124,6 +131,14 @@ pub fn Drift.correction(self, at: Instant) -> Correction {
   made = @visits.partition_point(visit => visit.at <= at)
   before = if @visits.get(made - 1) is some(a) and not @moves.splits(a.at, at) { a } else { none }
   after = if @visits.get(made) is some(b) and not @moves.splits(at, b.at) { b } else { none }
+  prove every i in 0..made {
+    if @reaches(@visits[i], at) { before is not none }
+  }
+
+  prove every i in made..@visits.size {
+    if @reaches(@visits[i], at) { after is not none }
+  }
+
   match (before, after) {
     (some(a), some(b)) => Correction {
       offset: Meters.units(line.value_at(a.at, a.offset.units, b.at, b.offset.units, at)),
