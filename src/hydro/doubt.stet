@@ -59,9 +59,6 @@ pub fn believed_drift(visits: [ComparedVisit], take moves: Moves, max_drift: Max
     change = visit.comparison.offset - (counted.last()?.offset else 0)
     prove every j in 0..i { visits[j].comparison.at <= previous_at }
     prove every j in i..visits.size { visits[j].comparison.at >= visit.comparison.at }
-    prove every found in counted { found.at < visit.comparison.at }
-    prove is_first == is_first_since_a_move(visit.comparison, visits, moves)
-    prove (change.abs() > max_drift) == is_too_far(visit.comparison, counted, max_drift)
     if visit.is_checked or is_first or change.abs() <= max_drift {
       prove every j in 0..i + 1 {
         is_too_far(visits[j].comparison, counted + [visit.comparison], max_drift)

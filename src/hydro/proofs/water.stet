@@ -55,8 +55,7 @@ proof fn a_piece_stays_within(
   if seconds > 0 {
     (span, rise) = (b.at - a.at, b.flow.units - a.flow.units)
     if start <= a.at {
-      flow_at_is_near(a, b, a.at)
-      flow_at_is_near(a, b, a.at + seconds)
+      // The piece begins at `a`.
       prove half_ml == 2 * a.flow.units * seconds + rise * seconds * seconds / span
       a_wedge_stays_within(
         a.flow.units,
@@ -68,9 +67,10 @@ proof fn a_piece_stays_within(
         high,
       )
     } else {
-      flow_at_is_near(a, b, b.at)
       flow_at_is_near(a, b, start)
       wedges_mirror(rise, seconds, span)
+
+      // The piece ends at `b`, so it's the same shape backward.
       prove half_ml == 2 * b.flow.units * seconds + -rise * seconds * seconds / span
       a_wedge_stays_within(b.flow.units, -rise, seconds, span, flow_at(a, b, start), low, high)
     }
