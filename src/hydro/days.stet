@@ -59,10 +59,8 @@ pub fn summarize(number: DayNumber, start: Int, samples: [Sample], max_gap: Int)
   }
 
   // The mean is never below the lowest flow or above the highest.
-  claim if max_gap <= 86_400 and result.water.seconds > 0 {
-    result.lowest is some(low)
-      and result.highest is some(high)
-      and low.flow.units <= result.rounded_mean() <= high.flow.units
+  claim if max_gap <= 86_400 and result.water.mean() is some(mean) {
+    result.lowest is some(low) and result.highest is some(high) and low.flow <= mean <= high.flow
   }
 
   // None is borrowed from the day before or the day after.
@@ -70,14 +68,14 @@ pub fn summarize(number: DayNumber, start: Int, samples: [Sample], max_gap: Int)
   claim if result.highest is some(high) { is_of_day(high, samples, start, max_gap) }
   claim if result.crest is some(crest) { is_first_with_its_flow(crest, samples, start) }
 
-  claim if result.crest is some(high) {
+  claim if result.crest is some(crest) {
     match result.before_crest {
       some(previous) => any i, sample in samples {
         sample == previous
-          and sample.at < high.at
-          and samples[i + 1..].all(later => later.at >= high.at)
+          and sample.at < crest.at
+          and samples[i + 1..].all(later => later.at >= crest.at)
       }
-      none => samples.all(sample => sample.at >= high.at)
+      none => samples.all(sample => sample.at >= crest.at)
     }
   }
 
