@@ -184,6 +184,8 @@ test "a height from the future, or one that can't be real, isn't saved" {
       expect refused.status() == 400 and refused.text_at("field") == "heights[1].height_m"
     }
 
+    expect post_heights(logger, [(noon, "0.1234")]).text_at("message")
+      == "heights[0].height_m: must have at most 3 digits after the point"
     expect read_mill("heights").int_at("heights.size") == 1
     expect post_heights(logger, [(noon, `"0.5"`), (one_pm, "5e-1")]).int_at("added") == 2
   })
@@ -1261,6 +1263,7 @@ const error_codes = [
   "-6999.12345",
   "9.9e37",
   "-3.4028235E38",
+  "1e9999999999999999999",
   "1e999",
   `"-9999"`,
   "2.0000000000000000001",

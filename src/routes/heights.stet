@@ -31,6 +31,13 @@ type SentHeights = List<SentHeight> where it.size <= batch_size
 data Batch is Json { heights: SentHeights }
 data Receipt is Json { added: Int, already_recorded: Int, skipped: List<Timestamp> }
 
+fn too_precise(position: Int) -> error.Error {
+  error.with_field(
+    error.bad_request("must have at most 3 digits after the point"),
+    "heights[{position}].height_m",
+  )
+}
+
 // Skips the heights that are outside the station's range, and saves all of the rest or none. It's
 // safe to send a batch again.
 fn add(caller: SignedIn<Text>, request: Request, station: StationId, batch: Batch) -> Response {
@@ -46,11 +53,7 @@ fn add(caller: SignedIn<Text>, request: Request, station: StationId, batch: Batc
         continue
       }
 
-      height = error.check_field(
-        "heights[{i}].height_m",
-        sent.height_m.to_meters(),
-        "must have at most 3 digits after the point",
-      )
+      height = sent.height_m.to_meters() else fail too_precise(i)
       match state.heights.get((station, at)) {
         none => {
           state.heights.insert((station, at), height)

@@ -34,6 +34,7 @@ pub fn Logged.to_meters(self) -> Meters? {
 pub fn Logged.is_outside(self, low: Meters, high: Meters) -> Bool {
   match self {
     :meters(meters) => meters < low or meters > high
+    :other(number) if number.float() is none => true  // It's too large even for a float.
     :other(number) => compare(number, low) == -1 or compare(number, high) == 1
   }
 }
