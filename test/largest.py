@@ -80,6 +80,7 @@ def check_reports():
     widest = "from=1900-01-01&to=2199-12-31"
     days = call("GET", f"mill/days?{widest}")["days"]
     assert len(days) == 109_573 and sum(day["well_covered"] for day in days) == DAYS
+    assert all(day["min_m3s"] <= day["mean_m3s"] <= day["max_m3s"] for day in days if day["mean_m3s"] is not None)
     assert len(call("GET", f"mill/seasons?{widest}")["seasons"]) == 1201
     peaks = call("GET", f"mill/peaks?{widest}&limit=1000")["peaks"]
     assert abs(peaks[0]["flow_m3s"] / max(flows) - 1) < 0.002
@@ -113,6 +114,22 @@ def check_greatest_flow():
     assert [(it["at"], it["flow_m3s"], it["near_gap"]) for it in peaks] == [("1904-01-01T00:00:00Z", 4e9, True)]
 
 
+def check_mishaps():
+    """A full batch of error codes, and a logger that's moved from one end of the range to the other."""
+    call("PUT", "pond", {"name": "Pond"}, 201)
+    codes = [{"at": when(i), "height_m": -(10**140)} for i in range(BATCH)]
+    assert call("POST", "pond/heights", {"heights": codes})["skipped"] == [when(i) for i in range(BATCH)]
+
+    heights = [{"at": when(i), "height_m": 100 if i // 10 % 2 else -100} for i in range(BATCH)]
+    assert call("POST", "pond/heights", {"heights": heights})["added"] == BATCH
+    for step in range(0, BATCH, 10):
+        call("POST", "pond/visits", {"at": when(step), "ruler_m": 100, "logger_moved": True}, 201)
+        assert call("POST", "pond/visits", {"at": when(step + 5), "ruler_m": -100}, 201)["doubtful"]
+    assert [it["doubtful"] for it in call("GET", "pond/visits")["visits"]] == [False, True] * (BATCH // 10)
+    listed = call("GET", f"pond/heights?limit={BATCH}")["heights"]
+    assert [it["height_m"] + it["correction_m"] for it in listed] == [100] * BATCH
+
+
 server = start()
 try:
     post_record()
@@ -121,6 +138,7 @@ try:
     server = start()
     check_reports()
     check_greatest_flow()
+    check_mishaps()
     server.terminate()
     assert server.wait(30) == 0, "the server didn't stop cleanly"
 finally:
