@@ -1,20 +1,13 @@
 # Notes
 
 ## Open questions
-SPEC.md is a brief, so each of these is a decision that the council may want to change.
+Each of these is a decision that the council may want to change.
 
-- **How much coverage is too little?** Under 90% of a day, where heights over two hours apart leave
-  a gap. A hydrologist can set both numbers for each station.
-- **How is a curve extended?** Along the straight line of its end segment, and never below zero. Real
-  curves bend upward, so an estimated flood is probably too low.
-- **May an estimated flow set a record?** Yes, and the record is labeled as an estimate.
-- **How much of a rise makes a storm?** Any, so in a dry spell a millimeter's ripple is a peak.
-- **How much may one key store?** There's no quota, so a stolen logger's key can fill the server's
-  memory until it's revoked and its heights are removed.
-- **What's the correction before the first visit, or after the last?** That visit's is held, and the
-  flows are labeled provisional.
-- **Who may read?** Anyone may read stations, curves, heights and flows. Visits and keys have
-  people's names, so they aren't public. Corrections are, and show a visit's time and reading.
+- **Is a height that's out of range, and has another fault too, skipped?** If the fault is in the
+  height, as with 9.9e37 or the four decimals of -99.9999, it is. If its time is malformed or in the
+  future, that refuses the whole batch, as it would with any height.
+- **What if a visit from before there were flags is sent again?** It's checked, so it gets 409 unless
+  it's sent with `"checked": true`.
 
 ## Rules that must always hold
 1. Each height uses the curve that was in force when it was measured, whenever either was posted.
@@ -34,6 +27,12 @@ SPEC.md is a brief, so each of these is a decision that the council may want to 
 11. A day's mean is never below its lowest flow or above its highest.
 
 ## Other rules
+- A curve is extended along the straight line of its end segment, and never below zero. Real curves
+  bend upward, so an estimated flood is probably too low.
+- An estimated flow may set a record, which is then labeled as an estimate.
+- Any rise can be a storm, so in a dry spell a millimeter's ripple is a peak.
+- There's no quota, so a stolen logger's key can fill the server's memory until it's revoked and its
+  heights are removed.
 - A station's days begin at midnight in one fixed offset from UTC, with no daylight saving.
 - A station's id is 1 to 64 lower-case letters, digits and hyphens. Its `PUT` replaces all of its
   settings, which then apply to its whole record. A station can't be removed.
@@ -42,8 +41,7 @@ SPEC.md is a brief, so each of these is a decision that the council may want to 
 - Times are from 1900 to 2199, and a fraction of a second is dropped. A height or a visit that's over
   an hour in the future is refused. A curve may start in the future.
 - A ruler reading or a curve's height is from -100 to 100 m, whatever the station's range is.
-- A logger's height outside the range is skipped however many digits it has, as with 9.9e37 or
-  -99.9999. Its time still has to be valid, and is listed in UTC.
+- `skipped` gives times in UTC, once for each height that was skipped.
 - A curve has two or more points, with heights that rise, and flows that never fall and are at most
   10,000 m³/s. A height from before the first curve has no flow, and counts as a gap.
 - A visit is compared with the logger's height interpolated to that time. In a gap, the nearest height
@@ -53,7 +51,6 @@ SPEC.md is a brief, so each of these is a decision that the council may want to 
 - A visit that can't be compared isn't doubtful. Heights that arrive late, a withdrawal or a new
   `max_drift_m` can change which visits are.
 - A second visit at the same time gets 409 if anything differs, even a flag.
-- Visits that were saved before there was a `checked` flag are checked.
 - A logger that tries to withdraw a visit gets 403, whether or not there's one at that time.
 - A revoked key's heights and visits stay. A removed height can be posted again.
 - Flow changes evenly from one converted height to the next, even across a change of curve.

@@ -53,7 +53,7 @@ Anyone may read the reports. Each takes the dates `from` and `to`, which are bot
 |-|-|
 | `GET …/days` | Each day's mean, lowest and highest flow, volume and coverage |
 | `GET …/seasons` | The volume of each season that the dates touch. Seasons start in March, June, September and December, or on the days you give: `start=10-01` is water years, and `start=04-15&start=10-16` splits the year in two |
-| `GET …/peaks` | The `limit` (10) highest storm peaks. A peak is a flow that the creek rose to, and the highest within `storm_days` (2) days on each side of its own |
+| `GET …/peaks` | The `limit` (10) highest storm peaks. A peak is a reading that the creek rose to, and the highest within `storm_days` (2) days on each side of its own |
 | `GET …/low-flows` | The `limit` (10) driest days, and driest runs of seven days |
 | `GET …/exceedance` | The daily mean that was equaled or exceeded on each `percent` of days, and how many days reached each `flow`. Both may be repeated, as in `percent=50&percent=95&flow=0.25` |
 
@@ -71,12 +71,12 @@ Anyone may read the reports. Each takes the dates `from` and `to`, which are bot
 **A moved logger.** Read the ruler just before the move, and again just after it, and post the second reading with `"logger_moved": true`. That visit splits the record, even while it can't be compared. Heights and visits before its time, and those from its time on, are compared and corrected as separate records. Water and coverage run across the split as usual.
 - From a move on, the first visit that can be compared is never doubtful, so a slip in that one counts.
 - The split is at the visit's time. A height that was logged during the move, or after it but before that time, gets the old correction, so have a hydrologist remove it.
-- Beside a move, a visit is compared with the nearest height on its own side, within 30 minutes. If the creek rose or fell meanwhile, that's taken for the logger's error.
+- Beside a move, a visit is compared with the nearest height on its own side, within 30 minutes. If the creek rose or fell meanwhile, that's taken for the logger's error. With no such height it corrects nothing, which can happen if the logger reports hourly.
 - A move that nobody flags is taken for drift if it's within `max_drift_m`. A larger one makes the later visits doubtful, and its jump stays in the flows, which are provisional.
 
 **A logger's error codes.** Give each station a `min_height_m` and a higher `max_height_m`, from -100 to 100. A posted height outside that range, before correction, is skipped, whatever is saved for its time. Any other fault refuses the whole batch.
 - A code within the range is saved as a height. The default range lets -99.9 in, and no range that has real heights near zero keeps out a code of 0.
-- A real flood or drought beyond the range is skipped too, so leave room. Only the reply says so, and the heights have to be posted again once the range is wider.
+- A real flood or drought beyond the range is skipped too, so leave room. It's then treated as time with no heights, and they have to be posted again once the range is wider.
 - Changing the range does nothing to heights already saved, so a hydrologist has to remove old codes. A `PUT` that leaves out the range sets it back to the default.
 
 **A flood at midnight.** A day's lowest and highest flows take in its own readings, and the flow at either midnight if its covered time reaches that. The flow there is on the straight line between the readings.
@@ -88,25 +88,27 @@ Anyone may read the reports. Each takes the dates `from` and `to`, which are bot
 Of the calculations in src/hydro/, for all inputs, in calls that return:
 - A height gets its flow from the latest of the station's curves that had begun when it was measured, after its correction is added. With no such curve it gets no flow.
 - That flow is on the table's straight segment, to the nearest milliliter a second, or zero where that's negative. It's labeled as an estimate exactly when the corrected height is outside the table.
-- A visit's correction takes the logger's height to the ruler's. That height is the one at the visit's time, or on the line between the two around it, or in a gap the nearer one within 30 minutes. Between visits the correction follows a straight line, to the millimeter, and outside them it's held and is provisional.
+- A visit's correction takes the logger's height to the ruler's. That height is the one at the visit's time, or on the line between the two around it, or in a gap or beside a move the nearer one within 30 minutes.
+- Of the visits that can be compared, just these count: the checked ones, the first from each move on, and those within `max_drift_m` of the last that counts, or of zero if there's none. Only they correct heights.
+- Between visits that count the correction follows a straight line, to the millimeter, and outside them it's held and is provisional. No visit is compared with a height from across a move, and no height is corrected by a visit from across one.
 - A day's water is the area under its converted flows, to half a milliliter where midnight cuts a stretch, and a gap adds neither water nor coverage. Days in a row add up to exactly the water and coverage of their whole time, so a season loses none and counts none twice.
-- A day's lowest and highest flows are among its own readings. It's labeled as an estimate, or as provisional, exactly when one of those two is, or a flow that went into its water.
+- A day's lowest and highest flows are the extremes of its own readings and of the flows at the midnights that its covered time reaches. Its mean is never below the one or above the other. It's labeled as an estimate, or as provisional, exactly when one of those two is, or a flow that went into its water.
 - Every day of a driest day or week has enough coverage. They're listed driest first, the earliest wins a tie, and no two share a day. One is left out only if it overlaps a listed one that beats it, or the list is full of those that do.
 - Exceedance ranks each day with enough coverage once, and no other. A percent's flow is the highest daily mean that was reached on that share of them, and has the labels of the water of each day with that mean.
-- A peak is higher than the reading before it, and is the highest flow within `storm_days` days, so no two are that close. Every such flow is found, and they're sorted highest first, with the earliest winning a tie.
+- A peak is a reading that's higher than the one before it, and is the highest within `storm_days` days, so no two are that close. Every such reading is found, and they're sorted highest first, with the earliest winning a tie.
 - Each day that's asked for is in exactly one of the listed seasons.
 
 Of the replies: each listed height, day, season, low-flow record, peak and exceedance flow has the figures and both labels that those calculations gave. A driest day, a week or a season has the labels of the water of all of its days.
 
-Of every route, and also checked at each write: a height or a visit is never overwritten; heights come from the station's own logger or a hydrologist, and only a hydrologist removes them; visits come from a volunteer or a hydrologist, and only the observer or a hydrologist withdraws one; only a hydrologist changes stations, curves and keys. It's also proved that the routes on keys are only for a hydrologist, and that those on visits need a sign-in. All of this trusts sign-in and the store.
+Of every route, and also checked at each write: a height or a visit is never overwritten; a new height is within its station's range; heights come from the station's own logger or a hydrologist, and only a hydrologist removes them; visits come from a volunteer or a hydrologist, and only the observer or a hydrologist withdraws one; only a hydrologist changes stations, curves and keys. It's also proved that the routes on keys are only for a hydrologist, and that those on visits need a sign-in. All of this trusts sign-in and the store.
 
 ### Only tested
-- **What's handed to the proved code.** The proofs begin after a station's curves, visits and heights have been fetched, and end before a reply is written as JSON. So fetching the right rows in order (such as the last height before an outage), time zones, the dates on which seasons begin, which days and settings a report is given, and cutting the peaks to `limit` are tested. The five reports are compared with a separate minute-by-minute model on made-up creeks, in their figures, dates and labels.
-- **That valid requests are accepted,** and save what was sent. A server that refused everything would keep the rules on writes.
+- **What's handed to the proved code.** The proofs begin after a station's curves, visits and heights have been fetched, and end before a reply is written as JSON. So fetching the right rows in order (such as the last height before an outage, or each visit's flags), time zones, the dates on which seasons begin, which days and settings a report is given, and cutting the peaks to `limit` are tested. The five reports are compared with a separate minute-by-minute model on made-up creeks, in their figures, dates and labels. So are the `correction_m` and `doubtful` that each visit shows.
+- **That valid requests are accepted,** and save what was sent. A server that refused everything would keep the rules on writes. So it's only tested, on drawn batches, that an error code doesn't cost the rest of its batch, and that `skipped` is right.
 - **Sign-in and privacy.** A logger can't read visits. Strangers and loggers get the same replies whoever made a visit and whatever its note says, and only a hydrologist's replies depend on a key that hasn't been used. A visit's correction is public, so its time and reading can be worked out from the heights.
 - **Failures and races.** A crash or a full disk loses no accepted height, and of two different heights or visits that are posted at once for the same time, just one is saved.
 
 ### Checked at run time
-Overflow, and the limits that are written on types, such as a height's range, a curve's rising points and the order of a station's curves and visits. test/largest.py tries the greatest flow and ten years of heights.
+Overflow, and the limits that are written on types, such as a height's range, a curve's rising points and the order of a station's curves and visits. test/largest.py tries the greatest flow, ten years of heights, a full batch of error codes and a thousand moves.
 
-With 3.5 million heights at one station, which is a century at one every 15 minutes, the server took about 95 MB at rest and a second to start, and a report on all of them took 0.8 s.
+With 3.5 million heights at one station, which is a century at one every 15 minutes, the server took about 95 MB at rest and a second to start, and a report on all of them took 0.8 s. Posting a visit goes through the station's other visits, which took 7 ms with 5,200 of them.
