@@ -3,28 +3,35 @@
 ## Open questions
 Each of these is a decision that the council may want to change.
 
-- **Is a height that's out of range, and has another fault too, skipped?** If the fault is in the
-  height, as with 9.9e37 or the four decimals of -99.9999, it is. If its time is malformed or in the
-  future, that refuses the whole batch, as it would with any height.
-- **What if a visit from before there were flags is sent again?** It's checked, so it gets 409 unless
-  it's sent with `"checked": true`.
+- **Does a set-aside height show a correction?** Yes. Like a height from before the first curve, it's
+  listed with the `correction_m` and `provisional` of its time, which come from the other heights.
+- **What becomes of a fill when its station's `utc_offset_minutes` changes?** It stays with its date,
+  and fills whatever that day then lacks, even if by the new offset the day has some hours to run.
+- **Is the low end of exceedance a low-flow record?** Not with `filled=true`, where a fill may be the
+  flow at 100 percent, and is labeled `filled`. Without that, only well covered days count.
 
 ## Rules that must always hold
 1. Each height uses the curve that was in force when it was measured, whenever either was posted.
 2. Heights become flows before anything is averaged.
 3. A flow from beyond its curve's range is labeled as an estimate, and so is each flow or volume
    that's made from it.
-4. A day with too little coverage never sets a low-flow record, and a gap never counts as no water.
+4. A day with too little coverage never sets a low-flow record, and a gap never counts as no water,
+   except in a total where a hydrologist has filled it with 0.
 5. At every visit that counts, the corrected height agrees with the ruler, and drift is spread evenly
    between those visits. A doubtful visit changes no flow or label, and no correction reaches across
    a move.
 6. A height that was accepted is never overwritten, and is kept until a hydrologist removes it.
-7. Only a hydrologist changes curves, a logger writes only its own station's heights, and a volunteer
-   writes only their own visits.
+7. Only a hydrologist changes curves, set-asides and fills, a logger writes only its own station's
+   heights, and a volunteer writes only their own visits.
 8. Midnight neither loses nor adds water, so a season's volume is all that was measured in it, once.
 9. Only volunteers and hydrologists see a visit's observer and note, and only hydrologists see keys.
 10. A height outside its station's range is never saved, and never costs the rest of its batch.
-11. A day's mean is never below its lowest flow or above its highest.
+11. A day's measured mean is never below its lowest flow or above its highest.
+12. A set-aside height is kept, but affects no flow or correction. Undoing a set-aside gives the
+    figures that we'd have without it. No two of a station's set-asides share an instant.
+13. A fill never replaces measured water, adds coverage, or sets a low-flow record or a peak.
+14. A total counts every second once, as measured or as filled. There's no total while any second is
+    neither.
 
 ## Other rules
 - A curve is extended along the straight line of its end segment, and never below zero. Real curves
@@ -41,6 +48,8 @@ Each of these is a decision that the council may want to change.
 - Times are from 1900 to 2199, and a fraction of a second is dropped. A height or a visit that's over
   an hour in the future is refused. A curve may start in the future.
 - A ruler reading or a curve's height is from -100 to 100 m, whatever the station's range is.
+- A height that's out of range is skipped however many digits it has, as with 9.9e37 or -99.9999. If
+  its time is malformed or in the future, that refuses the whole batch.
 - `skipped` gives times in UTC, once for each height that was skipped.
 - A curve has two or more points, with heights that rise, and flows that never fall and are at most
   10,000 m³/s. A height from before the first curve has no flow, and counts as a gap.
@@ -50,7 +59,8 @@ Each of these is a decision that the council may want to change.
   That goes for the time before the first move and after the last, too.
 - A visit that can't be compared isn't doubtful. Heights that arrive late, a withdrawal or a new
   `max_drift_m` can change which visits are.
-- A second visit at the same time gets 409 if anything differs, even a flag.
+- A second visit at the same time gets 409 if anything differs, even a flag. One from before there
+  were flags is checked, so it has to be sent again with `"checked": true`.
 - A logger that tries to withdraw a visit gets 403, whether or not there's one at that time.
 - A revoked key's heights and visits stay. A removed height can be posted again.
 - Flow changes evenly from one converted height to the next, even across a change of curve.
@@ -61,4 +71,6 @@ Each of these is a decision that the council may want to change.
 - A peak may be on a day with any coverage. It's higher than the reading before it, however long an
   outage lies between. So a steady flow, a storm's tail and the record's first flow aren't peaks.
 - A season is reported whole, even if the dates cover only part of it. None starts on February 29.
+- A fill's date is from 1900 on, like a report's. A day has ended from the station's next midnight on.
+- A fill that's sent again unchanged counts as `replaced`.
 - Percentages are rounded down, so a coverage of 100 means that nothing is missing.
