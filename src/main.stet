@@ -12,6 +12,7 @@ import ./routes/keys
 import ./routes/heights
 import ./routes/curves
 import ./routes/visits
+import ./routes/set_asides
 import ./routes/reports
 import ./routes/stations
 import ./state { database, hydrologist_role }
@@ -22,6 +23,7 @@ fn add_routes(edit router: http.Router<Text>) {
   heights.add_routes(edit router)
   curves.add_routes(edit router)
   visits.add_routes(edit router)
+  set_asides.add_routes(edit router)
   reports.add_routes(edit router)
   router.health("/healthz", () => true)
 }

@@ -798,6 +798,8 @@ fn post_neighbors() {
     curve = `{"points":[{"height_m":0,"flow_m3s":50},{"height_m":1,"flow_m3s":60}]}`
     expect hydrologist().put("{path}/curves/{at}", curve).status() == 201
     expect hydrologist().post("{path}/visits", "\{\"at\":\"{at}\",\"ruler_m\":9}").status() == 201
+    ice = `{"to":"2026-06-30T00:00:00Z","reason":"Ice"}`
+    expect hydrologist().put("{path}/set-asides/2026-05-15T00:00:00Z", ice).status() == 201
     for time in ["2026-05-01T00:00:00Z", at, "2026-07-01T00:00:00Z"] {
       body = "\{\"heights\":[\{\"at\":\"{time}\",\"height_m\":5}]}"
       expect logger.post("{path}/heights", body).status() == 200
@@ -1374,6 +1376,91 @@ test "the flow at midnight counts for both days, unless it's in a gap, and is ne
   })
 }
 
+fn put_set_aside(client: TestClient, from: Str, to: Str, reason: Str = "Ice") -> Reply {
+  body = json.object().put("to", to).put("reason", reason).finish()
+  client.put("/stations/mill/set-asides/{from}", body)
+}
+
+fn undo_set_aside(from: Str) -> Reply { hydrologist().delete("/stations/mill/set-asides/{from}") }
+
+test "a hydrologist adds, replaces and undoes set-asides, and anyone lists them" {
+  with_server(() => {
+    expect put_set_aside(hydrologist(), noon, noon).status() == 404
+    expect read_mill("set-asides").status() == 404
+
+    post_neighbors()
+    (logger, end) = (add_station("mill"), "2199-12-31T23:59:59Z")
+    expect put_set_aside(hydrologist(), two_pm, end).status() == 201
+    expect put_set_aside(hydrologist(), noon, noon).status() == 201
+    expect put_set_aside(hydrologist(), "2026-06-01T05:00:00-07:00", one_pm, "Silt").status() == 200
+    for (client, status) in [(logger, 403), (volunteer("val"), 403), (anonymous(), 401)] {
+      expect put_set_aside(client, noon, noon).status() == status
+      expect client.delete("/stations/mill/set-asides/{noon}").status() == status
+      expect client.get("/stations/mill/set-asides").json_at("set_asides")
+        == `[{"from":"2026-06-01T12:00:00Z","to":"2026-06-01T13:00:00Z","reason":"Silt"},`
+          + `{"from":"2026-06-01T14:00:00Z","to":"2199-12-31T23:59:59Z","reason":"Ice"}]`
+    }
+
+    expect undo_set_aside(one_pm).status() == 404
+    for status in [204, 404] { expect undo_set_aside(noon).status() == status }
+    expect column(read_mill("set-asides"), "set_asides", "reason") == `"Ice"`
+  })
+}
+
+test "a set-aside needs a reason, and can't end before it begins" {
+  with_server(() => {
+    _ = add_station("mill")
+    expect put_set_aside(hydrologist(), noon, "2026-06-01T11:59:59Z").status() == 400
+    expect put_set_aside(hydrologist(), noon, "2200-01-01T00:00:00Z").status() == 400
+    for reason in [Text(""), "é".repeat(1000) + "."] {
+      expect put_set_aside(hydrologist(), noon, one_pm, reason).status() == 400
+    }
+
+    for body in [`{"to":"2026-06-01T13:00:00Z"}`, `{"reason":"Ice"}`] {
+      expect hydrologist().put("/stations/mill/set-asides/{noon}", body).status() == 400
+    }
+
+    expect put_set_aside(hydrologist(), noon, one_pm, "é".repeat(1000)).status() == 201
+  })
+}
+
+fn set_aside(from: Int, to: Int) -> Reply {
+  put_set_aside(hydrologist(), minute_text(from), minute_text(to))
+}
+
+type FewMinutes = Int where 0 <= it <= 4
+type Attempts = List<(Minute, FewMinutes)> where it.size <= 8
+
+test "a set-aside is refused just if it shares an instant with one that it doesn't replace" (
+  attempts: Attempts,
+) {
+  set_time_limit(120s)
+  with_server(() => {
+    _ = add_station("mill")
+    var saved = Map<Int, Int>()
+    for (from, length) in attempts {
+      to = from + length
+      is_shared = saved.any((first, last) => first != from and max(first, from) <= min(last, to))
+      expect set_aside(from, to).status()
+        == if is_shared { 409 } else if saved.has(from) { 200 } else { 201 }
+      if not is_shared { saved[from] = to }
+    }
+
+    expect column(read_mill("set-asides"), "set_asides", "to")
+      == saved.keys().sorted().map(from => json.quote(minute_text(saved[from]))).join(" ")
+  })
+}
+
+test "when two set-asides that overlap are sent at once, just one is saved" {
+  with_server(() => {
+    _ = add_station("mill")
+    statuses = simulate(only: [], () => tasks.map_index(2, i => set_aside(i, i + 1).status()))
+    expect statuses.has(409)
+    winner = statuses.find(201) else panic("neither was saved")
+    expect column(read_mill("set-asides"), "set_asides", "from") == json.quote(minute_text(winner))
+  })
+}
+
 test "a key that's revoked while its request is arriving saves nothing" {
   with_server(() => {
     slow_logger = add_station("mill").with_slow_body(10s)
@@ -1397,7 +1484,10 @@ fn set_up_station(name: Str) -> Customer {
     _ = hydrologist().put("{path}/curves/{new_year}", curve)
     _ = logger.post("{path}/heights", heights)
     _ = helper.post("{path}/visits", `{"at":"2026-06-01T12:00:00Z","ruler_m":1}`)
+    _ = hydrologist()
+      .put("{path}/set-asides/{one_pm}", `{"to":"2026-06-01T14:00:00Z","reason":"Ice"}`)
     if round > 0 { break }
+    _ = hydrologist().delete("{path}/set-asides/{one_pm}")
     _ = hydrologist().delete("{path}/curves/{new_year}")
     _ = hydrologist().delete("{path}/heights?from={noon}&to={noon}")
     _ = helper.delete("{path}/visits/{noon}")

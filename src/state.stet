@@ -38,6 +38,12 @@ pub data Visit {
   was_logger_moved: Bool = false,
 }
 
+// Why a hydrologist changed the record.
+pub type Explanation = Text where 1 <= it.size <= 2000
+
+// `to` is the last instant that's set aside.
+pub data SetAside { to: Instant, reason: Explanation }
+
 // Whom a key was issued to. A logger belongs to one station, and a volunteer may visit any.
 pub type Holder = logger(station: Text) | volunteer
 
@@ -62,6 +68,9 @@ pub type State {
   // By station, and the time that the ruler was read.
   pub visits: store.Table<(Text, Instant), Visit> = store.Table(),
 
+  // By station, and the first instant that's set aside.
+  pub set_asides: store.Table<(Text, Instant), SetAside> = store.Table(),
+
   // A key's id is the id of the caller who signs in with it.
   pub keys: store.Table<Text, Key, store.InMemory, KeyIndexes> = store.Table(),
 }
@@ -78,6 +87,13 @@ pub fn State.is_volunteer(self, user_id: Str) -> Bool {
   @keys.get(user_id) is some(key) and key.holder is :volunteer
 }
 
+// Whether a set-aside that doesn't begin at `from` has any instant from then through `to`.
+pub fn State.meets_another_set_aside(self, station: Str, from: Instant, to: Instant) -> Bool {
+  // The others share no instant, so the last of them to begin is also the last to end.
+  latest = @set_asides.all().under(station).through((station, to)).reversed().limit(2)
+  latest.any(row => row.key().1 != from and row.value().to >= from)
+}
+
 pub State is saved_state.Stored {
   // A key may have been revoked since its request signed in.
   fn check_caller(self, user: saved_state.AppUser, _now: Moment) {
@@ -88,7 +104,7 @@ pub State is saved_state.Stored {
 
   fn rules(before: State, after: State, edit tx: Tx) {
     // A new table won't compile until it's listed here.
-    State { stations, heights, curves, visits, keys } = after
+    State { stations, heights, curves, visits, set_asides, keys } = after
     is_hydrologist = tx.role >= hydrologist_role
 
     stations_ok =
@@ -135,6 +151,17 @@ pub State is saved_state.Stored {
       visits_ok,
     )
     proved require kept_visits_ok
+
+    set_asides_ok = set_asides.all_changes(before.set_asides, (_, _, _) => is_hydrologist)
+    kept_set_asides_ok = tx.keeps_rule("only a hydrologist changes a set-aside", set_asides_ok)
+    proved require kept_set_asides_ok
+
+    apart_ok = set_asides.all_changes(before.set_asides, ((id, from), _, now) => match now {
+      some(row) => from <= row.to and not after.meets_another_set_aside(id, from, row.to)
+      none => true
+    })
+
+    tx.guard_rule("a set-aside runs forward, and shares no instant with another", apart_ok)
 
     keys_ok = keys.all_changes(before.keys, (_, _, _) => is_hydrologist)
     kept_keys_ok = tx.keeps_rule("only a hydrologist issues or revokes a key", keys_ok)

@@ -21,6 +21,7 @@ fn who_may(make_edit: fn(edit State)) -> Text {
   before.stations.put("mill", mill())
   before.heights.put(("mill", 0), 1)
   before.visits.put(("mill", 0), visit_by("val"))
+  before.set_asides.put(("mill", 10), SetAside { to: 20, reason: "Ice" })
   for id in ["mill", "pond"] {
     before.keys.put(id, Key { name: id, holder: :logger(id), hash: id })
   }
@@ -68,6 +69,16 @@ test "stations, curves and keys are for a hydrologist" {
   expect who_may(state => state.keys.remove("val")) == "hana"
   expect who_may(state => state.stations.put("pond", mill())) == "hana"
   expect who_may(state => state.stations.remove("mill")) == ""
+}
+
+test "set-asides are for a hydrologist, and a station's share no instant" {
+  (from, to): (Instant, Instant) = (each(9, 10, 11, 20, 21), each(9, 10, 19, 20, 21))
+  row = SetAside { to, reason: "Silt" }
+  is_allowed = from <= to and (from == 10 or to < 10 or from > 20)
+  expect who_may(state => state.set_asides.put(("mill", from), row))
+    == if is_allowed { "hana" } else { "" }
+  expect who_may(state => state.set_asides.put(("pond", 9), row)) == "hana"
+  expect who_may(state => state.set_asides.remove(("mill", 10))) == "hana"
 }
 
 // The store reads a field that an older release didn't save as its default.
