@@ -781,6 +781,7 @@ fn post_creek(creek: Creek) {
     expect visit_mill(visit.minute, visit.mm, flags).status() == 201
   }
 
+  for (from, to) in creek.set_asides { expect set_aside(from, to).status() == 201 }
   heights = creek.heights.reversed().map(mark => (minute_text(mark.minute), meters_text(mark.mm)))
   expect post_heights(logger, heights.map(it => (it.0[..], it.1[..]))).status() == 200
   for table in creek.tables {
@@ -952,18 +953,19 @@ fn expect_default_dates(creek: Creek) {
 
 test "the reports agree with a plain model" (seed: u64) {
   set_time_limit(120s)
-  creek = model.make_creek(seed)
+  posted = model.make_creek(seed)
+  creek = posted.without_set_asides()
   days = creek.days()
   with_server(() => {
     post_neighbors()
-    post_creek(creek)
+    post_creek(posted)
     expect_visits(creek)
     means = expect_days(creek, days)
     expect_seasons(days)
     expect_low_flows(creek, days, means)
     expect_exceedance(days, means)
     for storm_days in 1..=3 { expect_peaks(creek, days, storm_days) }
-    expect_default_dates(creek)
+    expect_default_dates(posted)
   })
 }
 
@@ -1458,6 +1460,134 @@ test "when two set-asides that overlap are sent at once, just one is saved" {
     expect statuses.has(409)
     winner = statuses.find(201) else panic("neither was saved")
     expect column(read_mill("set-asides"), "set_asides", "from") == json.quote(minute_text(winner))
+  })
+}
+
+// The logger is iced in from 06:15 on the 2nd through 17:45 on the 3rd.
+const ice_from = 1815
+const ice_to = 3945
+
+fn iced_creek() -> List<Mark> {
+  steady_creek()
+    .map(mark => Mark { ..mark, mm: if ice_from <= mark.minute <= ice_to { 0 } else { 500 } })
+}
+
+const june_1_to_4 = "from=2026-06-01&to=2026-06-04"
+
+fn driest_days(field: Str) -> Text {
+  column(read_mill("low-flows?{june_1_to_4}"), "driest_days", field)
+}
+
+fn expect_ice_is_driest() {
+  expect driest_days("from").starts_with(`"2026-06-02"`)
+  expect driest_days("mean_m3s").starts_with("0.127604 ")
+}
+
+test "an iced stretch that's set aside is kept, and sets no record until that's undone" {
+  with_server(() => {
+    post_marks(plain_mill(), iced_creek())
+    expect_ice_is_driest()
+    paths = ["low-flows", "days", "seasons", "peaks", "exceedance", "heights"]
+    before = paths.map(path => read_mill(path).body)
+
+    expect set_aside(ice_from, ice_to).status() == 201
+    expect of_heights("height_m") == iced_creek().map(mark => meters_text(mark.mm))
+    expect of_heights("set_aside").count(it => it == "true") == 143
+    for field in ["flow_m3s", "curve_from"] {
+      expect of_heights(field).map(it => "{it == "null"}") == of_heights("set_aside")
+    }
+
+    expect four_days("mean_m3s") == "0.500000 0.500000 0.500000 0.500000"
+    expect four_days("coverage_percent") == "100.00 25.00 25.00 100.00"
+    expect driest_days("from") == `"2026-06-01" "2026-06-04"`
+    expect driest_days("mean_m3s") == "0.500000 0.500000"
+
+    expect undo_set_aside(minute_text(ice_from)).status() == 204
+    for i, path in paths { expect read_mill(path).body == before[i] }
+  })
+}
+
+test "a visit isn't compared with a height that's set aside" {
+  with_server(() => {
+    post_marks(plain_mill(), iced_creek())
+    for minute in [0, june_5] { _ = visit_mill(minute, 500) }
+    _ = visit_mill(june_3, 500, ["checked"])
+    expect visits_column("correction_m") == "0.000 0.500 0.000"
+    expect visits_column("doubtful") == "false false true"
+
+    _ = set_aside(ice_from, ice_to)
+    expect visits_column("correction_m") == "0.000 null 0.000"
+    expect visits_column("doubtful") == "false false false"
+    expect of_heights("flow_m3s")
+      == iced_creek().map(mark => Text(if mark.mm == 0 { "null" } else { "0.500000" }))
+    expect not of_heights("provisional").has("true")
+  })
+}
+
+test "a spike that's set aside before it's posted is saved, and is bridged like a short gap" {
+  spike = each(9000, 11_000)  // The second is beyond the curve.
+  with_server(() => {
+    (logger, at) = (plain_mill(), 2160)
+    expect set_aside(at, at).status() == 201
+    post_marks(logger, steady_creek()
+      .map(it => Mark { ..it, mm: if it.minute == at { spike } else { 500 } }))
+    expect four_days("coverage_percent") == "100.00 100.00 100.00 100.00"
+    expect four_days("max_m3s") == "0.500000 0.500000 0.500000 0.500000"
+    expect read_mill("peaks").int_at("peaks.size") == 0
+    expect not of_heights("estimated").has("true")
+
+    expect post_at_minutes(logger, [(at, meters_text(spike))]).int_at("already_recorded") == 1
+    expect post_at_minutes(logger, [(at, "0.5")]).status() == 409
+    expect set_aside(at - 60, at).status() == 409
+    expect put_set_aside(hydrologist(), minute_text(at - 60), "2026-06-02T11:59:59Z").status()
+      == 201
+  })
+}
+
+test "a peak rose from the last height that isn't set aside, however many set-asides lie between" {
+  (first, between) = each((500, 9000), (3000, 0))
+  with_server(() => {
+    post_marks(
+      plain_mill(),
+      List.filled_by(11, day => Mark {
+        minute: 1440 * day,
+        mm: if day == 0 { first } else if day < 10 { between } else { 2000 },
+      }),
+    )
+
+    for day in [1, 4, 7] { _ = set_aside(1440 * day, 1440 * (day + 2)) }
+    for path in ["peaks", "peaks?from=2026-06-11"] {
+      expect column(read_mill(path), "peaks", "flow_m3s")
+        == if first < 2000 { "2.000000" } else { "" }
+    }
+  })
+}
+
+test "a visit uses a height that's a second outside a set-aside, up to 30 minutes away" {
+  (at, correction) = each(
+    ("2026-06-01T11:29:59Z", "null"),
+    ("2026-06-01T11:30:00Z", "0.100"),
+    ("2026-06-01T12:30:00Z", "0.100"),
+    ("2026-06-01T12:30:01Z", "null"),
+  )
+  with_server(() => {
+    logger = plain_mill(`{"name":"a","max_gap_minutes":1}`)
+    (from, to) = ("2026-06-01T11:30:01Z", "2026-06-01T12:29:59Z")
+    _ = post_heights(logger, [(at, "0.4"), (from, "0"), (noon, "0"), (to, "0")])
+    _ = put_set_aside(hydrologist(), from, to)
+    expect post_visit(hydrologist(), noon, "0.5").json_at("correction_m") == correction
+  })
+}
+
+test "all of time can be set aside, and its heights still give the default dates" {
+  with_server(() => {
+    first = "1900-01-01T00:00:00Z"
+    _ = post_heights(add_station("mill"), [(first, "1"), ("1900-01-02T00:00:00Z", "1")])
+    _ = put_curve(hydrologist(), first, bent)
+    expect column(read_mill("days"), "days", "max_m3s") == "1.000000 1.000000"
+    _ = put_set_aside(hydrologist(), first, "2199-12-31T23:59:59Z")
+    expect column(read_mill("days"), "days", "max_m3s") == "null null"
+    expect post_visit(hydrologist(), first, "1").json_at("correction_m") == "null"
   })
 }
 

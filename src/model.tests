@@ -19,6 +19,7 @@ pub data Creek {
   heights: List<Mark>,
   visits: List<RulerMark>,
   tables: List<Table>,
+  set_asides: List<(Int, Int)>,  // The first and last minutes of each.
 }
 
 pub const day_count = 12
@@ -78,7 +79,28 @@ pub fn make_creek(seed: u64) -> Creek {
 
   utc_offset = [-480, 0, 345][rng.below(3)]
   (min_coverage, max_drift) = (50 + rng.below(51), [100, 200, 200_000][rng.below(3)])
-  Creek { utc_offset, max_gap, min_coverage, max_drift, heights, visits, tables }
+
+  // They're near a visit or begin at a height, and some follow right after another.
+  var set_asides = List<(Int, Int)>()
+  for _ in 0..[0, 4, 12][rng.below(3)] {
+    first = match rng.below(3) {
+      0 if not visits.is_empty() => visits[rng.below(visits.size)].minute - rng.below(60)
+      1 if set_asides.last() is some(latest) => latest.1 + 1
+      else => heights[rng.below(heights.size)].minute
+    }
+
+    last = first + rng.below([1, 90, 90, 3000][rng.below(4)])
+    if set_asides.all(other => other.1 < first or last < other.0) { set_asides.push((first, last)) }
+  }
+
+  Creek { utc_offset, max_gap, min_coverage, max_drift, heights, visits, tables, set_asides }
+}
+
+// The same creek if its set-aside heights had never been posted. The rest of the model is given
+// this.
+pub fn Creek.without_set_asides(self) -> Creek {
+  heights = @heights.filter(mark => not @set_asides.any(it => it.0 <= mark.minute <= it.1))
+  Creek { ..self, heights, set_asides: [] }
 }
 
 fn along(a: (Int, Int), b: (Int, Int), x: Int) -> Int {

@@ -1,20 +1,24 @@
 // Reads a station's stored rows, and passes them through the hydrology.
 import error
 import time { DayNumber }
+import ./hydro/aside { SetAsides, Stretch }
 import ./hydro/days { Day, day_seconds }
 import ./hydro/doubt { ComparedVisit }
 import ./hydro/drift { Comparison, Drift }
-import ./hydro/gauge { DatedCurve, Gauge }
+import ./hydro/gauge { DatedCurve, Gauge, Sample }
 import ./hydro/moves { Moves }
 import ./hydro/units { first_instant, Instant, last_instant, Percent, Reading }
 import ./state { State, Station }
 
 // A station as it is in one State.
-pub type Record { state: read State, id: Str, station: Station }
+pub type Record { state: read State, id: Str, station: Station, set_asides: SetAsides }
 
 // Fails with 404 if there's no such station.
 pub fn open(state: State, id: Str) -> Record {
-  Record { state, id, station: error.found(state.stations.get(id)) }
+  station = error.found(state.stations.get(id))
+  stretches =
+    state.set_asides.all().under(id).map(row => Stretch { from: row.key().1, to: row.value().to })
+  Record { state, id, station, set_asides: SetAsides { stretches } }
 }
 
 pub fn Record.min_coverage(self) -> Percent { @station.min_coverage_percent }
@@ -23,18 +27,46 @@ fn Record.utc_offset(self) -> Int { @station.utc_offset_minutes * 60 }
 
 fn Record.max_gap(self) -> Int { @station.max_gap_minutes * 60 }
 
-fn Record.last_reading_up_to(self, at: Instant) -> Reading? {
-  rows = @state.heights.all().under(@id).through((@id, at)).reversed().limit(1)
-  rows.map(row => Reading { at: row.key().1, height: row.value() }).first()
+// No height is outside the range of an Instant, so a search that's cut to it leaves none out.
+fn nearest_instant(at: Int) -> Instant { at.clamp(first_instant, last_instant) }
+
+// The first reading from `from` through `to` that isn't set aside.
+fn Record.first_reading(self, from: Int, to: Int) -> Reading? {
+  var start = from
+  while start <= to {
+    rows =
+      @state.heights.all().from((@id, try Instant.of(start))).through((@id, nearest_instant(to)))
+    reading = try rows.limit(1).map(row => Reading { at: row.key().1, height: row.value() }).first()
+    stretch = @set_asides.around(reading.at) else return reading
+    start = stretch.to + 1
+  }
+
+  none
+}
+
+// The last reading from `from` through `to` that isn't set aside.
+fn Record.last_reading(self, from: Int, to: Int) -> Reading? {
+  var end = to
+  while from <= end {
+    rows = @state.heights.all()
+      .from((@id, nearest_instant(from)))
+      .through((@id, try Instant.of(end)))
+      .reversed()
+    reading = try rows.limit(1).map(row => Reading { at: row.key().1, height: row.value() }).first()
+    stretch = @set_asides.around(reading.at) else return reading
+    end = stretch.from - 1
+  }
+
+  none
 }
 
 // Returns none if the logger has no heights from around that time, which it may yet send.
 pub fn Record.compare(self, ruler: Reading, moves: Moves) -> Comparison? {
-  after = @state.heights.all().under(@id).after((@id, ruler.at)).limit(1)
+  reach = drift.reach(@max_gap())
   drift.compare(
     ruler,
-    @last_reading_up_to(ruler.at),
-    after.map(row => Reading { at: row.key().1, height: row.value() }).first(),
+    @last_reading(ruler.at - reach, ruler.at),
+    @first_reading(ruler.at + 1, ruler.at + reach),
     moves,
     @max_gap(),
   )
@@ -58,7 +90,7 @@ pub fn Record.drift(self) -> Drift {
 pub fn Record.gauge(self) -> Gauge {
   curves =
     @state.curves.all().under(@id).map(row => DatedCurve { from: row.key().1, curve: row.value() })
-  Gauge { curves, drift: @drift() }
+  Gauge { curves, drift: @drift(), set_asides: @set_asides }
 }
 
 // The days of the first and last heights, or none if there aren't any.
@@ -72,19 +104,23 @@ pub fn Record.span(self) -> (DayNumber, DayNumber)? {
 // heights at a time, so a long record takes little memory.
 pub fn Record.days(self, first: DayNumber, last: DayNumber) -> List<Day> {
   gauge = @gauge()
-  var summaries = List<Day>()
+  var summaries = List<Day>(), earlier: Reading? = none, searched = first_instant
   for number in first..=last {
     start = number * day_seconds - @utc_offset()
+    from = nearest_instant(start - @max_gap())
+    to = nearest_instant(start + day_seconds + @max_gap())
 
-    // No height is outside this range, so the clamps leave none out.
-    from = (start - @max_gap()).clamp(first_instant, last_instant)
-    to = (start + day_seconds + @max_gap()).clamp(first_instant, last_instant)
+    // After an outage, it takes the height before it to tell whether the creek has risen. It's kept
+    // from day to day, so that a long run of set-asides is only searched once.
+    earlier = @last_reading(searched, from - 1) else earlier
+    searched = from
 
-    // After an outage, it takes the height before it to tell whether the creek has risen.
-    earlier = @last_reading_up_to(from)?.at else from
-    rows = @state.heights.all().from((@id, earlier)).through((@id, to))
-    samples =
-      rows.filter_map(row => gauge.convert(Reading { at: row.key().1, height: row.value() }))
+    var samples = List<Sample>()
+    if earlier is some(reading) and gauge.convert(reading) is some(sample) { samples.push(sample) }
+    for row in @state.heights.all().from((@id, from)).through((@id, to)) {
+      samples.push(gauge.convert(Reading { at: row.key().1, height: row.value() }) else continue)
+    }
+
     summaries.push(days.summarize(number, start, samples, @max_gap()))
   }
 

@@ -10,6 +10,9 @@ pub type Offset = Meters where -200 <= it <= 200
 // this many seconds from the visit can then stand in.
 const nearby_seconds = 1800
 
+// A height that's more than this many seconds from a visit has no bearing on its comparison.
+pub fn reach(max_gap: Int) -> Int { max(max_gap, nearby_seconds) }
+
 // Returns the logger's height at a time, from its nearest readings on either side, or none if it
 // wasn't recording.
 fn logger_height(at: Instant, before: Reading?, after: Reading?, max_gap: Int) -> Height? {

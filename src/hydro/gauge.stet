@@ -1,5 +1,6 @@
 // Turns one logger reading into a flow: it's corrected for drift, and then converted by the curve
 // that was in force when it was measured.
+import ./aside { SetAsides }
 import ./drift { Drift }
 import ./rating { Curve }
 import ./units { Flow, Instant, Reading }
@@ -7,7 +8,7 @@ import ./units { Flow, Instant, Reading }
 pub data DatedCurve { from: Instant, curve: Curve }
 
 // All that's needed to convert a station's readings.
-pub data Gauge { curves: List<DatedCurve>, drift: Drift }
+pub data Gauge { curves: List<DatedCurve>, drift: Drift, set_asides: SetAsides }
   where every i in 1..curves.size { curves[i - 1].from < curves[i].from }
 
 // What a figure rests on.
@@ -32,11 +33,12 @@ spec fn Gauge.is_in_force(self, dated: DatedCurve, at: Instant) -> Bool {
   dated.from <= at and every other in @curves { not (dated.from < other.from <= at) }
 }
 
-// Returns none for a reading from before the first curve.
+// Returns none for a reading that's set aside, or is from before the first curve.
 pub fn Gauge.convert(self, reading: Reading) -> Sample? {
-  claim (result is none) == @curves.all(dated => dated.from > reading.at)
+  claim (result is none)
+    == (@set_asides.has(reading.at) or @curves.all(dated => dated.from > reading.at))
   claim every dated in @curves {
-    if @is_in_force(dated, reading.at) {
+    if @is_in_force(dated, reading.at) and not @set_asides.has(reading.at) {
       correction = @drift.correction(reading.at)
       rated = dated.curve.rate(reading.height + correction.offset)
       result is some(sample)
@@ -48,6 +50,7 @@ pub fn Gauge.convert(self, reading: Reading) -> Sample? {
     }
   }
 
+  if @set_asides.has(reading.at) { return none }
   begun = @curves.partition_point(dated => dated.from <= reading.at)
   dated = try @curves.get(begun - 1)
   correction = @drift.correction(reading.at)

@@ -82,7 +82,7 @@ data Wanted is http.Query {
   limit: PageSize = 1000,
 }
 
-// The flow and its curve are null for a height from before the first curve.
+// The flow and its curve are null for a height that's set aside, or is from before the first curve.
 data HeightView {
   at: Timestamp,
   height_m: Height,
@@ -91,6 +91,7 @@ data HeightView {
   flow_m3s: Flow?,
   estimated: Bool,
   provisional: Bool,
+  set_aside: Bool,
 }
 
 HeightView is Json { writes_null = true }
@@ -99,6 +100,11 @@ fn view(gauge: Gauge, reading: Reading) -> HeightView {
   claim result.at == wire.timestamp(reading.at), result.height_m == reading.height
   claim result.correction_m == gauge.drift.correction(reading.at).offset
   claim result.provisional == gauge.drift.correction(reading.at).is_provisional
+  claim result.set_aside == gauge.set_asides.has(reading.at)
+  claim if result.set_aside {
+    result.flow_m3s is none and result.curve_from is none and not result.estimated
+  }
+
   claim match gauge.convert(reading) {
     some(sample) => result.flow_m3s == sample.flow
       and result.curve_from == wire.timestamp(sample.curve_from)
@@ -116,6 +122,7 @@ fn view(gauge: Gauge, reading: Reading) -> HeightView {
     flow_m3s: sample?.flow,
     estimated: sample?.labels.is_estimate == true,
     provisional: correction.is_provisional,
+    set_aside: gauge.set_asides.has(reading.at),
   }
 }
 
@@ -139,8 +146,8 @@ fn list(_: Anyone, request: Request, station: StationId, wanted: Wanted) -> Heig
 data Stretch is http.Query { from: Timestamp, to: Timestamp }
 data Removal is Json { removed: Int, more: Bool }
 
-// Removes heights that are wrong, as from a logger that was iced in or out of the water. If `more`
-// is true, the same request removes the next batch.
+// Removes heights for good, where a set-aside would keep them. If `more` is true, the same request
+// removes the next batch.
 fn remove(caller: Hydrologist, request: Request, station: StationId, stretch: Stretch) -> Response {
   (from, to) = (wire.instant(stretch.from), wire.instant(stretch.to))
   error.check(from <= to, "from is after to")
