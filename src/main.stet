@@ -13,6 +13,7 @@ import ./routes/heights
 import ./routes/curves
 import ./routes/visits
 import ./routes/set_asides
+import ./routes/fills
 import ./routes/reports
 import ./routes/stations
 import ./state { database, hydrologist_role }
@@ -24,6 +25,7 @@ fn add_routes(edit router: http.Router<Text>) {
   curves.add_routes(edit router)
   visits.add_routes(edit router)
   set_asides.add_routes(edit router)
+  fills.add_routes(edit router)
   reports.add_routes(edit router)
   router.health("/healthz", () => true)
 }

@@ -801,6 +801,8 @@ fn post_neighbors() {
     expect hydrologist().post("{path}/visits", "\{\"at\":\"{at}\",\"ruler_m\":9}").status() == 201
     ice = `{"to":"2026-06-30T00:00:00Z","reason":"Ice"}`
     expect hydrologist().put("{path}/set-asides/2026-05-15T00:00:00Z", ice).status() == 201
+    fills = fills_body([(-40, "70"), (4, "70"), (40, "70")])
+    expect hydrologist().post("{path}/fills", fills).status() == 200
     for time in ["2026-05-01T00:00:00Z", at, "2026-07-01T00:00:00Z"] {
       body = "\{\"heights\":[\{\"at\":\"{time}\",\"height_m\":5}]}"
       expect logger.post("{path}/heights", body).status() == 200
@@ -1591,6 +1593,102 @@ test "all of time can be set aside, and its heights still give the default dates
   })
 }
 
+// Each fill is a day, counted from 2026-06-01, and a flow, which is sent as it's written.
+fn fills_body(fills: [(Int, Str)], basis: Str = "The next gauge") -> Text {
+  items = fills.map(((day, flow)) => "\{\"date\":\"{date_text(day)}\",\"flow_m3s\":{flow}}")
+  "\{\"basis\":{json.quote(basis)},\"fills\":[{items.join(",")}]}"
+}
+
+fn post_fills(fills: [(Int, Str)], basis: Str = "The next gauge") -> Reply {
+  hydrologist().post("/stations/mill/fills", fills_body(fills, basis))
+}
+
+fn remove_fills(dates: Str) -> Reply { hydrologist().delete("/stations/mill/fills?{dates}") }
+
+test "a hydrologist adds, replaces and removes fills, and anyone lists them" {
+  with_server(() => {
+    for reply in [post_fills([(0, "1")]), read_mill("fills"), remove_fills(june_1_to_4)] {
+      expect reply.status() == 404
+    }
+
+    post_neighbors()
+    logger = add_station("mill")
+    expect post_fills([(2, "1.5"), (0, "0")], "Dry").body == `{"added":2,"replaced":0}`
+    expect post_fills([(1, "1"), (2, "1")], "Rain").body == `{"added":1,"replaced":1}`
+    for (client, status) in [(logger, 403), (volunteer("val"), 403), (anonymous(), 401)] {
+      expect client.post("/stations/mill/fills", fills_body([(0, "1")])).status() == status
+      expect client.delete("/stations/mill/fills?{june_1_to_4}").status() == status
+      expect client.get("/stations/mill/fills").json_at("fills")
+        == `[{"date":"2026-06-01","flow_m3s":0.000000,"basis":"Dry"},`
+          + `{"date":"2026-06-02","flow_m3s":1.000000,"basis":"Rain"},`
+          + `{"date":"2026-06-03","flow_m3s":1.000000,"basis":"Rain"}]`
+    }
+
+    for dates in ["", "from=2026-06-01", "to=2026-06-04", "from=2026-06-02&to=2026-06-01"] {
+      expect remove_fills(dates).status() == 400
+    }
+
+    expect remove_fills("from=2026-06-02&to=2026-06-30").body == `{"removed":2}`
+    expect remove_fills("from=2026-06-01&to=2026-06-01").body == `{"removed":1}`
+    expect remove_fills("from=1900-01-01&to=2199-12-31").body == `{"removed":0}`
+  })
+}
+
+test "any fault refuses a whole batch of fills" {
+  with_server(() => {
+    _ = add_station("mill")
+    (future, past) = (63_036, -46_173)
+    expect date_text(future) == "2199-01-01" and date_text(past) == "1899-12-31"
+    faults = [(future, "1"), (past, "1"), (0, "1"), (1, "-1"), (1, "10000.000001"), (1, "null")]
+    for fault in faults { expect post_fills([(0, "1"), fault]).status() == 400 }
+    for size in [0, 2001] {
+      expect post_fills([(0, "1")], "a".repeat(size)).status() == 400
+    }
+
+    expect hydrologist().post("/stations/mill/fills", `{"fills":[]}`).status() == 400
+
+    many = List.filled_by(1001, i => (-i, "10000"))
+    expect post_fills(many).status() == 400
+    expect read_mill("fills").int_at("fills.size") == 0
+    expect post_fills(many[..1000], "a".repeat(2000)).int_at("added") == 1000
+  })
+}
+
+test "a day can be filled once it has ended at its station" {
+  (offset, hours_left) = each((840, 1), (0, 15), (-720, 27))
+  with_server(() => {
+    _ = add_station("mill", "\{\"name\":\"a\",\"utc_offset_minutes\":{offset}}")
+    march_1 = [(273, "1")]
+    wait(1h * hours_left - 1m)
+    expect post_fills(march_1).text_at("message") == "fills[0].date: hasn't ended at the station"
+    wait(1m)
+    expect post_fills(march_1).status() == 200
+  })
+}
+
+test "when two batches of fills are sent at once, one replaces the other whole" {
+  with_server(() => {
+    _ = add_station("mill")
+    flows = ["1.000000", "2.000000"]
+    replaced = simulate(only: [], () => {
+      tasks.map_index(2, i => post_fills([(0, flows[i]), (1, flows[i])]).int_at("replaced"))
+    })
+
+    expect replaced.has(0)
+    last = flows[replaced.find(2) else panic("neither replaced the other")]
+    expect column(read_mill("fills"), "fills", "flow_m3s") == "{last} {last}"
+  })
+}
+
+test "whatever fails, fills are saved all together or not at all, and accepted ones are kept" {
+  with_server(() => {
+    _ = add_station("mill")
+    reply = simulate(() => post_fills([(0, "1"), (1, "2")]))
+    saved = read_mill("fills").int_at("fills.size")
+    expect saved == 2 or (saved == 0 and reply.end is not :status(200))
+  })
+}
+
 test "a key that's revoked while its request is arriving saves nothing" {
   with_server(() => {
     slow_logger = add_station("mill").with_slow_body(10s)
@@ -1616,7 +1714,9 @@ fn set_up_station(name: Str) -> Customer {
     _ = helper.post("{path}/visits", `{"at":"2026-06-01T12:00:00Z","ruler_m":1}`)
     _ = hydrologist()
       .put("{path}/set-asides/{one_pm}", `{"to":"2026-06-01T14:00:00Z","reason":"Ice"}`)
+    _ = hydrologist().post("{path}/fills", fills_body([(0, "1")]))
     if round > 0 { break }
+    _ = hydrologist().delete("{path}/fills?{june_1_to_4}")
     _ = hydrologist().delete("{path}/set-asides/{one_pm}")
     _ = hydrologist().delete("{path}/curves/{new_year}")
     _ = hydrologist().delete("{path}/heights?from={noon}&to={noon}")

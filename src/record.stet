@@ -106,7 +106,7 @@ pub fn Record.days(self, first: DayNumber, last: DayNumber) -> List<Day> {
   gauge = @gauge()
   var summaries = List<Day>(), earlier: Reading? = none, searched = first_instant
   for number in first..=last {
-    start = number * day_seconds - @utc_offset()
+    start = @station.start_of(number)
     from = nearest_instant(start - @max_gap())
     to = nearest_instant(start + day_seconds + @max_gap())
 

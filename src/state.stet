@@ -1,7 +1,9 @@
 // The stored data, and the rules that every change to it has to pass.
 import error
+import time { DayNumber }
 import server/saved_state { Tx }
 import server/store
+import ./hydro/days { day_seconds, FillFlow }
 import ./hydro/doubt { MaxDrift }
 import ./hydro/rating { Curve }
 import ./hydro/units { Height, Instant, Percent }
@@ -26,6 +28,9 @@ pub data Station {
   max_height: Height = 100,
 } where min_height < max_height
 
+// The time at which this day begins at the station.
+pub fn Station.start_of(self, day: Int) -> Int { day * day_seconds - @utc_offset_minutes * 60 }
+
 pub type Note = Text where it.size <= 2000
 
 // The observer's name is copied here, so that it outlasts their key.
@@ -43,6 +48,8 @@ pub type Explanation = Text where 1 <= it.size <= 2000
 
 // `to` is the last instant that's set aside.
 pub data SetAside { to: Instant, reason: Explanation }
+
+pub data Fill { flow: FillFlow, basis: Explanation }
 
 // Whom a key was issued to. A logger belongs to one station, and a volunteer may visit any.
 pub type Holder = logger(station: Text) | volunteer
@@ -70,6 +77,9 @@ pub type State {
 
   // By station, and the first instant that's set aside.
   pub set_asides: store.Table<(Text, Instant), SetAside> = store.Table(),
+
+  // By station, and the station's day.
+  pub fills: store.Table<(Text, DayNumber), Fill> = store.Table(),
 
   // A key's id is the id of the caller who signs in with it.
   pub keys: store.Table<Text, Key, store.InMemory, KeyIndexes> = store.Table(),
@@ -104,7 +114,7 @@ pub State is saved_state.Stored {
 
   fn rules(before: State, after: State, edit tx: Tx) {
     // A new table won't compile until it's listed here.
-    State { stations, heights, curves, visits, set_asides, keys } = after
+    State { stations, heights, curves, visits, set_asides, fills, keys } = after
     is_hydrologist = tx.role >= hydrologist_role
 
     stations_ok =
@@ -162,6 +172,10 @@ pub State is saved_state.Stored {
     })
 
     tx.guard_rule("a set-aside runs forward, and shares no instant with another", apart_ok)
+
+    fills_ok = fills.all_changes(before.fills, (_, _, _) => is_hydrologist)
+    kept_fills_ok = tx.keeps_rule("only a hydrologist changes a fill", fills_ok)
+    proved require kept_fills_ok
 
     keys_ok = keys.all_changes(before.keys, (_, _, _) => is_hydrologist)
     kept_keys_ok = tx.keeps_rule("only a hydrologist issues or revokes a key", keys_ok)

@@ -22,6 +22,7 @@ fn who_may(make_edit: fn(edit State)) -> Text {
   before.heights.put(("mill", 0), 1)
   before.visits.put(("mill", 0), visit_by("val"))
   before.set_asides.put(("mill", 10), SetAside { to: 20, reason: "Ice" })
+  before.fills.put(("mill", 0), Fill { flow: 1, basis: "A guess" })
   for id in ["mill", "pond"] {
     before.keys.put(id, Key { name: id, holder: :logger(id), hash: id })
   }
@@ -79,6 +80,12 @@ test "set-asides are for a hydrologist, and a station's share no instant" {
     == if is_allowed { "hana" } else { "" }
   expect who_may(state => state.set_asides.put(("pond", 9), row)) == "hana"
   expect who_may(state => state.set_asides.remove(("mill", 10))) == "hana"
+}
+
+test "fills are for a hydrologist" {
+  day: DayNumber = each(0, 1)
+  expect who_may(state => state.fills.put(("mill", day), Fill { flow: 0, basis: "Dry" })) == "hana"
+  expect who_may(state => state.fills.remove(("mill", 0))) == "hana"
 }
 
 // The store reads a field that an older release didn't save as its default.

@@ -1,10 +1,13 @@
 // A day's summary, which is what every report is made from.
 import time { DayNumber }
 import ./gauge { Labels, Sample }
-import ./units { Flow, Percent }
+import ./units { Cumecs, Flow, Percent }
 import ./water { Water }
 
 pub const day_seconds = 86_400
+
+// A hydrologist's mean flow for the uncovered part of a day.
+pub type FillFlow = Cumecs where 0 <= it <= 10_000
 
 // `lowest` and `highest` are among the day's own samples, and the flows at the midnights that its
 // covered time reaches. A sample wins a tie with a midnight, and otherwise the earliest does.

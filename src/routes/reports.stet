@@ -12,7 +12,7 @@ import /src/hydro/seasons
 import /src/hydro/units { CubicMeters, Cumecs, Flow, Percent }
 import /src/record { Record }
 import /src/state { database, StationId }
-import ./wire
+import ./wire { RecordDate }
 
 pub fn add_routes(edit router: http.Router<Text>) {
   // A report on a few million heights takes longer than a request is usually allowed.
@@ -24,8 +24,6 @@ pub fn add_routes(edit router: http.Router<Text>) {
     group.read("GET /stations/:station/exceedance", show_exceedance)
   })
 }
-
-type RecordDate = Date where 1900 <= it.year <= 2199, "must be from 1900 to 2199"
 
 // Both ends are included. One that's left out is the day of the station's first or last height.
 data Dates is http.Query { from: RecordDate?, to: RecordDate? }

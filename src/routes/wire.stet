@@ -1,7 +1,9 @@
 // Converts times between what's sent over HTTP and what's stored.
 import error
-import time { Timestamp }
+import time { Date, Timestamp }
 import /src/hydro/units { Instant }
+
+pub type RecordDate = Date where 1900 <= it.year <= 2199, "must be from 1900 to 2199"
 
 // How far ahead of ours a logger's or a volunteer's clock may run.
 const clock_allowance = 1h
