@@ -519,7 +519,8 @@ test "heights are converted before they're averaged" {
     expect read_mill("days").json_at("days.0")
       == `{"date":"2026-06-01","mean_m3s":4.500000,`
         + `"min_m3s":0.000000,"max_m3s":9.000000,"measured_volume_m3":388800.0,`
-        + `"coverage_percent":100.00,"well_covered":true,"estimated":false,"provisional":true}`
+        + `"coverage_percent":100.00,"well_covered":true,"estimated":false,"provisional":true,`
+        + `"filled":false,"filled_volume_m3":0.0,"total_volume_m3":388800.0,"total_mean_m3s":4.500000}`
   })
 }
 
@@ -653,7 +654,8 @@ test "a season's volume is the water that was measured in it" {
 
     expect read_mill("seasons?start=10-01").json_at("seasons")
       == `[{"from":"2025-10-01","to":"2026-09-30",`
-        + `"measured_volume_m3":280800.0,"mean_m3s":1.083333,"coverage_percent":0.82,"estimated":true,"provisional":true}]`
+        + `"measured_volume_m3":280800.0,"mean_m3s":1.083333,"coverage_percent":0.82,"estimated":true,"provisional":true,`
+        + `"filled":false,"filled_volume_m3":0.0,"total_volume_m3":null,"total_mean_m3s":null,"days_missing":362}]`
     expect read_mill("seasons?start=02-29").status() == 400
   })
 }
@@ -781,6 +783,8 @@ fn post_creek(creek: Creek) {
     expect visit_mill(visit.minute, visit.mm, flags).status() == 201
   }
 
+  fills = creek.fills.map((day, ml) => (day, (F64(ml) / 1e6).to_fixed(6)))
+  expect post_fills(fills.map(it => (it.0, it.1[..]))).status() == 200
   for (from, to) in creek.set_asides { expect set_aside(from, to).status() == 201 }
   heights = creek.heights.reversed().map(mark => (minute_text(mark.minute), meters_text(mark.mm)))
   expect post_heights(logger, heights.map(it => (it.0[..], it.1[..]))).status() == 200
@@ -833,6 +837,20 @@ fn date_text(day: Int) -> Text { minute_text(day * 1440)[..10] }
 
 fn dates_text(first: Int, last: Int) -> Text { "from={date_text(first)}&to={date_text(last)}" }
 
+fn expect_totals(reply: Reply, path: Str, within: [ModelDay]) {
+  expect reply.json_at("{path}.filled") == "{within.any(day => day.filled_minutes > 0)}"
+  filled = within.sum(day => day.filled_cubic_meters)
+  expect is_near(reply, "{path}.filled_volume_m3", filled, 0.051)
+  totals = within.filter_map(day => day.total())
+  if totals.size < within.size {
+    expect reply.json_at("{path}.total_volume_m3") == "null"
+    expect reply.json_at("{path}.total_mean_m3s") == "null"
+  } else {
+    expect is_near(reply, "{path}.total_volume_m3", totals.sum(), 0.051)
+    expect is_flow(reply, "{path}.total_mean_m3s", totals.sum() / F64(86_400 * within.size))
+  }
+}
+
 // Returns the mean that's served for each day that counts. Ties are decided by those, so the other
 // reports are compared with them exactly.
 fn expect_days(creek: Creek, days: [ModelDay]) -> List<Int?> {
@@ -846,6 +864,7 @@ fn expect_days(creek: Creek, days: [ModelDay]) -> List<Int?> {
     expect ml_at(listed, "days.{i}.max_m3s") == day.highest?.flow
     expect tags_at(listed, "days.{i}")
       == model.merged([day.tags, day.lowest?.tags else Tags {}, day.highest?.tags else Tags {}])
+    expect_totals(listed, "days.{i}", [day])
     if day.minutes == 0 {
       expect listed.json_at("days.{i}.mean_m3s") == "null"
       expect listed.json_at("days.{i}.measured_volume_m3") == "null"
@@ -873,6 +892,8 @@ fn expect_seasons(days: [ModelDay]) {
     expect listed.text_at("{path}.to") == date_text(last)
     expect is_near(listed, "{path}.coverage_percent", F64(minutes) / F64(within.size) / 14.4, 0.01)
     expect tags_at(listed, path) == model.merged(within.map(day => day.tags))
+    expect_totals(listed, path, within)
+    expect listed.int_at("{path}.days_missing") == within.count(day => day.total() is none)
     if minutes == 0 {
       expect listed.json_at("{path}.measured_volume_m3") == "null"
     } else {
@@ -945,9 +966,10 @@ fn expect_visits(creek: Creek) {
   }
 }
 
-// With no dates, a report runs from the station's day of its first height to that of its last.
+// With no dates, a report runs from the station's first day with a height or a fill to its last.
 fn expect_default_dates(creek: Creek) {
-  on = creek.heights.map(mark => (mark.minute + creek.utc_offset).floor_div(1440))
+  logged = creek.heights.map(mark => (mark.minute + creek.utc_offset).floor_div(1440))
+  on = (logged + creek.fills.keys()).sorted()
   listed = read_mill("days")
   expect listed.text_at("days.0.date") == date_text(on[0])
   expect listed.int_at("days.size") == on[on.size - 1] - on[0] + 1
@@ -1686,6 +1708,77 @@ test "whatever fails, fills are saved all together or not at all, and accepted o
     reply = simulate(() => post_fills([(0, "1"), (1, "2")]))
     saved = read_mill("fills").int_at("fills.size")
     expect saved == 2 or (saved == 0 and reply.end is not :status(200))
+  })
+}
+
+const total_fields = ["filled", "filled_volume_m3", "total_volume_m3", "total_mean_m3s"]
+
+// Some fields of one of the first four days, counted from 0.
+fn of_day(day: Int, fields: [Str]) -> Text {
+  listed = read_mill("days?{june_1_to_4}")
+  fields.map(field => listed.json_at("days.{day}.{field}")).join(" ")
+}
+
+// Some fields of the season that has just those days.
+fn of_season(fields: [Str]) -> Text {
+  listed = read_mill("seasons?{june_1_to_4}&start=06-01&start=06-05")
+  fields.map(field => column(listed, "seasons", field)).join(" ")
+}
+
+const ice_fills: [(Int, Str); 3] = [(1, "2"), (2, "0.1"), (3, "9")]
+
+test "fills finish a season, and set no record" {
+  with_server(() => {
+    post_marks(plain_mill(), iced_creek())
+    _ = set_aside(ice_from, ice_to)
+    for day in [1, 2] { expect of_day(day, total_fields) == "false 0.0 null null" }
+    expect of_season(total_fields) == "false 0.0 null null"
+    expect of_season(["measured_volume_m3", "days_missing"]) == "108000.0 2"
+    lows = read_mill("low-flows?{june_1_to_4}").body
+
+    expect post_fills(ice_fills).int_at("added") == 3
+    for _ in 0..2 {
+      expect of_day(1, total_fields) == "true 129600.0 140400.0 1.625000"
+      expect of_day(2, total_fields) == "true 6480.0 17280.0 0.200000"
+      expect of_day(3, total_fields) == "false 0.0 43200.0 0.500000"
+      expect of_season(total_fields) == "true 136080.0 244080.0 0.706250"
+      expect of_season(["measured_volume_m3", "days_missing", "coverage_percent"])
+        == "108000.0 0 62.50"
+      expect read_mill("low-flows?{june_1_to_4}").body == lows
+      expect read_mill("peaks?{june_1_to_4}").int_at("peaks.size") == 0
+      kill()
+      start([])
+    }
+
+    _ = undo_set_aside(minute_text(ice_from))
+    expect_ice_is_driest()
+    expect four_days("filled") == "false false false false"
+    expect of_season(["filled", "total_volume_m3"]) == "false 108450.0"
+    expect read_mill("fills").int_at("fills.size") == 3
+  })
+}
+
+test "a fill gives way to heights that arrive late" {
+  with_server(() => {
+    logger = plain_mill()
+    post_marks(logger, steady_creek().filter(mark => not (1440 < mark.minute < june_3)))
+    _ = post_fills([(1, "2")])
+    fields = ["mean_m3s", "measured_volume_m3", "filled", "filled_volume_m3", "total_volume_m3"]
+    expect of_day(1, fields) == "null null true 172800.0 172800.0"
+    post_marks(logger, steady_creek().filter(mark => mark.minute <= 2160))
+    expect of_day(1, fields) == "0.500000 21600.0 true 86400.0 108000.0"
+    post_marks(logger, steady_creek())
+    expect of_day(1, fields) == "0.500000 43200.0 false 0.0 43200.0"
+  })
+}
+
+test "a station with only fills has days and totals, but no driest day" {
+  with_server(() => {
+    _ = plain_mill()
+    _ = post_fills([(0, "0"), (2, "1.5")])
+    expect column(read_mill("days"), "days", "date") == `"2026-06-01" "2026-06-02" "2026-06-03"`
+    expect column(read_mill("days"), "days", "total_volume_m3") == "0.0 null 129600.0"
+    expect read_mill("low-flows").int_at("driest_days.size") == 0
   })
 }
 

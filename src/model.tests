@@ -20,6 +20,7 @@ pub data Creek {
   visits: List<RulerMark>,
   tables: List<Table>,
   set_asides: List<(Int, Int)>,  // The first and last minutes of each.
+  fills: Map<Int, Int>,          // Milliliters a second, by day.
 }
 
 pub const day_count = 12
@@ -93,7 +94,15 @@ pub fn make_creek(seed: u64) -> Creek {
     if set_asides.all(other => other.1 < first or last < other.0) { set_asides.push((first, last)) }
   }
 
-  Creek { utc_offset, max_gap, min_coverage, max_drift, heights, visits, tables, set_asides }
+  var fills = Map<Int, Int>()
+  fill_odds = rng.below(4)
+  for day in -3..day_count + 3 {
+    if rng.below(3) < fill_odds {
+      fills[day] = [0, 500_000, rng.below(20_000_000)][rng.below(3)]
+    }
+  }
+
+  Creek { utc_offset, max_gap, min_coverage, max_drift, heights, visits, tables, set_asides, fills }
 }
 
 // The same creek if its set-aside heights had never been posted. The rest of the model is given
@@ -202,9 +211,15 @@ pub data ModelDay {
   lowest: Flowing? = none,
   highest: Flowing? = none,
   tags: Tags = Tags {},
+  filled_minutes: Int = 0,
+  filled_cubic_meters: F64 = 0.0,
 }
 
 pub fn ModelDay.mean(self) -> F64 { @cubic_meters / F64(60 * @minutes) }
+
+pub fn ModelDay.total(self) -> F64? {
+  if @minutes + @filled_minutes == 1440 { @cubic_meters + @filled_cubic_meters } else { none }
+}
 
 fn ModelDay.take_in(edit self, found: Flowing) {
   if found.flow < (@lowest?.flow else Int.max_value()) { @lowest = found }
@@ -219,12 +234,14 @@ pub fn Creek.days(self) -> List<ModelDay> {
     if edit days.get(it.day) is some(day) { day.take_in(it) }
   }
 
+  var covered = List.filled(day_count * 1440, false)
   for i, a in flows {
     b = flows.get(i + 1) else break
     if b.minute - a.minute > @max_gap { continue }
     for minute in a.minute..b.minute {
       edit day = days.get((minute + @utc_offset).floor_div(1440)) else continue
       share = (F64(minute - a.minute) + 0.5) / F64(b.minute - a.minute)
+      covered[minute + @utc_offset] = true
       day.minutes += 1
       day.cubic_meters += 60.0 * (F64(a.flow) * (1.0 - share) + F64(b.flow) * share) / 1e6
       day.tags = merged([day.tags, a.tags, b.tags])
@@ -235,6 +252,13 @@ pub fn Creek.days(self) -> List<ModelDay> {
         flow = exact.round().to_int() else panic("it's small")
         day.take_in(Flowing { ..a, minute: edge, flow, tags: merged([a.tags, b.tags]) })
       }
+    }
+  }
+
+  for minute, is_covered in covered {
+    if not is_covered and @fills.get(minute / 1440) is some(flow) {
+      days[minute / 1440].filled_minutes += 1
+      days[minute / 1440].filled_cubic_meters += 60.0 * F64(flow) / 1e6
     }
   }
 

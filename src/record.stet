@@ -23,8 +23,6 @@ pub fn open(state: State, id: Str) -> Record {
 
 pub fn Record.min_coverage(self) -> Percent { @station.min_coverage_percent }
 
-fn Record.utc_offset(self) -> Int { @station.utc_offset_minutes * 60 }
-
 fn Record.max_gap(self) -> Int { @station.max_gap_minutes * 60 }
 
 // No height is outside the range of an Instant, so a search that's cut to it leaves none out.
@@ -93,11 +91,14 @@ pub fn Record.gauge(self) -> Gauge {
   Gauge { curves, drift: @drift(), set_asides: @set_asides }
 }
 
-// The days of the first and last heights, or none if there aren't any.
+// The first and last days that have a fill or a height, set aside or not, or none if no day does.
 pub fn Record.span(self) -> (DayNumber, DayNumber)? {
-  (_, first) = try @state.heights.all().under(@id).limit(1).keys().first()
-  (_, last) = try @state.heights.all().under(@id).reversed().limit(1).keys().first()
-  ((first + @utc_offset()).floor_div(day_seconds), (last + @utc_offset()).floor_div(day_seconds))
+  heights = @state.heights.all().under(@id).limit(1).keys()
+    + @state.heights.all().under(@id).reversed().limit(1).keys()
+  fills = @state.fills.all().under(@id).limit(1).keys()
+    + @state.fills.all().under(@id).reversed().limit(1).keys()
+  ends = heights.map(key => @station.day_of(key.1)) + fills.map(key => key.1)
+  (try ends.min(), try ends.max())
 }
 
 // Returns every day from `first` to `last`, even those with no heights. It converts one day's
@@ -121,7 +122,8 @@ pub fn Record.days(self, first: DayNumber, last: DayNumber) -> List<Day> {
       samples.push(gauge.convert(Reading { at: row.key().1, height: row.value() }) else continue)
     }
 
-    summaries.push(days.summarize(number, start, samples, @max_gap()))
+    fill = @state.fills.read((@id, number), row => row.flow)
+    summaries.push(days.summarize(number, start, samples, @max_gap(), fill))
   }
 
   summaries

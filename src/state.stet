@@ -31,6 +31,10 @@ pub data Station {
 // The time at which this day begins at the station.
 pub fn Station.start_of(self, day: Int) -> Int { day * day_seconds - @utc_offset_minutes * 60 }
 
+pub fn Station.day_of(self, at: Instant) -> DayNumber {
+  (at + @utc_offset_minutes * 60).floor_div(day_seconds)
+}
+
 pub type Note = Text where it.size <= 2000
 
 // The observer's name is copied here, so that it outlasts their key.

@@ -16,8 +16,9 @@ pub data Day {
   water: Water,
   lowest: Sample?,
   highest: Sample?,
-  crest: Sample?,         // The highest of its own samples, which is what a storm peak has to be.
-  before_crest: Sample?,  // The last sample before `crest`, however long before.
+  crest: Sample?,          // The highest of its own samples, which is what a storm peak has to be.
+  before_crest: Sample?,   // The last sample before `crest`, however long before.
+  fill: FillFlow? = none,  // The other fields are of measured time only.
 }
 
 // Whether `found` is a sample of the day that begins at `start`, and the day had no earlier one
@@ -38,8 +39,14 @@ spec fn is_of_day(found: Sample, samples: [Sample], start: Int, max_gap: Int) ->
 
 // Summarizes the day that begins at `start`. The samples are in order of time, and include those
 // within `max_gap` seconds of the day, and the last one before it.
-pub fn summarize(number: DayNumber, start: Int, samples: [Sample], max_gap: Int) -> Day {
-  claim result.number == number
+pub fn summarize(
+  number: DayNumber,
+  start: Int,
+  samples: [Sample],
+  max_gap: Int,
+  fill: FillFlow? = none,
+) -> Day {
+  claim result.number == number, result.fill == fill
   claim result.water == water.total(samples, start, start + 86_400, max_gap)
   claim every sample in samples {
     if start <= sample.at < start + 86_400 {
@@ -106,6 +113,7 @@ pub fn summarize(number: DayNumber, start: Int, samples: [Sample], max_gap: Int)
     highest,
     crest,
     before_crest: samples.last_where(sample => crest is some(high) and sample.at < high.at),
+    fill,
   }
 }
 

@@ -9,6 +9,7 @@ import /src/hydro/exceedance
 import /src/hydro/lows { Length }
 import /src/hydro/peaks { Peak, Reach }
 import /src/hydro/seasons
+import /src/hydro/totals
 import /src/hydro/units { CubicMeters, Cumecs, Flow, Percent }
 import /src/record { Record }
 import /src/state { database, StationId }
@@ -25,7 +26,8 @@ pub fn add_routes(edit router: http.Router<Text>) {
   })
 }
 
-// Both ends are included. One that's left out is the day of the station's first or last height.
+// Both ends are included. One that's left out is the station's first or last day with a height or
+// a fill.
 data Dates is http.Query { from: RecordDate?, to: RecordDate? }
 
 // Returns the first and last days to report on, or none if there aren't any.
@@ -68,6 +70,10 @@ data DayView {
   well_covered: Bool,
   estimated: Bool,
   provisional: Bool,
+  filled: Bool,
+  filled_volume_m3: CubicMeters,
+  total_volume_m3: CubicMeters?,
+  total_mean_m3s: Flow?,
 }
 
 DayView is Json { writes_null = true }
@@ -81,8 +87,14 @@ fn day_view(day: Day, min_coverage: Percent) -> DayView {
   claim result.well_covered == day.has_coverage(min_coverage)
   claim result.estimated == day.labels().is_estimate,
     result.provisional == day.labels().is_provisional
+  claim if totals.of([day]) returns total {
+    result.filled == total.is_filled
+      and result.filled_volume_m3 == total.filled_volume
+      and result.total_volume_m3 == total.volume
+      and result.total_mean_m3s == total.mean
+  }
 
-  labels = day.labels()
+  (labels, total) = (day.labels(), totals.of([day]))
   DayView {
     date: Date.from_day_number(day.number),
     mean_m3s: day.water.mean(),
@@ -93,6 +105,10 @@ fn day_view(day: Day, min_coverage: Percent) -> DayView {
     well_covered: day.is_well_covered(min_coverage),
     estimated: labels.is_estimate,
     provisional: labels.is_provisional,
+    filled: total.is_filled,
+    filled_volume_m3: total.filled_volume,
+    total_volume_m3: total.volume,
+    total_mean_m3s: total.mean,
   }
 }
 
@@ -152,7 +168,7 @@ fn list_low_flows(
 
 data Starts is http.Query { start: List<seasons.Start> = [] }
 
-// Gaps aren't filled, so the volume is only all of the season's if its coverage is 100.
+// The measured volume is only all of the season's if its coverage is 100.
 data SeasonView {
   from: Date,
   to: Date,
@@ -161,6 +177,11 @@ data SeasonView {
   coverage_percent: Share,
   estimated: Bool,
   provisional: Bool,
+  filled: Bool,
+  filled_volume_m3: CubicMeters,
+  total_volume_m3: CubicMeters?,
+  total_mean_m3s: Flow?,
+  days_missing: Int,
 }
 
 SeasonView is Json { writes_null = true }
@@ -173,8 +194,15 @@ fn season_view(within: [Day]) -> SeasonView {
   claim result.mean_m3s == days.water_of(within).mean()
   claim result.coverage_percent == percent_of(days.water_of(within).seconds, within.size * 86_400)
   claim are_labels_of(result.estimated, result.provisional, within)
+  claim if totals.of(within) returns total {
+    result.filled == total.is_filled
+      and result.filled_volume_m3 == total.filled_volume
+      and result.total_volume_m3 == total.volume
+      and result.total_mean_m3s == total.mean
+      and result.days_missing == total.days_missing
+  }
 
-  water = days.water_of(within)
+  (water, total) = (days.water_of(within), totals.of(within))
   SeasonView {
     from: Date.from_day_number(within[0].number),
     to: Date.from_day_number(within[within.size - 1].number),
@@ -183,6 +211,11 @@ fn season_view(within: [Day]) -> SeasonView {
     coverage_percent: percent_of(water.seconds, within.size * day_seconds),
     estimated: water.labels.is_estimate,
     provisional: water.labels.is_provisional,
+    filled: total.is_filled,
+    filled_volume_m3: total.filled_volume,
+    total_volume_m3: total.volume,
+    total_mean_m3s: total.mean,
+    days_missing: total.days_missing,
   }
 }
 
