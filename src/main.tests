@@ -725,7 +725,7 @@ test "exceedance counts the well covered days" {
   with_server(() => {
     logger = rated_mill()
     expect read_mill("exceedance?flow=1").body
-      == `{"days_counted":0,"days_left_out":0,"days_estimated":0,"by_percent":[],"by_flow":[]}`
+      == `{"days_counted":0,"days_left_out":0,"days_estimated":0,"days_filled":0,"by_percent":[],"by_flow":[]}`
 
     post_hourly(logger, "2026-06-01", List.filled(25, "0.5"))
     post_hourly(logger, "2026-06-03", List.filled(25, "2.5"))
@@ -922,15 +922,26 @@ fn expect_low_flows(creek: Creek, days: [ModelDay], means: [Int?]) {
   }
 }
 
-fn expect_exceedance(days: [ModelDay], means: [Int?]) {
+fn expect_exceedance(days: [ModelDay], measured: [Int?], uses_fills: Bool) {
+  listed = read_mill("days?{dates_text(0, days.size - 1)}")
+  var means = copy measured, filled = List<Int?>()
+  for i, day in days {
+    if uses_fills and day.filled_minutes > 0 {
+      means[i] = ml_at(listed, "days.{i}.total_mean_m3s")
+      filled.push(means[i])
+    }
+  }
+
   (percents, counted) = ([1, 25, 50, 90, 100], means.filter_map(mean => mean))
   levels =
     percents.map(it => "&percent={it}") + counted.map(ml => "&flow={(F64(ml) / 1e6).to_fixed(6)}")
-  found = read_mill("exceedance?{dates_text(0, days.size - 1)}{levels.join("")}")
+  found =
+    read_mill("exceedance?{dates_text(0, days.size - 1)}&filled={uses_fills}{levels.join("")}")
   tags = List.filled_by(days.size, i => (means[i], days[i].tags))
   expect found.int_at("days_counted") == counted.size
   expect found.int_at("days_left_out") == days.size - counted.size
   expect found.int_at("days_estimated") == tags.count(it => it.0 is not none and it.1.is_estimate)
+  expect found.int_at("days_filled") == filled.size
   for i, level in counted {
     expect found.int_at("by_flow.{i}.days") == counted.count(mean => mean >= level)
   }
@@ -940,6 +951,7 @@ fn expect_exceedance(days: [ModelDay], means: [Int?]) {
       counted.filter(level => counted.count(mean => mean >= level) * 100 >= percent * counted.size)
     flow = reached.max() else break
     expect ml_at(found, "by_percent.{i}.flow_m3s") == flow
+    expect found.json_at("by_percent.{i}.filled") == "{filled.has(flow)}"
     expect tags_at(found, "by_percent.{i}")
       == model.merged(tags.filter(it => it.0 == flow).map(it => it.1))
   }
@@ -987,7 +999,7 @@ test "the reports agree with a plain model" (seed: u64) {
     means = expect_days(creek, days)
     expect_seasons(days)
     expect_low_flows(creek, days, means)
-    expect_exceedance(days, means)
+    for uses_fills in [false, true] { expect_exceedance(days, means, uses_fills) }
     for storm_days in 1..=3 { expect_peaks(creek, days, storm_days) }
     expect_default_dates(posted)
   })
@@ -1779,6 +1791,25 @@ test "a station with only fills has days and totals, but no driest day" {
     expect column(read_mill("days"), "days", "date") == `"2026-06-01" "2026-06-02" "2026-06-03"`
     expect column(read_mill("days"), "days", "total_volume_m3") == "0.0 null 129600.0"
     expect read_mill("low-flows").int_at("driest_days.size") == 0
+  })
+}
+
+test "exceedance counts filled days only when it's asked to" {
+  with_server(() => {
+    post_marks(plain_mill(), iced_creek())
+    _ = set_aside(ice_from, ice_to)
+    _ = post_fills(ice_fills)
+    for (more, counts, flows, filled) in [
+      ("", [2, 2, 0], "0.500000 0.500000 0.500000", "false false false"),
+      ("&filled=true", [4, 0, 2], "1.625000 0.500000 0.200000", "true false true"),
+    ] {
+      found = read_mill("exceedance?{june_1_to_4}&percent=25&percent=50&percent=100{more}")
+      expect ["days_counted", "days_left_out", "days_filled"].map(it => found.int_at(it)) == counts
+      expect column(found, "by_percent", "flow_m3s") == flows
+      expect column(found, "by_percent", "filled") == filled
+    }
+
+    expect read_mill("exceedance?filled=maybe").status() == 400
   })
 }
 

@@ -10,7 +10,7 @@ pub spec fn filled_seconds(day: Day) -> Int {
 
 spec fn filled_half_ml(day: Day) -> Int { 2 * (day.fill?.units else 0) * filled_seconds(day) }
 
-pub spec fn total_half_ml(day: Day) -> Int { day.water.half_ml + filled_half_ml(day) }
+spec fn total_half_ml(day: Day) -> Int { day.water.half_ml + filled_half_ml(day) }
 
 // Whether the measured and the filled seconds come to just one day.
 spec fn is_accounted_for(day: Day) -> Bool { day.water.seconds + filled_seconds(day) == 86_400 }
@@ -31,6 +31,9 @@ fn filled_water(day: Day) -> Water {
     Water {}
   }
 }
+
+// The total mean of a day that has one, as `of` gives it.
+pub spec fn rounded_mean(day: Day) -> Int { (total_half_ml(day) + 86_400).floor_div(172_800) }
 
 // `volume` and `mean` are for the whole time, and are none if any day is missing.
 pub data Totals {
