@@ -8,6 +8,7 @@ START = datetime.datetime(2026 - YEARS, 1, 1, tzinfo=datetime.timezone.utc)
 DAYS = (datetime.datetime(2026, 1, 1, tzinfo=datetime.timezone.utc) - START).days
 STEPS = DAYS * 96  # one height every 15 minutes
 BATCH = 10_000
+WIDEST = "from=1900-01-01&to=2199-12-31"
 
 
 def start():
@@ -77,16 +78,15 @@ def check_reports():
     # Left uncorrected, the drift would add several percent.
     assert abs(sum(year["measured_volume_m3"] for year in years) / volume - 1) < 0.001
 
-    widest = "from=1900-01-01&to=2199-12-31"
-    days = call("GET", f"mill/days?{widest}")["days"]
+    days = call("GET", f"mill/days?{WIDEST}")["days"]
     assert len(days) == 109_573 and sum(day["well_covered"] for day in days) == DAYS
     assert all(day["min_m3s"] <= day["mean_m3s"] <= day["max_m3s"] for day in days if day["mean_m3s"] is not None)
-    assert len(call("GET", f"mill/seasons?{widest}")["seasons"]) == 1201
-    peaks = call("GET", f"mill/peaks?{widest}&limit=1000")["peaks"]
+    assert len(call("GET", f"mill/seasons?{WIDEST}")["seasons"]) == 1201
+    peaks = call("GET", f"mill/peaks?{WIDEST}&limit=1000")["peaks"]
     assert abs(peaks[0]["flow_m3s"] / max(flows) - 1) < 0.002
-    lows = call("GET", f"mill/low-flows?{widest}&limit=1000")
+    lows = call("GET", f"mill/low-flows?{WIDEST}&limit=1000")
     assert lows["driest_weeks"][0]["from"][5:7] in ("06", "07")
-    assert call("GET", f"mill/exceedance?{widest}")["days_counted"] == DAYS
+    assert call("GET", f"mill/exceedance?{WIDEST}")["days_counted"] == DAYS
     assert len(call("GET", "mill/curves")["curves"]) == YEARS
     assert call("GET", "mill/visits")["visits"][0]["correction_m"] == -0.03
 
@@ -130,6 +130,34 @@ def check_mishaps():
     assert [it["height_m"] + it["correction_m"] for it in listed] == [100] * BATCH
 
 
+def check_set_asides():
+    """A set-aside for each of mill's days, with the longest reason, and one for the rest of time."""
+    for day in range(DAYS):
+        call("PUT", f"mill/set-asides/{when(96 * day)}", {"to": when(96 * day + 95), "reason": "r" * 2000}, 201)
+    call("PUT", f"mill/set-asides/{when(STEPS)}", {"to": "2199-12-31T23:59:59Z", "reason": "\1" * 2000}, 201)
+    assert len(call("GET", "mill/set-asides")["set_asides"]) == DAYS + 1
+    assert all(day["max_m3s"] is None for day in call("GET", f"mill/days?{WIDEST}")["days"])
+    assert all(visit["correction_m"] is None for visit in call("GET", "mill/visits")["visits"])
+    assert [it["set_aside"] for it in call("GET", f"mill/heights?limit={BATCH}")["heights"]] == [True] * BATCH
+
+
+def check_fills():
+    """The greatest fill for every day from 1900 through 2025, with the longest basis."""
+    first = datetime.date(1900, 1, 1)
+    count = (datetime.date(2026, 1, 1) - first).days
+    fills = [{"date": str(first + datetime.timedelta(n)), "flow_m3s": 10_000} for n in range(count)]
+    for at in range(0, count, 1000):
+        call("POST", "mill/fills", {"basis": "b" * 2000, "fills": fills[at : at + 1000]})
+    assert call("POST", "mill/fills", {"basis": "\1" * 2000, "fills": fills[:1000]})["replaced"] == 1000
+    assert len(call("GET", "mill/fills")["fills"]) == count
+
+    years = call("GET", "mill/seasons?start=01-01&to=2025-12-31")["seasons"]
+    assert sum(year["total_volume_m3"] for year in years) == 10_000 * 86_400 * count
+    assert sum(day["filled"] for day in call("GET", f"mill/days?{WIDEST}")["days"]) == count
+    assert call("GET", f"mill/exceedance?{WIDEST}&filled=true")["days_filled"] == count
+    assert call("DELETE", f"mill/fills?{WIDEST}") == {"removed": count}
+
+
 server = start()
 try:
     post_record()
@@ -139,6 +167,8 @@ try:
     check_reports()
     check_greatest_flow()
     check_mishaps()
+    check_set_asides()
+    check_fills()
     server.terminate()
     assert server.wait(30) == 0, "the server didn't stop cleanly"
 finally:

@@ -10,7 +10,11 @@ import /src/state { database, Explanation, Fill, StationId }
 import ./wire { RecordDate }
 
 pub fn add_routes(edit router: http.Router<Text>) {
-  router.read("GET /stations/:station/fills", list)
+  // The list has no pages, so a long one takes longer than a request is usually allowed.
+  router.with(http.Options { slow: :cut }, group => {
+    group.read("GET /stations/:station/fills", list)
+  })
+
   router.write("DELETE /stations/:station/fills", remove)
   router.with(http.Options { max_body: 500_000 }, group => {
     group.write("POST /stations/:station/fills", add)
@@ -54,10 +58,12 @@ fn view(day: DayNumber, fill: Fill) -> FillView {
   FillView { date: Date.from_day_number(day), flow_m3s: fill.flow, basis: fill.basis }
 }
 
-fn list(_: Anyone, request: Request, station: StationId) -> FillList {
+// The JSON is written inside the read, which lets other requests have their turns.
+fn list(_: Anyone, request: Request, station: StationId) -> Response {
   database.read(request, state => {
     _ = error.found(state.stations.get(station))
-    FillList { fills: state.fills.all().under(station).map(row => view(row.key().1, row.value())) }
+    fills = state.fills.all().under(station).map(row => view(row.key().1, row.value()))
+    http.json_of(200, FillList { fills })
   })
 }
 

@@ -2,7 +2,7 @@
 import error
 import json { Json }
 import time { Date, DayNumber, Timestamp }
-import server/http { Anyone, Request }
+import server/http { Anyone, Request, Response }
 import server/verbs { Verbs }
 import /src/hydro/days { Day, day_seconds }
 import /src/hydro/exceedance { Counting }
@@ -112,10 +112,12 @@ fn day_view(day: Day, min_coverage: Percent) -> DayView {
   }
 }
 
-fn list_days(_: Anyone, request: Request, station: StationId, dates: Dates) -> DayList {
+// The JSON is written inside the read, since that of 300 years could pass the CPU limit outside it.
+fn list_days(_: Anyone, request: Request, station: StationId, dates: Dates) -> Response {
   database.read(request, state => {
     opened = record.open(state, station)
-    DayList { days: dates.days(opened).map(day => day_view(day, opened.min_coverage())) }
+    views = dates.days(opened).map(day => day_view(day, opened.min_coverage()))
+    http.json_of(200, DayList { days: views })
   })
 }
 

@@ -10,7 +10,11 @@ import /src/state { database, Explanation, SetAside, StationId }
 import ./wire
 
 pub fn add_routes(edit router: http.Router<Text>) {
-  router.read("GET /stations/:station/set-asides", list)
+  // The list has no pages, so a long one takes longer than a request is usually allowed.
+  router.with(http.Options { slow: :cut }, group => {
+    group.read("GET /stations/:station/set-asides", list)
+  })
+
   router.write("PUT /stations/:station/set-asides/:from", put)
   router.write("DELETE /stations/:station/set-asides/:from", undo)
 }
@@ -23,12 +27,12 @@ fn view(from: Instant, row: SetAside) -> SetAsideView {
   SetAsideView { from: wire.timestamp(from), to: wire.timestamp(row.to), reason: row.reason }
 }
 
-fn list(_: Anyone, request: Request, station: StationId) -> SetAsideList {
+// The JSON is written inside the read, which lets other requests have their turns.
+fn list(_: Anyone, request: Request, station: StationId) -> Response {
   database.read(request, state => {
     _ = error.found(state.stations.get(station))
-    SetAsideList {
-      set_asides: state.set_asides.all().under(station).map(row => view(row.key().1, row.value())),
-    }
+    set_asides = state.set_asides.all().under(station).map(row => view(row.key().1, row.value()))
+    http.json_of(200, SetAsideList { set_asides })
   })
 }
 
