@@ -77,6 +77,23 @@ pub fn compare(
   Comparison { at: ruler.at, offset: ruler.height - logged }
 }
 
+// So the search for a visit's heights needn't go past `reach`, however many are set aside.
+pub proof fn far_heights_change_nothing(
+  ruler: Reading,
+  far: Reading,
+  other: Reading?,
+  moves: Moves,
+  max_gap: Int,
+) {
+  claim if far.at < ruler.at - reach(max_gap) and not (other is some(b) and b.at <= ruler.at) {
+    compare(ruler, far, other, moves, max_gap) == compare(ruler, none, other, moves, max_gap)
+  }
+
+  claim if far.at > ruler.at + reach(max_gap) and not (other is some(a) and a.at > ruler.at) {
+    compare(ruler, other, far, moves, max_gap) == compare(ruler, other, none, moves, max_gap)
+  }
+}
+
 // `visits` are those that count.
 pub data Drift { visits: List<Comparison>, moves: Moves }
   where every i in 1..visits.size { visits[i - 1].at < visits[i].at }

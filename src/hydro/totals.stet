@@ -72,7 +72,16 @@ pub fn of(within: [Day]) -> Totals {
   }
 
   var filled = Water {}, whole = Water {}, days_missing = 0
-  for day in within {
+  for i, day in within {
+    invariant filled.half_ml == within[..i].sum(it => filled_half_ml(it))
+    invariant filled.seconds >= 0,
+      filled.half_ml >= 0,
+      if filled.seconds == 0 { filled.half_ml == 0 }
+    invariant whole.half_ml == within[..i].sum(it => total_half_ml(it))
+    invariant whole.half_ml == within[..i].sum(it => it.water.half_ml) + filled.half_ml
+    invariant days_missing == within[..i].count(it => not is_accounted_for(it))
+    invariant if days_missing == 0 { whole.seconds == i * 86_400 }
+
     fill = filled_water(day)
     both = day.water.plus(fill)
     if both.seconds != day_seconds { days_missing += 1 }

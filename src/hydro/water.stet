@@ -282,6 +282,19 @@ pub proof fn parts_add_up(samples: [Sample], start: Int, cut: Int, end: Int, max
     == seconds_covered(samples, start, end, max_gap)
 }
 
+// No second is covered twice, so a day never has more coverage than time.
+pub proof fn coverage_fits(samples: [Sample], start: Int, end: Int, max_gap: Int) {
+  require start <= end, every i in 1..samples.size { samples[i - 1].at <= samples[i].at }
+
+  spec until = min(end, samples.last()?.at else start)
+  claim 0 <= seconds_covered(samples, start, end, max_gap) <= max(0, until - start)
+
+  if samples.size > 1 {
+    coverage_fits(samples[..samples.size - 1], start, end, max_gap)
+    last_stretch(samples, start, end, max_gap)
+  }
+}
+
 // A day only needs the samples within `max_gap` of it, which are those from `low` until `high`.
 pub proof fn far_samples_add_nothing(
   samples: [Sample],
