@@ -291,7 +291,6 @@ pub proof fn coverage_fits(samples: [Sample], start: Int, end: Int, max_gap: Int
 
   if samples.size > 1 {
     coverage_fits(samples[..samples.size - 1], start, end, max_gap)
-    last_stretch(samples, start, end, max_gap)
   }
 }
 
