@@ -1,5 +1,5 @@
 # Creek Flow Record
-An HTTP service that turns creek heights into flows. Loggers post heights, volunteers post readings from a fixed ruler, and a hydrologist supplies dated rating curves. It serves daily flows, seasonal volumes, storm peaks, the driest days and weeks, and how often each flow is exceeded.
+An HTTP service that turns creek heights into flows. Loggers post heights, volunteers post readings from a fixed ruler, and a hydrologist supplies dated rating curves. It serves daily flows, seasonal volumes, storm peaks, the driest days and weeks, and how often each flow is exceeded. A hydrologist can set bad stretches aside and fill the gaps, to get a season's total.
 
 Each height is corrected for drift, converted by the curve in force when it was measured, and only then averaged. Flows are worked out when they're asked for, so a curve or a visit that's posted late applies to the past too.
 
@@ -24,7 +24,7 @@ Set up a station and its curve, post some heights and a visit, and read the day'
 
 The last one prints:
 
-    {"days":[{"date":"2026-06-01","mean_m3s":0.550000,"min_m3s":0.300000,"max_m3s":0.800000,"measured_volume_m3":1980.0,"coverage_percent":4.16,"well_covered":false,"estimated":false,"provisional":true}]}
+    {"days":[{"date":"2026-06-01","mean_m3s":0.550000,"min_m3s":0.300000,"max_m3s":0.800000,"measured_volume_m3":1980.0,"coverage_percent":4.16,"well_covered":false,"estimated":false,"provisional":true,"filled":false,"filled_volume_m3":0.0,"total_volume_m3":null,"total_mean_m3s":null}]}
 
 Give each logger and volunteer a key of their own. The reply has its `token`, which is shown only once:
 
@@ -42,26 +42,61 @@ Heights are in meters, with up to three decimals, and flows in cubic meters a se
 | `GET …/curves` | anyone | The curves |
 | `PUT` or `DELETE …/curves/TIME` | hydrologist | The curve that's in force from that time until the next one's |
 | `POST …/heights` | its logger | Takes up to 10,000 heights. It lists the times of those outside the station's range as `skipped`, and saves all of the rest or none. A repeat is harmless, and a different height for a recorded time gets 409 |
-| `GET …/heights` | anyone | Each height with its correction, curve and flow. Takes the times `from` and `to`, `limit` (1000), and as `cursor` the last page's `next` |
-| `DELETE …/heights?from=TIME&to=TIME` | hydrologist | Removes up to 10,000 bad heights, and says if there are `more` |
+| `GET …/heights` | anyone | Each height with its correction, curve and flow, and whether it's `set_aside`. Takes the times `from` and `to`, `limit` (1000), and as `cursor` the last page's `next` |
+| `DELETE …/heights?from=TIME&to=TIME` | hydrologist | Removes up to 10,000 heights for good, and says if there are `more` |
 | `POST …/visits`, `GET …/visits` | volunteers | Ruler readings, with an optional `note` and the flags `checked` and `logger_moved` (both false). Each is shown with its `correction_m`, and whether it's `doubtful` |
 | `DELETE …/visits/TIME` | its observer | Withdraws a visit |
+| `GET …/set-asides`, `GET …/fills` | anyone | All of the set-asides or the fills, in order |
+| `PUT` or `DELETE …/set-asides/TIME` | hydrologist | Sets aside the heights from that time through `to`, for a `reason`, or undoes that. It replaces one that begins at that time, and gets 409 if it shares an instant with another |
+| `POST …/fills` | hydrologist | Takes a `basis` and up to 1,000 `fills`, each with a `flow_m3s` (0 to 10,000) and a different `date` that has ended at the station. It saves all or none, and each replaces any fill for its date |
+| `DELETE …/fills?from=DATE&to=DATE` | hydrologist | Removes those days' fills |
 
-Anyone may read the reports. Each takes the dates `from` and `to`, which are both included, and default to the station's first and last heights.
+Anyone may read the reports. Each takes the dates `from` and `to`, which are both included, and default to the station's first and last days with a fill or a height, set aside or not.
 
 | Report | What |
 |-|-|
-| `GET …/days` | Each day's mean, lowest and highest flow, volume and coverage |
-| `GET …/seasons` | The volume of each season that the dates touch. Seasons start in March, June, September and December, or on the days you give: `start=10-01` is water years, and `start=04-15&start=10-16` splits the year in two |
+| `GET …/days` | Each day's mean, lowest and highest flow, volume, coverage and totals |
+| `GET …/seasons` | The volume and totals of each season that the dates touch. Seasons start in March, June, September and December, or on the days you give: `start=10-01` is water years, and `start=04-15&start=10-16` splits the year in two |
 | `GET …/peaks` | The `limit` (10) highest storm peaks. A peak is a reading that the creek rose to, and the highest within `storm_days` (2) days on each side of its own |
 | `GET …/low-flows` | The `limit` (10) driest days, and driest runs of seven days |
-| `GET …/exceedance` | The daily mean that was equaled or exceeded on each `percent` of days, and how many days reached each `flow`. Both may be repeated, as in `percent=50&percent=95&flow=0.25` |
+| `GET …/exceedance` | The daily mean that was equaled or exceeded on each `percent` of days, and how many days reached each `flow`. Both may be repeated, as in `percent=50&percent=95&flow=0.25`. With `filled=true`, each filled day counts at its total mean, and `days_filled` says how many did |
 
 - `estimated`: a height behind the figure was beyond its curve's range.
 - `provisional`: a height behind it doesn't have a visit that counts on each side with no move between, so its drift isn't known.
-- `coverage_percent`: how much of the time lies between converted heights that are at most `max_gap_minutes` apart. Gaps aren't filled, so a mean or a `measured_volume_m3` is for the covered time only.
-- `well_covered`: the day has `min_coverage_percent`. Low flows and exceedance use only such days.
+- `coverage_percent`: how much of the time lies between converted heights that are at most `max_gap_minutes` apart. A `mean_m3s` or a `measured_volume_m3` is for the covered time only, whatever fills there are.
+- `well_covered`: the day has `min_coverage_percent`. Low flows use only such days, and so does exceedance without `filled=true`.
 - `near_gap`: there's a gap on a peak's day or the one on either side, so the true peak may have been higher.
+- `filled`: the day, or one of the season's, has a fill and some uncovered time. In exceedance, a day with that mean was counted as filled. The other labels come from measured water alone.
+- `filled_volume_m3`: each fill's flow times its day's uncovered time.
+- `total_volume_m3` and `total_mean_m3s`: measured and filled water together, over the whole time. They're null if any time is neither covered nor filled, and a season's `days_missing` counts the days with such time. A total mean may lie outside its day's lowest and highest.
+
+## Finishing a season
+This goes on from the example above, with a short season of June 1 through 3. For a water year, use `start=10-01`. Say that the logger was out of the water on the 2nd, and read 0:
+
+    curl -H "$AUTH" $MILL/heights --json '{"heights": [
+      {"at": "2026-06-02T18:00:00Z", "height_m": 0}, {"at": "2026-06-02T19:00:00Z", "height_m": 0}]}'
+
+Set that stretch aside, and list the days. Those whose `total_volume_m3` is null need a fill, which here is all three:
+
+    curl -H "$AUTH" -X PUT $MILL/set-asides/2026-06-02T18:00:00Z --json '{
+      "to": "2026-06-02T19:00:00Z", "reason": "The logger was out of the water"}'
+    curl "$MILL/days?from=2026-06-01&to=2026-06-03"
+
+Give the mean flow of each day's uncovered part, where 0 means dry, and read the season:
+
+    curl -H "$AUTH" $MILL/fills --json '{"basis": "Scaled from the gauge downstream", "fills": [
+      {"date": "2026-06-01", "flow_m3s": 0.5}, {"date": "2026-06-02", "flow_m3s": 0.4},
+      {"date": "2026-06-03", "flow_m3s": 0.3}]}'
+    curl "$MILL/seasons?start=06-01&start=06-04"
+
+It's finished, since `days_missing` is 0:
+
+    {"seasons":[{"from":"2026-06-01","to":"2026-06-03","measured_volume_m3":1980.0,"mean_m3s":0.550000,"coverage_percent":1.38,"estimated":false,"provisional":true,"filled":true,"filled_volume_m3":101880.0,"total_volume_m3":103860.0,"total_mean_m3s":0.400694,"days_missing":0}]}
+
+- Set-aside heights stay saved and listed, with no flow, and so do any that arrive later for that time. Reports and visits treat them as never posted. So a stretch is bridged if the heights around it are within `max_gap_minutes`, and then its day's fill isn't used for it.
+- A visit in a long set-aside corrects nothing, which can change the flows outside it, and which visits are doubtful. If it says that the logger was moved, it still splits the record.
+- A fill is for whatever part of its day is uncovered when a report is made. It gives way to heights that arrive late, and spreads over those that are set aside later.
+- A reason or a basis is 1 to 2,000 bytes, and anyone can read it.
 
 ## Field mishaps
 **A mistyped ruler reading.** Visits that can be compared with the logger are taken in order of time. One is `doubtful` if its correction is more than `max_drift_m` (0.001 to 200) from that of the last visit that counts, or from zero if there's none. The others count. A doubtful visit changes no flow or label. A visit with `"checked": true` is never doubtful, so to confirm one, withdraw it and post it again that way.
@@ -70,14 +105,14 @@ Anyone may read the reports. Each takes the dates `from` and `to`, which are bot
 
 **A moved logger.** Read the ruler just before the move, and again just after it, and post the second reading with `"logger_moved": true`. That visit splits the record, even while it can't be compared. Heights and visits before its time, and those from its time on, are compared and corrected as separate records. Water and coverage run across the split as usual.
 - From a move on, the first visit that can be compared is never doubtful, so a slip in that one counts.
-- The split is at the visit's time. A height that was logged during the move, or after it but before that time, gets the old correction, so have a hydrologist remove it.
+- The split is at the visit's time. A height that was logged during the move, or after it but before that time, gets the old correction, so have a hydrologist set it aside.
 - Beside a move, a visit is compared with the nearest height on its own side, within 30 minutes. If the creek rose or fell meanwhile, that's taken for the logger's error. With no such height it corrects nothing, which can happen if the logger reports hourly.
 - A move that nobody flags is taken for drift if it's within `max_drift_m`. A larger one makes the later visits doubtful, and its jump stays in the flows, which are provisional.
 
 **A logger's error codes.** Give each station a `min_height_m` and a higher `max_height_m`, from -100 to 100. A posted height outside that range, before correction, is skipped, whatever is saved for its time. Any other fault refuses the whole batch.
 - A code within the range is saved as a height. The default range lets -99.9 in, and no range that has real heights near zero keeps out a code of 0.
 - A real flood or drought beyond the range is skipped too, so leave room. It's then treated as time with no heights, and they have to be posted again once the range is wider.
-- Changing the range does nothing to heights already saved, so a hydrologist has to remove old codes. A `PUT` that leaves out the range sets it back to the default.
+- Changing the range does nothing to heights already saved, so a hydrologist has to remove old codes or set them aside. A `PUT` that leaves out the range sets it back to the default.
 
 **A flood at midnight.** A day's lowest and highest flows take in its own readings, and the flow at either midnight if its covered time reaches that. The flow there is on the straight line between the readings.
 - So a day's highest flow may never have been read, and may be above every peak on that day, since peaks are readings.
@@ -86,7 +121,7 @@ Anyone may read the reports. Each takes the dates `from` and `to`, which are bot
 ## What's proved, and what's only tested
 ### Proved
 Of the calculations in src/hydro/, for all inputs, in calls that return:
-- A height gets its flow from the latest of the station's curves that had begun when it was measured, after its correction is added. With no such curve it gets no flow.
+- A height gets its flow from the latest of the station's curves that had begun when it was measured, after its correction is added. It gets no flow just if there's no such curve, or it's set aside.
 - That flow is on the table's straight segment, to the nearest milliliter a second, or zero where that's negative. It's labeled as an estimate exactly when the corrected height is outside the table.
 - A visit's correction takes the logger's height to the ruler's. That height is the one at the visit's time, or on the line between the two around it, or in a gap or beside a move the nearer one within 30 minutes.
 - Of the visits that can be compared, just these count: the checked ones, the first from each move on, and those within `max_drift_m` of the last that counts, or of zero if there's none. Only they correct heights.
@@ -94,21 +129,24 @@ Of the calculations in src/hydro/, for all inputs, in calls that return:
 - A day's water is the area under its converted flows, to half a milliliter where midnight cuts a stretch, and a gap adds neither water nor coverage. Days in a row add up to exactly the water and coverage of their whole time, so a season loses none and counts none twice.
 - A day's lowest and highest flows are the extremes of its own readings and of the flows at the midnights that its covered time reaches. Its mean is never below the one or above the other. It's labeled as an estimate, or as provisional, exactly when one of those two is, or a flow that went into its water.
 - Every day of a driest day or week has enough coverage. They're listed driest first, the earliest wins a tie, and no two share a day. One is left out only if it overlaps a listed one that beats it, or the list is full of those that do.
-- Exceedance ranks each day with enough coverage once, and no other. A percent's flow is the highest daily mean that was reached on that share of them, and has the labels of the water of each day with that mean.
+- Exceedance ranks each day with enough coverage once, and no other, except that with `filled=true` each filled day is ranked once, at its total mean. A percent's flow is the highest daily mean that was reached on that share of them. It has the labels of the measured water of each day with that mean, and is `filled` just if one of those was ranked as filled.
 - A peak is a reading that's higher than the one before it, and is the highest within `storm_days` days, so no two are that close. Every such reading is found, and they're sorted highest first, with the earliest winning a tie.
 - Each day that's asked for is in exactly one of the listed seasons.
+- What's said above of a day's water, coverage, extremes and labels, and of low flows and peaks, holds whatever the fills are.
+- No second is covered twice, and a fill counts for just its day's uncovered seconds. A day or a season has a total exactly when all of its seconds are covered or filled, and `days_missing` counts the days that aren't. The total is the measured and filled water, added and then rounded.
 
-Of the replies: each listed height, day, season, low-flow record, peak and exceedance flow has the figures and both labels that those calculations gave. A driest day, a week or a season has the labels of the water of all of its days.
+Of the replies: each listed height, day, season, low-flow record, peak and exceedance flow has the figures and labels that those calculations gave. A driest day, a week or a season has the labels of the water of all of its days.
 
-Of every route, and also checked at each write: a height or a visit is never overwritten; a new height is within its station's range; heights come from the station's own logger or a hydrologist, and only a hydrologist removes them; visits come from a volunteer or a hydrologist, and only the observer or a hydrologist withdraws one; only a hydrologist changes stations, curves and keys. It's also proved that the routes on keys are only for a hydrologist, and that those on visits need a sign-in. All of this trusts sign-in and the store.
+Of every route, and also checked at each write: a height or a visit is never overwritten; a new height is within its station's range; heights come from the station's own logger or a hydrologist, and only a hydrologist removes them; visits come from a volunteer or a hydrologist, and only the observer or a hydrologist withdraws one; only a hydrologist changes stations, curves, set-asides, fills and keys. It's also proved that the routes on keys are only for a hydrologist, and that those on visits need a sign-in. All of this trusts sign-in and the store.
 
 ### Only tested
-- **What's handed to the proved code.** The proofs begin after a station's curves, visits and heights have been fetched, and end before a reply is written as JSON. So fetching the right rows in order (such as the last height before an outage, or each visit's flags), time zones, the dates on which seasons begin, which days and settings a report is given, and cutting the peaks to `limit` are tested. The five reports are compared with a separate minute-by-minute model on made-up creeks, in their figures, dates and labels. So are the `correction_m` and `doubtful` that each visit shows.
+- **What's handed to the proved code.** The proofs begin after a station's curves, visits, heights, set-asides and fills have been fetched, and end before a reply is written as JSON. So fetching the right rows in order (such as the last height before an outage, or each visit's flags), time zones, the dates on which seasons begin, which days and settings a report is given, and cutting the peaks to `limit` are tested. The five reports are compared with a separate minute-by-minute model on made-up creeks, in their figures, dates and labels. So are the `correction_m` and `doubtful` that each visit shows.
+- **That a set-aside height affects no correction,** since passing over it is part of fetching a visit's heights. The model is given a creek without those heights, and the server has to agree with it. That an undo brings back the old figures is tested on one creek.
 - **That valid requests are accepted,** and save what was sent. A server that refused everything would keep the rules on writes. So it's only tested, on drawn batches, that an error code doesn't cost the rest of its batch, and that `skipped` is right.
 - **Sign-in and privacy.** A logger can't read visits. Strangers and loggers get the same replies whoever made a visit and whatever its note says, and only a hydrologist's replies depend on a key that hasn't been used. A visit's correction is public, so its time and reading can be worked out from the heights.
-- **Failures and races.** A crash or a full disk loses no accepted height, and of two different heights or visits that are posted at once for the same time, just one is saved.
+- **Failures and races.** A crash or a full disk loses no accepted height or fill, and of two different heights, visits or overlapping set-asides that are posted at once for the same time, just one is saved.
 
 ### Checked at run time
-Overflow, and the limits that are written on types, such as a height's range, a curve's rising points and the order of a station's curves and visits. test/largest.py tries the greatest flow, ten years of heights, a full batch of error codes and a thousand moves.
+Overflow, and the limits that are written on types, such as a height's range, a curve's rising points and the order of a station's curves and visits. Each write checks that no two set-asides share an instant. test/largest.py tries the greatest flow, ten years of heights, a full batch of error codes, a thousand moves, a set-aside for every day of ten years, and 126 years of fills.
 
-With 3.5 million heights at one station, which is a century at one every 15 minutes, the server took about 95 MB at rest and a second to start, and a report on all of them took 0.8 s. Posting a visit goes through the station's other visits, which took 7 ms with 5,200 of them.
+With 3.5 million heights at one station, which is a century at one every 15 minutes, the server took about 95 MB at rest and a second to start, and a report on all of them took 0.8 s. Posting a visit goes through the station's other visits, which took 7 ms with 5,200 of them. The lists of fills and set-asides have no pages, and get 507 if they need over 256 MiB. 46,000 fills with a basis of 2,000 letters each are listed in 0.3 s, but wouldn't fit if every byte had to be escaped in JSON.
