@@ -1,14 +1,11 @@
 # Notes
 
 ## Open questions
-Each of these is a decision that the council may want to change.
-
-- **Does a set-aside height show a correction?** Yes. Like a height from before the first curve, it's
-  listed with the `correction_m` and `provisional` of its time, which come from the other heights.
-- **What becomes of a fill when its station's `utc_offset_minutes` changes?** It stays with its date,
-  and fills whatever that day then lacks, even if by the new offset the day has some hours to run.
-- **Is the low end of exceedance a low-flow record?** Not with `filled=true`, where a fill may be the
-  flow at 100 percent, and is labeled `filled`. Without that, only well covered days count.
+- **Should strangers and loggers see any of a station's `latest_visit`?** Anyone may read stations, but
+  rule 9 keeps a visit's observer and note from them, and they can't list visits either. So they get
+  stations with no such field, since a null would say that there are no visits. The council could show
+  them its other six fields and still keep rule 9, but they'd then learn when each station was last
+  visited, even if that visit corrects nothing.
 
 ## Rules that must always hold
 1. Each height uses the curve that was in force when it was measured, whenever either was posted.
@@ -32,6 +29,8 @@ Each of these is a decision that the council may want to change.
 13. A fill never replaces measured water, adds coverage, or sets a low-flow record or a peak.
 14. A total counts every second once, as measured or as filled. There's no total while any second is
     neither.
+15. A station's `latest_visit` never disagrees with the last entry in its list of visits, and is never
+    another station's.
 
 ## Other rules
 - A curve is extended along the straight line of its end segment, and never below zero. Real curves
@@ -71,6 +70,12 @@ Each of these is a decision that the council may want to change.
 - A peak may be on a day with any coverage. It's higher than the reading before it, however long an
   outage lies between. So a steady flow, a storm's tail and the record's first flow aren't peaks.
 - A season is reported whole, even if the dates cover only part of it. None starts on February 29.
+- A set-aside height, like one from before the first curve, is listed with the `correction_m` and
+  `provisional` of its time, which come from the other heights.
+- When a station's `utc_offset_minutes` changes, a fill stays with its date, and fills whatever that
+  day then lacks, even if by the new offset the day has some hours to run.
+- With `filled=true`, a fill may be the flow at 100 percent in exceedance. It's labeled `filled`, and
+  isn't a low-flow record.
 - A fill's date is from 1900 on, like a report's. A day has ended from the station's next midnight on.
 - A fill that's sent again unchanged counts as `replaced`.
 - Percentages are rounded down, so a coverage of 100 means that nothing is missing.
