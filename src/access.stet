@@ -41,6 +41,11 @@ pub fn observer_name(state: State, user_id: Str, role: Int) -> Text {
   fail error.forbidden("only a volunteer or a hydrologist may post or read visits")
 }
 
+// For a public route, which leaves visits out for the callers that `observer_name` would refuse.
+pub fn sees_visits(state: State, caller: http.PublicCaller<Text>?) -> Bool {
+  caller is some(known) and (known.role >= hydrologist_role or state.is_volunteer(known.id))
+}
+
 // A logger is refused before the visit is looked up, or a 404 would tell it when visits were made.
 pub fn permit_withdrawal(state: State, tx: Tx, station: Str, at: Instant) {
   _ = observer_name(state, tx.user_id, tx.role)

@@ -581,7 +581,8 @@ test "a station's new settings replace all of the old, and apply to its whole re
 
     expect hydrologist().put("/stations/mill", `{"name":"b"}`).body
       == `{"id":"mill","name":"b","utc_offset_minutes":0,"max_gap_minutes":120,`
-        + `"min_coverage_percent":90,"max_drift_m":0.100,"min_height_m":-100.000,"max_height_m":100.000}`
+        + `"min_coverage_percent":90,"max_drift_m":0.100,"min_height_m":-100.000,"max_height_m":100.000,`
+        + `"latest_visit":null}`
     expect column(read_mill("days"), "days", "coverage_percent") == "25.00"
     expect column(read_mill("days"), "days", "well_covered") == "false"
   })
@@ -1810,6 +1811,119 @@ test "exceedance counts filled days only when it's asked to" {
     }
 
     expect read_mill("exceedance?filled=maybe").status() == 400
+  })
+}
+
+// Returns a station's latest visit as JSON, once it has checked that both routes give this
+// volunteer and a hydrologist the last entry in the station's list of visits.
+fn latest_visit(reader: TestClient, id: Str = "mill") -> Text {
+  listed = reader.get("/stations/{id}/visits")
+  count = listed.int_at("visits.size")
+  last: Text = if count == 0 { "null" } else { listed.json_at("visits.{count - 1}") }
+  for client in [reader, hydrologist()] {
+    all = client.get("/stations")
+    at = column(all, "stations", "id").words().list().find("\"{id}\"") else panic("it isn't listed")
+    expect all.json_at("stations.{at}.latest_visit") == last
+    expect client.get("/stations/{id}").json_at("latest_visit") == last
+  }
+
+  last
+}
+
+// A visit's date, its correction and whether it's doubtful, and then any other fields.
+fn summary(visit: Str, more: [Str] = []) -> Text {
+  parsed = json.parse(visit)
+  var shown: Text = parsed.at("at").text()[..10]
+  for field in ["correction_m", "doubtful"] + more { shown += " {parsed.at(field).json()}" }
+  shown
+}
+
+fn june_noon(day: Int) -> Text { "2026-06-{day.zero_pad(2)}T12:00:00Z" }
+
+test "a station's latest visit follows its visits, settings, set-asides and heights" {
+  with_server(() => {
+    (logger, _) = (add_station("mill"), add_station("mill-2"))
+    (north, south) = (volunteer("North crew"), volunteer("South crew"))
+    post_marks(logger, steady_creek())
+
+    // It starts as null, and isn't a setting.
+    expect latest_visit(south) == "null" and latest_visit(south, "mill-2") == "null"
+    expect hydrologist().put("/stations/mill", `{"name":"Mill","latest_visit":null}`).status()
+      == 400
+
+    // It's the one with the latest time, and not the last to be posted.
+    leaves = `{"at":"2026-06-02T12:00:00Z","ruler_m":0.52,"note":"Leaves on the ruler"}`
+    _ = north.post("/stations/mill/visits", leaves)
+    _ = post_visit(south, june_noon(1), "0.51")
+    expect latest_visit(south)
+      == `{"at":"2026-06-02T12:00:00Z","ruler_m":0.520,"correction_m":0.020,"doubtful":false,`
+        + `"checked":false,"logger_moved":false,"observer":"North crew","note":"Leaves on the ruler"}`
+    expect latest_visit(south, "mill-2") == "null"
+
+    // It may be doubtful, and a PUT's reply judges it by the settings that were just sent.
+    _ = post_visit(north, june_noon(3), "0.7")
+    expect summary(latest_visit(south)) == "2026-06-03 0.200 true"
+    for (max_drift, is_doubtful) in [("0.18", false), ("0.179", true)] {
+      reply = hydrologist().put("/stations/mill", `{"name":"Mill","max_drift_m":` + max_drift + "}")
+      expect summary(reply.json_at("latest_visit")) == "2026-06-03 0.200 {is_doubtful}"
+      expect reply.json_at("latest_visit") == latest_visit(south)
+    }
+
+    // It's still the latest while it can't be compared.
+    _ = put_set_aside(hydrologist(), "2026-06-03T06:00:00Z", "2026-06-03T18:00:00Z")
+    expect summary(latest_visit(south)) == "2026-06-03 null false"
+    _ = undo_set_aside("2026-06-03T06:00:00Z")
+    expect summary(latest_visit(south)) == "2026-06-03 0.200 true"
+
+    // A late height gives it a correction.
+    _ = post_visit(south, june_noon(6), "0.5", ["logger_moved"])
+    expect summary(latest_visit(south), ["logger_moved"]) == "2026-06-06 null false true"
+    _ = post_heights(logger, [("2026-06-06T12:00:00Z", "0.9")])
+    at_mill = latest_visit(south)
+    expect summary(at_mill) == "2026-06-06 -0.400 false"
+
+    // Each station has its own, which outlasts a restart.
+    checked = `{"at":"2026-06-07T12:00:00Z","ruler_m":0.3,"checked":true}`
+    _ = north.post("/stations/mill-2/visits", checked)
+    at_mill_2 = latest_visit(south, "mill-2")
+    expect summary(at_mill_2, ["checked"]) == "2026-06-07 null false true"
+    expect latest_visit(south) == at_mill
+    kill()
+    start([])
+    expect latest_visit(south) == at_mill and latest_visit(south, "mill-2") == at_mill_2
+
+    // A withdrawal brings back the visit before.
+    for (withdrawn, left) in [
+      (6, `2026-06-03 0.200 true "North crew"`),
+      (3, `2026-06-02 0.020 false "North crew"`),
+      (2, `2026-06-01 0.010 false "South crew"`),
+    ] {
+      _ = hydrologist().delete("/stations/mill/visits/{june_noon(withdrawn)}")
+      expect summary(latest_visit(south), ["observer"]) == left
+      expect latest_visit(south, "mill-2") == at_mill_2
+    }
+
+    _ = hydrologist().delete("/stations/mill/visits/{june_noon(1)}")
+    expect latest_visit(south) == "null" and latest_visit(south, "mill-2") == at_mill_2
+  })
+}
+
+test "a stranger, a logger or a revoked volunteer reads stations without their latest visits" {
+  with_server(() => {
+    val = volunteer("val")
+    id = hydrologist().get("/keys").text_at("keys.0.id")
+    logger = add_station("mill")
+    _ = post_heights(logger, [(today, "0.5")])
+    _ = post_noted_visit(val, "The gate's code is 1234")
+    expect val.get("/stations/mill").text_at("latest_visit.note") == "The gate's code is 1234"
+    expect hydrologist().delete("/keys/{id}").status() == 204
+
+    mill = `{"id":"mill","name":"A creek","utc_offset_minutes":0,"max_gap_minutes":120,`
+      + `"min_coverage_percent":90,"max_drift_m":0.100,"min_height_m":-100.000,"max_height_m":100.000}`
+    for client in [anonymous(), logger, val, with_token("eve", "not-the-right-token")] {
+      expect client.get("/stations/mill").body == mill
+      expect client.get("/stations").body == `{"stations":[` + mill + "]}"
+    }
   })
 }
 

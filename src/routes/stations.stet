@@ -1,12 +1,13 @@
 // The places where a creek is measured.
 import error
 import json { Json }
-import server/http { Anyone, Request, Response }
+import server/http { IfSignedIn, Request, Response }
 import server/verbs { Verbs }
 import /src/access { Hydrologist }
 import /src/hydro/doubt { MaxDrift }
 import /src/hydro/units { Height, Percent }
-import /src/state { database, GapMinutes, Name, Station, StationId, UtcOffsetMinutes }
+import /src/state { database, GapMinutes, Name, State, Station, StationId, UtcOffsetMinutes }
+import ./visits { VisitView }
 
 pub fn add_routes(edit router: http.Router<Text>) {
   router.read("GET /stations", list)
@@ -24,7 +25,7 @@ data Settings is Json {
   max_height_m: Height = 100,
 } where min_height_m < max_height_m, "min_height_m must be below max_height_m"
 
-data StationView is Json {
+data StationView {
   id: Text,
   name: Text,
   utc_offset_minutes: Int,
@@ -33,9 +34,14 @@ data StationView is Json {
   max_drift_m: MaxDrift,
   min_height_m: Height,
   max_height_m: Height,
+  latest_visit: VisitView??,  // It's null if there's none, and left out if the caller can't see it.
 }
 
-fn view(id: Str, station: Station) -> StationView {
+StationView is Json { writes_null = true }
+
+// Fails with 404 if there's no such station.
+fn view(state: State, id: Str, sees_visits: Bool) -> StationView {
+  station = error.found(state.stations.get(id))
   StationView {
     id,
     name: station.name,
@@ -45,19 +51,21 @@ fn view(id: Str, station: Station) -> StationView {
     max_drift_m: station.max_drift,
     min_height_m: station.min_height,
     max_height_m: station.max_height,
+    latest_visit: if sees_visits { some(visits.latest(state, id)) } else { none },
   }
 }
 
 data StationList is Json { stations: List<StationView> }
 
-fn list(_: Anyone, request: Request) -> StationList {
+fn list(reader: IfSignedIn<Text>, request: Request) -> StationList {
   database.read(request, state => {
-    StationList { stations: state.stations.all().map(row => view(row.key(), row.value())) }
+    sees_visits = access.sees_visits(state, reader.caller)
+    StationList { stations: state.stations.all().keys().map(id => view(state, id, sees_visits)) }
   })
 }
 
-fn show(_: Anyone, station: StationId) -> StationView {
-  view(station, error.found(database.state().stations.get(station)))
+fn show(reader: IfSignedIn<Text>, request: Request, station: StationId) -> StationView {
+  database.read(request, state => view(state, station, access.sees_visits(state, reader.caller)))
 }
 
 fn set_up(caller: Hydrologist, request: Request, station: StationId, sent: Settings) -> Response {
@@ -74,6 +82,6 @@ fn set_up(caller: Hydrologist, request: Request, station: StationId, sent: Setti
   database.write(request, caller, (state, _) => {
     status: u16 = if state.stations.has(station) { 200 } else { 201 }
     state.stations.put(station, row)
-    http.json_of(status, view(station, row))
+    http.json_of(status, view(state, station, sees_visits: true))
   })
 }

@@ -8,7 +8,7 @@ import /src/access
 import /src/hydro/drift { Drift, Offset }
 import /src/hydro/units { Height, Instant, Reading }
 import /src/record { Record }
-import /src/state { database, Note, StationId, Visit }
+import /src/state { State, database, Note, StationId, Visit }
 import ./wire
 
 pub fn add_routes(edit router: http.Router<Text>) {
@@ -28,7 +28,7 @@ data NewVisit is Json {
 }
 
 // The correction is null until the logger has sent heights from around the visit.
-data VisitView {
+pub data VisitView {
   at: Timestamp,
   ruler_m: Height,
   correction_m: Offset?,
@@ -39,7 +39,7 @@ data VisitView {
   note: Text,
 }
 
-VisitView is Json { writes_null = true }
+pub VisitView is Json { writes_null = true }
 
 data VisitList is Json { visits: List<VisitView> }
 
@@ -55,6 +55,14 @@ fn view(station: Record, drift: Drift, at: Instant, visit: Visit) -> VisitView {
     observer: visit.observer,
     note: visit.note,
   }
+}
+
+// The last entry in the station's list of visits. It takes all of the earlier ones to tell whether
+// that's doubtful.
+pub fn latest(state: State, station: Str) -> VisitView? {
+  ((_, at), visit) = try state.visits.all().under(station).reversed().limit(1).to_list().first()
+  opened = record.open(state, station)
+  view(opened, opened.drift(), at, visit)
 }
 
 fn list(caller: SignedIn<Text>, request: Request, station: StationId) -> VisitList {
