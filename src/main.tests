@@ -977,6 +977,14 @@ fn expect_visits(creek: Creek) {
     expect ml_at(listed, "visits.{i}.correction_m") == finding.error
     expect listed.json_at("visits.{i}.doubtful") == "{finding.is_doubtful}"
   }
+
+  latest = latest_visit(hydrologist())
+  if creek.findings().max_by(it => it.minute) is some(last) {
+    correction = last.error.map(mm => meters_text(mm)) else "null"
+    expect summary(latest) == "{minute_text(last.minute)[..10]} {correction} {last.is_doubtful}"
+  } else {
+    expect latest == "null"
+  }
 }
 
 // With no dates, a report runs from the station's first day with a height or a fill to its last.
@@ -1905,6 +1913,30 @@ test "a station's latest visit follows its visits, settings, set-asides and heig
 
     _ = hydrologist().delete("/stations/mill/visits/{june_noon(1)}")
     expect latest_visit(south) == "null" and latest_visit(south, "mill-2") == at_mill_2
+  })
+}
+
+test "a latest visit that's read as it's withdrawn is wholly from before that, or after" {
+  with_server(() => {
+    (logger, val) = (add_station("mill"), volunteer("val"))
+    for (day, ruler) in [(1, "0.7"), (2, "0.52")] {
+      at = june_noon(day)
+      _ = post_heights(logger, [(at[..], "0.5")])
+      _ = post_visit(val, at, ruler)
+    }
+
+    replies = simulate(only: [], () => tasks.map_index(3, i => match i {
+      0 => val.get("/stations/mill")
+      1 => hydrologist().put("/stations/mill", `{"name":"Mill"}`)
+      else => val.delete("/stations/mill/visits/{june_noon(2)}")
+    }))
+
+    (before, after) = ("2026-06-02 0.020 false", "2026-06-01 0.200 true")
+    for reply in replies[..2] {
+      expect [before, after].has(summary(reply.json_at("latest_visit")))
+    }
+
+    expect summary(latest_visit(val)) == after
   })
 }
 
