@@ -18,12 +18,13 @@ def start():
     return server
 
 
-def call(method, path, body=None, status=200):
+def call(method, path, body=None, status=200, signed_in=False):
     headers = {"content-type": "application/json"}
-    if method != "GET" or path.endswith("/visits"):
+    if signed_in or method != "GET" or path.endswith("/visits"):
         headers["authorization"] = f"Bearer {TOKEN}"
     data = None if body is None else json.dumps(body).encode()
-    request = urllib.request.Request(f"{os.environ['URL']}/stations/{path}", data, headers, method=method)
+    url = f"{os.environ['URL']}/stations/{path}".rstrip("/")
+    request = urllib.request.Request(url, data, headers, method=method)
     began = time.monotonic()
     try:
         reply = urllib.request.urlopen(request, timeout=60)
@@ -130,6 +131,18 @@ def check_mishaps():
     assert [it["height_m"] + it["correction_m"] for it in listed] == [100] * BATCH
 
 
+def check_latest_visits():
+    """The stations so far, and a thousand more whose latest visits have the longest note."""
+    latest = {id: call("GET", f"{id}/visits")["visits"][-1] for id in ["flood", "mill", "pond"]}
+    assert call("GET", "pond", signed_in=True)["latest_visit"] == latest["pond"]
+    assert call("PUT", "pond", {"name": "Pond"})["latest_visit"] == latest["pond"]
+    for id in [f"mill-{n}" for n in range(1000)]:
+        call("PUT", id, {"name": "\1" * 200}, 201)
+        latest[id] = call("POST", f"{id}/visits", {"at": when(0), "ruler_m": 1, "note": id.ljust(2000, "\1")}, 201)
+    assert {it["id"]: it["latest_visit"] for it in call("GET", "", signed_in=True)["stations"]} == latest
+    assert not any("latest_visit" in it for it in call("GET", "")["stations"])
+
+
 def check_set_asides():
     """A set-aside for each of mill's days, with the longest reason, and one for the rest of time."""
     for day in range(DAYS):
@@ -167,6 +180,7 @@ try:
     check_reports()
     check_greatest_flow()
     check_mishaps()
+    check_latest_visits()
     check_set_asides()
     check_fills()
     server.terminate()
