@@ -43,6 +43,10 @@ pub fn observer_name(state: State, user_id: Str, role: Int) -> Text {
 
 // For a public route, which leaves visits out for the callers that `observer_name` would refuse.
 pub fn sees_visits(state: State, caller: http.PublicCaller<Text>?) -> Bool {
+  claim result
+    == (caller is some(who)
+      and (who.role >= hydrologist_role or state.keys.row(who.id)?.holder == :volunteer))
+
   caller is some(known) and (known.role >= hydrologist_role or state.is_volunteer(known.id))
 }
 

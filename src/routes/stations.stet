@@ -41,6 +41,10 @@ StationView is Json { writes_null = true }
 
 // Fails with 404 if there's no such station.
 fn view(state: State, id: Str, sees_visits: Bool) -> StationView {
+  claim if succeeds {
+    result.id == id and (result.latest_visit is not none) == sees_visits
+  }
+
   station = error.found(state.stations.get(id))
   StationView {
     id,

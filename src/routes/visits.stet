@@ -60,6 +60,23 @@ fn view(station: Record, drift: Drift, at: Instant, visit: Visit) -> VisitView {
 // The last entry in the station's list of visits. It takes all of the earlier ones to tell whether
 // that's doubtful.
 pub fn latest(state: State, station: Str) -> VisitView? {
+  // It's one of this station's visits.
+  claim if succeeds and result is some(shown) {
+    any when: Instant {
+      state.visits.row((station, when)) is some(saved)
+        and shown.at == wire.timestamp(when)
+        and (shown.ruler_m, shown.observer, shown.note) == (saved.ruler, saved.observer, saved.note)
+        and (shown.checked, shown.logger_moved) == (saved.is_checked, saved.was_logger_moved)
+    }
+  }
+
+  // None of them is later.
+  claim every when: Instant {
+    if succeeds and state.visits.row((station, when)) is not none {
+      result is some(shown) and when <= shown.at.to_parts().0
+    }
+  }
+
   ((_, at), visit) = try state.visits.all().under(station).reversed().limit(1).to_list().first()
   opened = record.open(state, station)
   view(opened, opened.drift(), at, visit)
