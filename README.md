@@ -36,7 +36,7 @@ Heights are in meters, with up to three decimals, and flows in cubic meters a se
 
 | Route | Who | What |
 |-|-|-|
-| `GET /stations`, `GET …` | anyone | Stations and their settings |
+| `GET /stations`, `GET …` | anyone | Stations and their settings. Volunteers and hydrologists also get each one's `latest_visit` |
 | `PUT …` | hydrologist | Sets `name`, `utc_offset_minutes` (0), `max_gap_minutes` (120), `min_coverage_percent` (90), `max_drift_m` (0.1), `min_height_m` (-100) and `max_height_m` (100) |
 | `GET /keys`, `POST /keys`, `DELETE /keys/ID` | hydrologist | Lists, issues and revokes keys |
 | `GET …/curves` | anyone | The curves |
@@ -70,6 +70,15 @@ Anyone may read the reports. Each takes the dates `from` and `to`, which are bot
 - `filled_volume_m3`: each fill's flow times its day's uncovered time.
 - `total_volume_m3` and `total_mean_m3s`: measured and filled water together, over the whole time. They're null if any time is neither covered nor filled, and a season's `days_missing` counts the days with such time. A total mean may lie outside its day's lowest and highest.
 
+## Planning a round of visits
+    curl -H "$AUTH" 127.0.0.1:8080/stations
+
+With a volunteer's or a hydrologist's token, each station has the last entry in its list of visits, even if that's doubtful or can't be compared:
+
+    "latest_visit":{"at":"2026-06-01T18:00:00Z","ruler_m":0.400,"correction_m":0.020,"doubtful":false,"checked":false,"logger_moved":false,"observer":"hana","note":""}
+
+It's null if the station has no visits. It's also in `GET …` and in the reply to a `PUT …`, and is worked out afresh each time. It isn't a setting, so a `PUT` can't send it. Anyone else, such as a logger or a caller whose token is wrong or revoked, gets the stations without that field.
+
 ## Finishing a season
 This goes on from the example above, with a short season of June 1 through 3. For a water year, use `start=10-01`. Say that the logger was out of the water on the 2nd, and read 0:
 
@@ -101,7 +110,7 @@ It's finished, since `days_missing` is 0:
 ## Field mishaps
 **A mistyped ruler reading.** Visits that can be compared with the logger are taken in order of time. One is `doubtful` if its correction is more than `max_drift_m` (0.001 to 200) from that of the last visit that counts, or from zero if there's none. The others count. A doubtful visit changes no flow or label. A visit with `"checked": true` is never doubtful, so to confirm one, withdraw it and post it again that way.
 - A slip within `max_drift_m` counts, and so does any slip that's posted as checked. Later visits are measured from it, so it can make the honest ones doubtful.
-- Real drift of more than `max_drift_m` is doubted too, as is a logger that was set up that far from the ruler. Visits then stay doubtful, and flows stay provisional, until one is confirmed. Only the visit's reply and the list of visits say so.
+- Real drift of more than `max_drift_m` is doubted too, as is a logger that was set up that far from the ruler. Visits then stay doubtful, and flows stay provisional, until one is confirmed. Only the visit's reply, the list of visits and the station's `latest_visit` say so.
 
 **A moved logger.** Read the ruler just before the move, and again just after it, and post the second reading with `"logger_moved": true`. That visit splits the record, even while it can't be compared. Heights and visits before its time, and those from its time on, are compared and corrected as separate records. Water and coverage run across the split as usual.
 - From a move on, the first visit that can be compared is never doubtful, so a slip in that one counts.
@@ -135,18 +144,19 @@ Of the calculations in src/hydro/, for all inputs, in calls that return:
 - What's said above of a day's water, coverage, extremes and labels, and of low flows and peaks, holds whatever the fills are.
 - No second is covered twice, and a fill counts for just its day's uncovered seconds. A day or a season has a total exactly when all of its seconds are covered or filled, and `days_missing` counts the days that aren't. The total is the measured and filled water, added and then rounded.
 
-Of the replies: each listed height, day, season, low-flow record, peak and exceedance flow has the figures and labels that those calculations gave. A driest day, a week or a season has the labels of the water of all of its days.
+Of the replies: each listed height, day, season, low-flow record, peak and exceedance flow has the figures and labels that those calculations gave. A driest day, a week or a season has the labels of the water of all of its days. The visit that's found as a station's latest is one of its own, with the reading, flags, observer and note that were saved, and none of its visits is later. None is found just if it has none.
 
 Of every route, and also checked at each write: a height or a visit is never overwritten; a new height is within its station's range; heights come from the station's own logger or a hydrologist, and only a hydrologist removes them; visits come from a volunteer or a hydrologist, and only the observer or a hydrologist withdraws one; only a hydrologist changes stations, curves, set-asides, fills and keys. It's also proved that the routes on keys are only for a hydrologist, and that those on visits need a sign-in. All of this trusts sign-in and the store.
 
 ### Only tested
-- **What's handed to the proved code.** The proofs begin after a station's curves, visits, heights, set-asides and fills have been fetched, and end before a reply is written as JSON. So fetching the right rows in order (such as the last height before an outage, or each visit's flags), time zones, the dates on which seasons begin, which days and settings a report is given, and cutting the peaks to `limit` are tested. The five reports are compared with a separate minute-by-minute model on made-up creeks, in their figures, dates and labels. So are the `correction_m` and `doubtful` that each visit shows.
+- **What's handed to the proved code.** The calculations' proofs begin after a station's curves, visits, heights, set-asides and fills have been fetched, and end before a reply is written as JSON. So fetching the right rows in order (such as the last height before an outage, or each visit's flags), time zones, the dates on which seasons begin, which days and settings a report is given, and cutting the peaks to `limit` are tested. The five reports are compared with a separate minute-by-minute model on made-up creeks, in their figures, dates and labels. So are the `correction_m` and `doubtful` that each visit shows.
+- **That a `latest_visit` has the same `correction_m` and `doubtful` as in the list of visits.** One function works out both, and they're compared with each other and with the model.
 - **That a set-aside height affects no correction,** since passing over it is part of fetching a visit's heights. The model is given a creek without those heights, and the server has to agree with it. That an undo brings back the old figures is tested on one creek.
 - **That valid requests are accepted,** and save what was sent. A server that refused everything would keep the rules on writes. So it's only tested, on drawn batches, that an error code doesn't cost the rest of its batch, and that `skipped` is right.
-- **Sign-in and privacy.** A logger can't read visits. Strangers and loggers get the same replies whoever made a visit and whatever its note says, and only a hydrologist's replies depend on a key that hasn't been used. A visit's correction is public, so its time and reading can be worked out from the heights.
+- **Sign-in and privacy.** A logger can't read visits. The check on who may see a `latest_visit` is proved to pass just volunteers and hydrologists, but it's only tested that the routes use it. Strangers and loggers get the same replies whoever made a visit and whatever its note says, and only a hydrologist's replies depend on a key that hasn't been used. A visit's correction is public, so its time and reading can be worked out from the heights.
 - **Failures and races.** A crash or a full disk loses no accepted height or fill, and of two different heights, visits or overlapping set-asides that are posted at once for the same time, just one is saved.
 
 ### Checked at run time
-Overflow, and the limits that are written on types, such as a height's range, a curve's rising points and the order of a station's curves and visits. Each write checks that no two set-asides share an instant. test/largest.py tries the greatest flow, ten years of heights, a full batch of error codes, a thousand moves, a set-aside for every day of ten years, and 126 years of fills.
+Overflow, and the limits that are written on types, such as a height's range, a curve's rising points and the order of a station's curves and visits. Each write checks that no two set-asides share an instant. test/largest.py tries the greatest flow, ten years of heights, a full batch of error codes, a thousand moves, a thousand stations' latest visits, a set-aside for every day of ten years, and 126 years of fills.
 
-With 3.5 million heights at one station, which is a century at one every 15 minutes, the server took about 95 MB at rest and a second to start, and a report on all of them took 0.8 s. Posting a visit goes through the station's other visits, which took 7 ms with 5,200 of them. The lists of fills and set-asides have no pages, and get 507 if they need over 256 MiB. 46,000 fills with a basis of 2,000 letters each are listed in 0.3 s, but wouldn't fit if every byte had to be escaped in JSON.
+With 3.5 million heights at one station, which is a century at one every 15 minutes, the server took about 95 MB at rest and a second to start, and a report on all of them took 0.8 s. Posting a visit goes through the station's other visits, which took 7 ms with 5,200 of them. So does showing a `latest_visit`, and 20 such stations were listed in 84 ms. The lists of fills and set-asides have no pages, and get 507 if they need over 256 MiB. 46,000 fills with a basis of 2,000 letters each are listed in 0.3 s, but wouldn't fit if every byte had to be escaped in JSON.
