@@ -129,28 +129,44 @@ It's finished, since `days_missing` is 0:
 
 ## What's proved, and what's only tested
 ### Proved
-Of the calculations in src/hydro/, for all inputs, in calls that return:
-- A height gets its flow from the latest of the station's curves that had begun when it was measured, after its correction is added. It gets no flow just if there's no such curve, or it's set aside.
-- That flow is on the table's straight segment, to the nearest milliliter a second, or zero where that's negative. It's labeled as an estimate exactly when the corrected height is outside the table.
-- A visit's correction takes the logger's height to the ruler's. That height is the one at the visit's time, or on the line between the two around it, or in a gap or beside a move the nearer one within 30 minutes.
-- Of the visits that can be compared, just these count: the checked ones, the first from each move on, and those within `max_drift_m` of the last that counts, or of zero if there's none. Only they correct heights.
-- Between visits that count the correction follows a straight line, to the millimeter, and outside them it's held and is provisional. No visit is compared with a height from across a move, and no height is corrected by a visit from across one.
-- A day's water is the area under its converted flows, to half a milliliter where midnight cuts a stretch, and a gap adds neither water nor coverage. Days in a row add up to exactly the water and coverage of their whole time, so a season loses none and counts none twice.
-- A day's lowest and highest flows are the extremes of its own readings and of the flows at the midnights that its covered time reaches. Its mean is never below the one or above the other. It's labeled as an estimate, or as provisional, exactly when one of those two is, or a flow that went into its water.
+These hold of the calculations in src/hydro/, for every input on which they give an answer. Fetching their inputs is only tested.
+
+**Heights and visits**
+- A height is corrected, and then converted by the latest curve that had begun when it was measured. It has no flow only if there's no such curve, or it's set aside.
+- Its flow is on the curve's straight segment, to the nearest milliliter a second, and is never below zero. It's an estimate exactly when the corrected height is outside the curve's range.
+- A visit's correction is the ruler's height less the logger's. The logger's is read at the visit's time, or off the line between the two heights around it. In a gap or beside a move, the nearer height within 30 minutes stands in.
+- Only visits that count correct heights. One that can be compared counts if it's checked, or is the first from a move on, or its correction is within `max_drift_m` of the last that counts (of zero, if there's none). No other does.
+- Between visits that count, the correction follows a straight line, to the millimeter. Before the first and after the last, it's held and is provisional. No comparison or correction reaches across a move.
+
+**Days and seasons**
+- A day's water is the area under its flows, to half a milliliter where midnight falls between two heights. A gap adds neither water nor coverage, and no second is covered twice.
+- Days in a row add up to exactly the water and coverage of their whole time. Each day that's asked for is in exactly one season.
+- A day's lowest and highest flows come from its own readings, and from each midnight that its covered time reaches. Its measured mean is never outside them.
+- A day is an estimate, or provisional, exactly when its lowest or highest flow is, or any flow that went into its water. A driest day, a week or a season takes its labels from its water alone.
+- A fill counts for just its day's uncovered seconds. It changes no measured figure or label, no low flow and no peak.
+- A day or a season has a total exactly when every second is covered or filled, and `days_missing` counts the days that fall short. Measured and filled water are added before they're rounded.
+
+**Records**
 - Every day of a driest day or week has enough coverage. They're listed driest first, the earliest wins a tie, and no two share a day. One is left out only if it overlaps a listed one that beats it, or the list is full of those that do.
-- Exceedance ranks each day with enough coverage once, and no other, except that with `filled=true` each filled day is ranked once, at its total mean. A percent's flow is the highest daily mean that was reached on that share of them. It has the labels of the measured water of each day with that mean, and is `filled` just if one of those was ranked as filled.
-- A peak is a reading that's higher than the one before it, and is the highest within `storm_days` days, so no two are that close. Every such reading is found, and they're sorted highest first, with the earliest winning a tie.
-- Each day that's asked for is in exactly one of the listed seasons.
-- What's said above of a day's water, coverage, extremes and labels, and of low flows and peaks, holds whatever the fills are.
-- No second is covered twice, and a fill counts for just its day's uncovered seconds. A day or a season has a total exactly when all of its seconds are covered or filled, and `days_missing` counts the days that aren't. The total is the measured and filled water, added and then rounded.
+- A peak is the highest reading within `storm_days` days, or the earliest of equals, if it's also higher than the reading before it. So no two peaks are that close. All are found, and sorted highest first, and then by time.
+- Exceedance ranks each day with enough coverage once, and no other. With `filled=true`, each filled day is ranked once too, at its total mean.
+- A percent's flow is the highest daily mean that was reached on that share of the days. It has the labels of the measured water of every day with that mean, and is `filled` if one of them was ranked as filled.
 
-Of the replies: each listed height, day, season, low-flow record, peak and exceedance flow has the figures and labels that those calculations gave. A driest day, a week or a season has the labels of the water of all of its days. The visit that's found as a station's latest is one of its own, with the reading, flags, observer and note that were saved, and none of its visits is later. None is found just if it has none.
+**Replies**
+- Each listed height, day, season, low-flow record, peak and exceedance flow has the figures and labels that were calculated for it.
+- The search for a station's latest visit finds that station's last one, with the reading, flags, observer and note that were saved. It finds none only if there are none.
 
-Of every route, and also checked at each write: a height or a visit is never overwritten; a new height is within its station's range; heights come from the station's own logger or a hydrologist, and only a hydrologist removes them; visits come from a volunteer or a hydrologist, and only the observer or a hydrologist withdraws one; only a hydrologist changes stations, curves, set-asides, fills and keys. It's also proved that the routes on keys are only for a hydrologist, and that those on visits need a sign-in. All of this trusts sign-in and the store.
+**Who may change what.** These hold for every route, and are also checked at each write. They trust sign-in and the store.
+- A height or a visit is never overwritten, and a new height is within its station's range.
+- Heights come from the station's own logger or a hydrologist, and only a hydrologist removes them. The check that a key is that station's logger is only tested.
+- Visits come from a volunteer or a hydrologist, and only the observer or a hydrologist withdraws one.
+- Only a hydrologist changes stations, curves, set-asides, fills and keys.
+
+It's also proved that the routes on keys are only for a hydrologist, and that those on visits need a sign-in.
 
 ### Only tested
-- **What's handed to the proved code.** The calculations' proofs begin after a station's curves, visits, heights, set-asides and fills have been fetched, and end before a reply is written as JSON. So fetching the right rows in order (such as the last height before an outage, or each visit's flags), time zones, the dates on which seasons begin, which days and settings a report is given, and cutting the peaks to `limit` are tested. The five reports are compared with a separate minute-by-minute model on made-up creeks, in their figures, dates and labels. So are the `correction_m` and `doubtful` that each visit shows.
-- **That a `latest_visit` has the same `correction_m` and `doubtful` as in the list of visits.** One function works out both, and they're compared with each other and with the model.
+- **What goes into the calculations, and how replies are written.** That takes in fetching the right rows in order (such as the last height before an outage, or each visit's flags), time zones, the dates on which seasons begin, which days and settings a report is given, cutting the peaks to `limit`, and writing out times and JSON. The five reports are compared with a separate minute-by-minute model on made-up creeks, in their figures, dates and labels. So are the `correction_m` and `doubtful` that each visit shows.
+- **That a station's `latest_visit` is the last entry in its own list of visits.** The search is proved, but not that each station shows what was found for it, nor the visit's `correction_m` and `doubtful`. It's compared with the list, and with the model.
 - **That a set-aside height affects no correction,** since passing over it is part of fetching a visit's heights. The model is given a creek without those heights, and the server has to agree with it. That an undo brings back the old figures is tested on one creek.
 - **That valid requests are accepted,** and save what was sent. A server that refused everything would keep the rules on writes. So it's only tested, on drawn batches, that an error code doesn't cost the rest of its batch, and that `skipped` is right.
 - **Sign-in and privacy.** A logger can't read visits. The check on who may see a `latest_visit` is proved to pass just volunteers and hydrologists, but it's only tested that the routes use it. Strangers and loggers get the same replies whoever made a visit and whatever its note says, and only a hydrologist's replies depend on a key that hasn't been used. A visit's correction is public, so its time and reading can be worked out from the heights.
