@@ -1,11 +1,7 @@
 # Notes
 
 ## Open questions
-- **Should strangers and loggers see any of a station's `latest_visit`?** Anyone may read stations, but
-  rule 9 keeps a visit's observer and note from them, and they can't list visits either. So they get
-  stations with no such field, since a null would say that there are no visits. The council could show
-  them its other six fields and still keep rule 9, but they'd then learn when each station was last
-  visited, even if that visit corrects nothing.
+None.
 
 ## Rules that must always hold
 1. Each height uses the curve that was in force when it was measured, whenever either was posted.
@@ -21,7 +17,8 @@
 7. Only a hydrologist changes curves, set-asides and fills, a logger writes only its own station's
    heights, and a volunteer writes only their own visits.
 8. Midnight neither loses nor adds water, so a season's volume is all that was measured in it, once.
-9. Only volunteers and hydrologists see a visit's observer and note, and only hydrologists see keys.
+9. Only volunteers and hydrologists see a visit's observer and note, or any of a `latest_visit`. Only
+   hydrologists see keys.
 10. A height outside its station's range is never saved, and never costs the rest of its batch.
 11. A day's measured mean is never below its lowest flow or above its highest.
 12. A set-aside height is kept, but affects no flow or correction. Undoing a set-aside gives the
