@@ -1175,6 +1175,44 @@ test "whichever ruler readings are far off, the record is as if they'd never bee
   })
 }
 
+// The minute at which the 11th of June begins.
+const june_11 = 14_400
+
+// A height every `step` minutes, from the start of the 1st through the start of the 11th.
+fn ten_days(step: Int, mm_at: fn(Int) -> Int) -> List<Mark> {
+  List.filled_by(june_11 / step + 1, i => Mark { minute: step * i, mm: mm_at(step * i) })
+}
+
+test "a true ruler reading in a storm isn't taken for drift, even if it's checked" {
+  is_checked = each(false, true)
+  with_server(() => {
+    storm = ten_days(60, minute => if 780 <= minute - june_5 <= 1080 { 500 } else { 100 })
+    post_marks(plain_mill(), storm)
+    for minute in [0, june_11] { _ = visit_mill(minute, 100) }
+    _ = visit_mill(june_5 + 750, 210, ["checked"].filter(_ => is_checked))
+
+    lows = read_mill("low-flows")
+    expect lows.json_at("driest_days.0.mean_m3s") == "0.100000"
+    expect lows.text_at("driest_days.0.from") == "2026-06-01"
+    expect column(read_mill("seasons"), "seasons", "measured_volume_m3") == "95040.0"
+    expect visits_column("correction_m") == "0.000 null 0.000"
+    expect visits_column("doubtful") == "false false false"
+    expect not of_heights("provisional").has("true")
+  })
+}
+
+test "between heights that differ by over 0.03 m, only a visit at the time of one is compared" {
+  with_server(() => {
+    _ = post_at_minutes(plain_mill(), [(720, "0.5"), (780, "0.53"), (840, "0.561"), (900, "0.53")])
+    for (minute, mm) in [(750, 520), (780, 540), (870, 550)] { _ = visit_mill(minute, mm) }
+    _ = post_visit(hydrologist(), "2026-06-01T13:00:01Z", "0.54")
+    expect visits_column("correction_m") == "0.005 0.010 null null"
+
+    _ = set_aside(840, 840)
+    expect visits_column("correction_m") == "0.005 0.010 0.010 0.020"
+  })
+}
+
 test "a moved logger changes no flow, if a visit says that it was moved" {
   with_server(() => {
     post_marks(
