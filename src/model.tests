@@ -66,6 +66,15 @@ pub fn make_creek(seed: u64) -> Creek {
     }
   }
 
+  // The creek is made calm around most visits, or few of them could be compared.
+  for visit in visits {
+    next = heights.find_where(mark => mark.minute > visit.minute) else continue
+    if next > 0 and rng.below(6) > 0 {
+      change = [30, 31, rng.below(30)][min(rng.below(8), 2)]
+      heights[next].mm = heights[next - 1].mm + [change, -change][rng.below(2)]
+    }
+  }
+
   var tables = List<Table>()
   for period in [2, 0, 1] {
     var points = List<(Int, Int)>(), mm = rng.below(200), flow = rng.below(2) * 30_000
@@ -116,11 +125,12 @@ fn along(a: (Int, Int), b: (Int, Int), x: Int) -> Int {
   a.1 + ((F64((b.1 - a.1) * (x - a.0)) / F64(b.0 - a.0)).round().to_int() else panic("it's small"))
 }
 
-// The ruler less the logger, or none if the logger has no height for that visit.
+// The ruler less the logger, or none if that visit can't be compared.
 fn Creek.error_at(self, visit: RulerMark) -> Int? {
   earlier = @heights.last_where(mark => mark.minute <= visit.minute)
   later = @heights.first_where(mark => mark.minute > visit.minute)
   if earlier is some(a) and later is some(b) and b.minute - a.minute <= @max_gap {
+    if a.minute != visit.minute and (b.mm - a.mm).abs() > 30 { return none }
     return visit.mm - along((a.minute, a.mm), (b.minute, b.mm), visit.minute)
   }
 

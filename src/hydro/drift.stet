@@ -51,14 +51,28 @@ pub fn compare(
 
   claim if result is some(found) { found.at == ruler.at }
 
-  // Between two readings, the offset takes the straight line between them to the ruler.
+  // Between two readings, the offset takes the straight line between them to the ruler, unless they
+  // differ by over 0.03 m.
   spec is_recording = before is some(a)
     and after is some(b)
     and b.at - a.at <= max_gap
     and not moves.splits(a.at, b.at)
   claim if is_recording and before is some(a) and after is some(b) {
-    implied = ruler.height.units - (result?.offset.units else 0)
-    result is not none and line.is_on(a.at, a.height.units, b.at, b.height.units, ruler.at, implied)
+    if a.at == ruler.at or -30 <= b.height.units - a.height.units <= 30 {
+      implied = ruler.height.units - (result?.offset.units else 0)
+      result is not none
+        and line.is_on(a.at, a.height.units, b.at, b.height.units, ruler.at, implied)
+    } else {
+      result is none
+    }
+  }
+
+  // However the creek got from one true reading to the next, at most 0.03 m of that is taken for
+  // the logger's error.
+  claim if is_recording and before is some(a) and after is some(b) and result is some(found) {
+    if a.at < ruler.at and min(a.height, b.height) <= ruler.height <= max(a.height, b.height) {
+      -30 <= found.offset.units <= 30
+    }
   }
 
   // In a gap or beside a move, only the nearer reading stands in, and only within half an hour.
