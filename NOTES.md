@@ -28,6 +28,7 @@ None.
     neither.
 15. A station's `latest_visit` never disagrees with the last entry in its list of visits, and is never
     another station's.
+16. A visit on the line between two heights that differ by more than 0.03 m corrects nothing.
 
 ## Other rules
 - A curve is extended along the straight line of its end segment, and never below zero. Real curves

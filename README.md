@@ -112,6 +112,11 @@ It's finished, since `days_missing` is 0:
 - A slip within `max_drift_m` counts, and so does any slip that's posted as checked. Later visits are measured from it, so it can make the honest ones doubtful.
 - Real drift of more than `max_drift_m` is doubted too, as is a logger that was set up that far from the ruler. Visits then stay doubtful, and flows stay provisional, until one is confirmed. Only the visit's reply, the list of visits and the station's `latest_visit` say so.
 
+**A visit during a storm.** Read the ruler at a time when the logger records, such as on the hour, and post that time to the second. A visit at the very time of a height is compared with that height, whatever the creek is doing. Between two heights, it's compared with the straight line between them. If those differ by more than 0.03 m it can't be compared, even if it's checked, and neither height stands in. Its `correction_m` is then null, it isn't doubtful, and it corrects nothing.
+- No rule can tell all of the creek's movement from drift. Between heights that differ by 0.03 m or less, up to that much can still be taken for drift, and so can a crest or a dip that comes and goes between them.
+- A visit that can't be compared shows no real drift either, so flows may stay provisional until the next one.
+- The 0.03 m doesn't apply in a gap or beside a move, where the nearest height stands in.
+
 **A moved logger.** Read the ruler just before the move, and again just after it, and post the second reading with `"logger_moved": true`. That visit splits the record, even while it can't be compared. Heights and visits before its time, and those from its time on, are compared and corrected as separate records. Water and coverage run across the split as usual.
 - From a move on, the first visit that can be compared is never doubtful, so a slip in that one counts.
 - The split is at the visit's time. A height that was logged during the move, or after it but before that time, gets the old correction, so have a hydrologist set it aside.
@@ -134,7 +139,7 @@ These hold of the calculations in src/hydro/, for every input on which they give
 **Heights and visits**
 - A height is corrected, and then converted by the latest curve that had begun when it was measured. It has no flow only if there's no such curve, or it's set aside.
 - Its flow is on the curve's straight segment, to the nearest milliliter a second, and is never below zero. It's an estimate exactly when the corrected height is outside the curve's range.
-- A visit's correction is the ruler's height less the logger's. The logger's is read at the visit's time, or off the line between the two heights around it. In a gap or beside a move, the nearer height within 30 minutes stands in.
+- A visit's correction is the ruler's height less the logger's. The logger's is read at the visit's time, or off the line between the two heights around it. A visit on that line isn't compared if they differ by more than 0.03 m. So if the logger and the ruler are true, and the creek stayed between those heights, at most 0.03 m is taken for drift. In a gap or beside a move, the nearer height within 30 minutes stands in.
 - Only visits that count correct heights. One that can be compared counts if it's checked, or is the first from a move on, or its correction is within `max_drift_m` of the last that counts (of zero, if there's none). No other does.
 - Between visits that count, the correction follows a straight line, to the millimeter. Before the first and after the last, it's held and is provisional. No comparison or correction reaches across a move.
 

@@ -58,7 +58,8 @@ fn Record.last_reading(self, from: Int, to: Int) -> Reading? {
   none
 }
 
-// Returns none if the logger has no heights from around that time, which it may yet send.
+// Returns none if the logger has no heights from around that time, which it may yet send, or if
+// they show that the creek was changing too much.
 pub fn Record.compare(self, ruler: Reading, moves: Moves) -> Comparison? {
   reach = drift.reach(@max_gap())
   drift.compare(

@@ -10,16 +10,21 @@ pub type Offset = Meters where -200 <= it <= 200
 // this many seconds from the visit can then stand in.
 const nearby_seconds = 1800
 
+// Between two heights that differ by more than this, the creek may have been far from a straight
+// line.
+const max_calm_change: Meters = 0.03
+
 // A height that's more than this many seconds from a visit has no bearing on its comparison.
 pub fn reach(max_gap: Int) -> Int { max(max_gap, nearby_seconds) }
 
 // Returns the logger's height at a time, from its nearest readings on either side, or none if it
-// wasn't recording.
+// wasn't recording, or the creek was changing too much to tell.
 fn logger_height(at: Instant, before: Reading?, after: Reading?, max_gap: Int) -> Height? {
   require if before is some(earlier) { earlier.at <= at }
   require if after is some(later) { later.at > at }
 
   if before is some(a) and after is some(b) and b.at - a.at <= max_gap {
+    if a.at < at and (b.height - a.height).abs() > max_calm_change { return none }
     return Meters.units(line.value_at(a.at, a.height.units, b.at, b.height.units, at))
   }
 

@@ -4,9 +4,16 @@ fn offset_at(at: Instant, before: Reading?, after: Reading?) -> Offset? {
 
 test "a visit is compared with the logger's height between two readings" {
   low = Reading { at: 0, height: 0.4 }
-  expect offset_at(0, low, Reading { at: 7200, height: 0.8 }) == 0.6
-  expect offset_at(1800, low, Reading { at: 7200, height: 0.8 }) == 0.5
-  expect offset_at(3600, low, Reading { at: 7201, height: 0.8 }) is none
+  expect offset_at(0, low, Reading { at: 7200, height: 0.42 }) == 0.6
+  expect offset_at(1800, low, Reading { at: 7200, height: 0.42 }) == 0.595
+  expect offset_at(3600, low, Reading { at: 7201, height: 0.42 }) is none
+}
+
+test "between readings that differ by over 0.03 m, a visit isn't compared, however near one it is" {
+  (first, next) =
+    (Reading { at: 0, height: 0.4 }, Reading { at: 7200, height: each(0.369, 0.431, 0.8) })
+  expect offset_at(0, first, next) == 0.6
+  for at in [1, 1800, 7199] { expect offset_at(at, first, next) is none }
 }
 
 test "in a gap, a visit is compared with the nearest reading within half an hour" {
@@ -44,11 +51,11 @@ test "the earlier reading stands in if a visit is midway across a gap" {
 }
 
 test "a visit isn't compared with a reading from across a move" {
-  (low, high) = (Reading { at: 0, height: 0.4 }, Reading { at: 3000, height: 0.8 })
+  (low, high) = (Reading { at: 0, height: 0.4 }, Reading { at: 3000, height: 0.42 })
   (at, moved, offset): (Instant, Instant, Offset?) = each(
-    (1500, 0, 0.4),
+    (1500, 0, 0.59),
     (100, 3000, 0.6),
-    (1200, 1200, 0.2),
+    (1200, 1200, 0.58),
     (1199, 1199, none),
     (1801, 3000, none),
   )

@@ -27,7 +27,7 @@ data NewVisit is Json {
   logger_moved: Bool = false,
 }
 
-// The correction is null until the logger has sent heights from around the visit.
+// The correction is null while the visit can't be compared with the logger.
 pub data VisitView {
   at: Timestamp,
   ruler_m: Height,
