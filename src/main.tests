@@ -1302,6 +1302,60 @@ test "heights outside a station's range are skipped, and a conflict still refuse
   })
 }
 
+// Posts a height for each hour from the start of the 1st, which is sent as it's written.
+fn post_on_the_hour(logger: TestClient, heights: [Str]) -> Reply {
+  post_at_minutes(logger, List.filled_by(heights.size, hour => (60 * hour, heights[hour])))
+}
+
+const from_10_cm_to_3_m = `{"name":"Mill Creek","min_height_m":0.1,"max_height_m":3}`
+
+test "an unreadable height is skipped, and an over-precise one is rounded if it's in range" {
+  with_server(() => {
+    logger = plain_mill(from_10_cm_to_3_m)
+    batch = ["0.5", `"NAN"`, "null", "0.5004", "0.5005", "0.30000000000000004", "3.0004", "0.0996"]
+    skipped = `"skipped":` + json.encode([1, 2, 6, 7].map(hour => minute_text(60 * hour))) + "}"
+    expect post_on_the_hour(logger, batch).body == `{"added":4,"already_recorded":0,` + skipped
+    saved = of_heights("height_m")
+    expect saved == ["0.500", "0.500", "0.501", "0.300"]
+
+    kill()
+    start([])
+    expect of_heights("height_m") == saved
+    expect post_on_the_hour(logger, batch).body == `{"added":0,"already_recorded":4,` + skipped
+    expect post_on_the_hour(logger, ["0.4996"]).int_at("already_recorded") == 1
+    expect post_on_the_hour(logger, ["0.5005"]).status() == 409
+    expect post_on_the_hour(logger, ["null"]).json_at("skipped") == `["2026-06-01T00:00:00Z"]`
+    expect of_heights("height_m") == saved
+  })
+}
+
+test "a half is rounded away from zero, and any other fault still refuses its batch" {
+  with_server(() => {
+    logger = plain_mill()
+    batch = ["-0.0005", "-0.0004", "0.50049999999999999999", `"0.5005"`]
+    expect post_on_the_hour(logger, batch).status() == 200
+
+    no_height =
+      `{"heights":[{"at":"2026-06-01T04:00:00Z","height_m":0.5},{"at":"2026-06-01T05:00:00Z"}]}`
+    expect logger.post("/stations/mill/heights", no_height).status() == 400
+    bad_time = [("2026-06-01T04:00:00Z", "0.5"), ("2199-01-01T00:00:00Z", `"NAN"`)]
+    expect post_heights(logger, bad_time).status() == 400
+    expect of_heights("height_m") == ["-0.001", "0.000", "0.500", "0.501"]
+  })
+}
+
+test "a ruler reading, a curve or a setting takes three decimals at most" {
+  with_server(() => {
+    _ = plain_mill()
+    expect post_visit(hydrologist(), noon, "0.5004").status() == 400
+    expect put_curve(hydrologist(), noon, [("0", "0"), ("0.5004", "1")]).status() == 400
+    for setting in ["min_height_m", "max_height_m", "max_drift_m"] {
+      expect hydrologist().put("/stations/mill", "\{\"name\":\"a\",\"{setting}\":0.5004}").status()
+        == 400
+    }
+  })
+}
+
 test "a new range leaves saved heights alone, and is for heights before their correction" {
   with_server(() => {
     logger = plain_mill()
