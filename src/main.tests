@@ -1344,6 +1344,19 @@ test "a half is rounded away from zero, and any other fault still refuses its ba
   })
 }
 
+test "a height with a huge negative exponent is skipped if it's out of range, or saved as 0" {
+  (settings, saved, skipped) = each(
+    (from_10_cm_to_3_m, "0.500", `["2026-06-01T00:01:40Z"]`),
+    (`{"name":"Mill Creek"}`, "0.500 0.000", "[]"),
+  )
+  with_server(() => {
+    batch = [("2026-06-01T00:00:02Z", "0.5"), ("2026-06-01T00:01:40Z", "1e-1000000000000000")]
+    reply = post_heights(plain_mill(settings), batch)
+    expect reply.status() == 200 and reply.int_at("added") == saved.words().count()
+    expect reply.json_at("skipped") == skipped and of_heights("height_m").join(" ") == saved
+  })
+}
+
 test "a ruler reading, a curve or a setting takes three decimals at most" {
   with_server(() => {
     _ = plain_mill()
