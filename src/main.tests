@@ -1400,17 +1400,66 @@ test "a batch that's posted as the range changes is judged by just one range" {
   })
 }
 
-// A logger sends a height in half meters or an error code, for one of a few times.
+// Ranges end at half meters, and rounding turns at half millimeters. So a number is drawn at one of
+// those, or just off it.
 type HalfMeters = Int where -4 <= it <= 4
+type HalfMillimeters = Int where -3 <= it <= 3
+type Sign = Int where -1 <= it <= 1
+type Place = Int where 4 <= it <= 18
+type WholeDigits = Int where 0 <= it <= 19
+type Spelling = bare | quoted | padded
+
+data Number {
+  halves: HalfMeters,
+  half_mms: HalfMillimeters,
+  nudge: Sign,
+  nudge_place: Place,
+  whole_digits: WholeDigits,  // An exponent makes up for where this puts the point.
+  spelling: Spelling,
+}
+
+// Exact values are counted in the 18th decimal place of a meter.
+const exact_mm = 1_000_000_000_000_000
+
+fn Number.exact(self) -> Int {
+  (1000 * @halves + @half_mms) * (exact_mm / 2) + @nudge * Int(10).pow(18 - @nudge_place)
+}
+
+fn Number.as_json(self) -> Text {
+  digits = @exact().abs().zero_pad(19)
+  (whole, fraction) = (digits[..@whole_digits], digits[@whole_digits..])
+  (sign, exponent) = (if @exact() < 0 { "-" } else { "+" }, 1 - @whole_digits)
+  bare = "{sign.trim_prefix("+")}{whole.to_int() else 0}.{fraction}0e{exponent}"
+  match @spelling {
+    :bare => bare.trim_suffix("e0")
+    :quoted => json.quote(bare.trim_suffix("e0"))
+    :padded => json.quote("{sign}{whole}.{fraction}E{exponent.zero_pad(25)}")
+  }
+}
+
+// What a logger sends, for one of a few times. A tiny number's exponent has that many digits.
 type Minute = Int where 0 <= it <= 9
 type CodeNumber = Int where 0 <= it < error_codes.size
-type Sent = height(HalfMeters) | code(CodeNumber)
+type ExponentDigits = Int where 1 <= it <= 40
+
+type Sent =
+  | height(HalfMeters)
+  | number(Number)
+  | tiny(Sign, ExponentDigits)
+  | code(CodeNumber)
+  | garbled(Text, Text)
+
 type SentBatch = List<(Minute, Sent)> where it.size <= 6
 type SentBatches = List<SentBatch> where it.size <= 3
 
-// Some have too many digits to be a height, and the last two are just past the widest range that's
-// drawn.
+// Some aren't numbers, some have too many digits to be a height, and the last two are just past the
+// widest range that's drawn.
 const error_codes = [
+  "null",
+  `"NAN"`,
+  `"-INF"`,
+  `""`,
+  `"\ud800"`,
   "-9999",
   "-99.9",
   "99.9999",
@@ -1423,6 +1472,26 @@ const error_codes = [
   "2.0000000000000000001",
   "-2.001",
 ]
+
+fn Sent.as_json(self) -> Text {
+  match self {
+    :height(halves) => meters_text(500 * halves)
+    :number(number) => number.as_json()
+    :tiny(sign, digits) => "{sign}e-{"9".repeat(digits)}"
+    :code(i) => error_codes[i]
+    :garbled(start, end) => json.quote("{start}?{end}")
+  }
+}
+
+// Returns none for what isn't a height. For a tiny number, only its side of zero matters.
+fn Sent.exact(self) -> Int? {
+  match self {
+    :height(halves) => 500 * halves * exact_mm
+    :number(number) => number.exact()
+    :tiny(sign, _) => Int(sign)
+    :code(_) | :garbled(_, _) => none
+  }
+}
 
 test "whatever a batch has, just its heights in range are saved, unless two disagree" (
   a: HalfMeters,
@@ -1444,13 +1513,10 @@ test "whatever a batch has, just its heights in range are saved, unless two disa
     for batch in batches {
       var texts = List<Text>(), skipped = List<Text>(), after = copy saved, disagree = false
       for (minute, sent) in batch {
-        texts.push(match sent {
-          :height(halves) => meters_text(500 * halves)
-          :code(i) => error_codes[i]
-        })
-
-        if sent is :height(halves) and low <= 500 * halves <= high {
-          if after.get_or_insert(minute, 500 * halves) != 500 * halves { disagree = true }
+        texts.push(sent.as_json())
+        if sent.exact() is some(exact) and low * exact_mm <= exact <= high * exact_mm {
+          mm = (exact + exact.sign() * exact_mm / 2) / exact_mm
+          if after.get_or_insert(minute, mm) != mm { disagree = true }
         } else {
           skipped.push(minute_text(minute))
         }
