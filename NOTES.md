@@ -19,7 +19,9 @@ None.
 8. Midnight neither loses nor adds water, so a season's volume is all that was measured in it, once.
 9. Only volunteers and hydrologists see a visit's observer and note, or any of a `latest_visit`. Only
    hydrologists see keys.
-10. A height outside its station's range is never saved, and never costs the rest of its batch.
+10. A height outside its station's range is never saved. One that's null, unreadable, over-precise or
+    out of range never costs the rest of its batch, unless it rounds to one that differs from the
+    saved height.
 11. A day's measured mean is never below its lowest flow or above its highest.
 12. A set-aside height is kept, but affects no flow or correction. Undoing a set-aside gives the
     figures that we'd have without it. No two of a station's set-asides share an instant.
@@ -45,8 +47,9 @@ None.
 - Times are from 1900 to 2199, and a fraction of a second is dropped. A height or a visit that's over
   an hour in the future is refused. A curve may start in the future.
 - A ruler reading or a curve's height is from -100 to 100 m, whatever the station's range is.
-- A height that's out of range is skipped however many digits it has, as with 9.9e37 or -99.9999. If
-  its time is malformed or in the future, that refuses the whole batch.
+- A number in quotes may have a plus sign, leading zeros or a bare point, as `"+.5"` does. With a space,
+  a comma or a unit it's unreadable. A `height_m` that's true, false, a list or an object gets 400.
+- Two heights for one time in a batch are a repeat if they round to the same, and otherwise get 409.
 - `skipped` gives times in UTC, once for each height that was skipped.
 - A curve has two or more points, with heights that rise, and flows that never fall and are at most
   10,000 m³/s. A height from before the first curve has no flow, and counts as a gap.

@@ -32,7 +32,7 @@ Give each logger and volunteer a key of their own. The reply has its `token`, wh
     curl -H "$AUTH" 127.0.0.1:8080/keys --json '{"name": "Val", "role": "volunteer"}'
 
 ## Routes
-Heights are in meters, with up to three decimals, and flows in cubic meters a second, with up to six. Times are RFC 3339. A hydrologist may use every route. `…` is `/stations/ID`.
+Heights are in meters, with up to three decimals, and flows in cubic meters a second, with up to six. A logger's heights may have more, and are rounded. Times are RFC 3339. A hydrologist may use every route. `…` is `/stations/ID`.
 
 | Route | Who | What |
 |-|-|-|
@@ -41,7 +41,7 @@ Heights are in meters, with up to three decimals, and flows in cubic meters a se
 | `GET /keys`, `POST /keys`, `DELETE /keys/ID` | hydrologist | Lists, issues and revokes keys |
 | `GET …/curves` | anyone | The curves |
 | `PUT` or `DELETE …/curves/TIME` | hydrologist | The curve that's in force from that time until the next one's |
-| `POST …/heights` | its logger | Takes up to 10,000 heights. It lists the times of those outside the station's range as `skipped`, and saves all of the rest or none. A repeat is harmless, and a different height for a recorded time gets 409 |
+| `POST …/heights` | its logger | Takes up to 10,000 heights. It lists the times of those that are null, unreadable or outside the station's range as `skipped`, and saves all of the rest or none, to the nearest millimeter. A repeat is harmless, and a different height for a recorded time gets 409 |
 | `GET …/heights` | anyone | Each height with its correction, curve and flow, and whether it's `set_aside`. Takes the times `from` and `to`, `limit` (1000), and as `cursor` the last page's `next` |
 | `DELETE …/heights?from=TIME&to=TIME` | hydrologist | Removes up to 10,000 heights for good, and says if there are `more` |
 | `POST …/visits`, `GET …/visits` | volunteers | Ruler readings, with an optional `note` and the flags `checked` and `logger_moved` (both false). Each is shown with its `correction_m`, and whether it's `doubtful` |
@@ -123,7 +123,8 @@ It's finished, since `days_missing` is 0:
 - Beside a move, a visit is compared with the nearest height on its own side, within 30 minutes. If the creek rose or fell meanwhile, that's taken for the logger's error. With no such height it corrects nothing, which can happen if the logger reports hourly.
 - A move that nobody flags is taken for drift if it's within `max_drift_m`. A larger one makes the later visits doubtful, and its jump stays in the flows, which are provisional.
 
-**A logger's error codes.** Give each station a `min_height_m` and a higher `max_height_m`, from -100 to 100. A posted height outside that range, before correction, is skipped, whatever is saved for its time. Any other fault refuses the whole batch.
+**A logger's error codes.** Give each station a `min_height_m` and a higher `max_height_m`, from -100 to 100. A posted height outside that range, before correction, is skipped, whatever is saved for its time. So is a `height_m` that's null, or a string that isn't a number, such as `"NAN"`. A number in quotes is still that number. Any other fault, such as a missing `height_m`, a bad time or a `NAN` with no quotes, which isn't JSON, refuses the whole batch.
+- The range applies to a height as it was sent, however many digits it has. One within it is rounded to the nearest millimeter, and a half goes away from zero. That's what's saved, and what decides between a repeat and a 409.
 - A code within the range is saved as a height. The default range lets -99.9 in, and no range that has real heights near zero keeps out a code of 0.
 - A real flood or drought beyond the range is skipped too, so leave room. It's then treated as time with no heights, and they have to be posted again once the range is wider.
 - Changing the range does nothing to heights already saved, so a hydrologist has to remove old codes or set them aside. A `PUT` that leaves out the range sets it back to the default.
@@ -134,9 +135,10 @@ It's finished, since `days_missing` is 0:
 
 ## What's proved, and what's only tested
 ### Proved
-These hold of the calculations in src/hydro/, for every input on which they give an answer. Fetching their inputs is only tested.
+These hold of the calculations, for every input on which they give an answer. Fetching their inputs is only tested.
 
 **Heights and visits**
+- Once a posted height has been read as a number, it's skipped just if it's outside the range. Otherwise it's rounded to the nearest millimeter, with a half away from zero, and stays in the range. Reading its digits is only tested.
 - A height is corrected, and then converted by the latest curve that had begun when it was measured. It has no flow only if there's no such curve, or it's set aside.
 - Its flow is on the curve's straight segment, to the nearest milliliter a second, and is never below zero. It's an estimate exactly when the corrected height is outside the curve's range.
 - A visit's correction is the ruler's height less the logger's. The logger's is read at the visit's time, or off the line between the two heights around it. A visit on that line isn't compared if they differ by more than 0.03 m. So if the logger and the ruler are true, and the creek stayed between those heights, at most 0.03 m is taken for drift. In a gap or beside a move, the nearer height within 30 minutes stands in.
@@ -173,7 +175,7 @@ It's also proved that the routes on keys are only for a hydrologist, and that th
 - **What goes into the calculations, and how replies are written.** That takes in fetching the right rows in order (such as the last height before an outage, or each visit's flags), time zones, the dates on which seasons begin, which days and settings a report is given, cutting the peaks to `limit`, and writing out times and JSON. The five reports are compared with a separate minute-by-minute model on made-up creeks, in their figures, dates and labels. So are the `correction_m` and `doubtful` that each visit shows.
 - **That a station's `latest_visit` is the last entry in its own list of visits.** The search is proved, but not that each station shows what was found for it, nor the visit's `correction_m` and `doubtful`. It's compared with the list, and with the model.
 - **That a set-aside height affects no correction,** since passing over it is part of fetching a visit's heights. The model is given a creek without those heights, and the server has to agree with it. That an undo brings back the old figures is tested on one creek.
-- **That valid requests are accepted,** and save what was sent. A server that refused everything would keep the rules on writes. So it's only tested, on drawn batches, that an error code doesn't cost the rest of its batch, and that `skipped` is right.
+- **That valid requests are accepted,** and save what was sent. A server that refused everything would keep the rules on writes. So it's only tested, on drawn batches, that an error code, a null, or an unreadable or over-precise height doesn't cost the rest of its batch, and that `skipped` is right.
 - **Sign-in and privacy.** A logger can't read visits. The check on who may see a `latest_visit` is proved to pass just volunteers and hydrologists, but it's only tested that the routes use it. Strangers and loggers get the same replies whoever made a visit and whatever its note says, and only a hydrologist's replies depend on a key that hasn't been used. A visit's correction is public, so its time and reading can be worked out from the heights.
 - **Failures and races.** A crash or a full disk loses no accepted height or fill, and of two different heights, visits or overlapping set-asides that are posted at once for the same time, just one is saved.
 

@@ -179,13 +179,13 @@ test "a height from the future, or one that can't be real, isn't saved" {
     expect post_heights(logger, [("1899-12-31T23:59:59Z", "0.1")]).status() == 400
     expect post_heights(logger, [("2026-06-01T12:00:00", "0.1")]).status() == 400
     expect post_heights(logger, [(noon, "-9999")]).int_at("skipped.size") == 1
-    for bad in ["0.1234", "1e-30", "null", "true", `"NaN"`] {
+    for bad in ["true", "false", "[0.5]", `{}`] {
       refused = post_heights(logger, [(one_pm, "0.1"), (noon, bad)])
       expect refused.status() == 400 and refused.text_at("field") == "heights[1].height_m"
     }
 
-    expect post_heights(logger, [(noon, "0.1234")]).text_at("message")
-      == "heights[0].height_m: must have at most 3 digits after the point"
+    expect post_heights(logger, [(noon, "true")]).text_at("message")
+      == "heights[0].height_m: must be a number, a string or null"
     expect read_mill("heights").int_at("heights.size") == 1
     expect post_heights(logger, [(noon, `"0.5"`), (one_pm, "5e-1")]).int_at("added") == 2
   })

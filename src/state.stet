@@ -69,8 +69,8 @@ KeyIndexes is store.Indexes<Text, Key> {
 pub type State {
   pub stations: store.Table<Text, Station> = store.Table(),
 
-  // Heights are kept as the logger sent them, by station and time. Flows are never stored, so a
-  // curve or a visit that's posted late applies to everything that it should.
+  // Heights are kept uncorrected, by station and time. Flows are never stored, so a curve or a
+  // visit that's posted late applies to everything that it should.
   pub heights: store.Table<(Text, Instant), Height> = store.Table(),
 
   // By station, and the time from which the curve is in force.

@@ -1,6 +1,6 @@
 // The heights that loggers post.
 import error
-import json { Json }
+import json { Json, RawJson }
 import time { Timestamp }
 import server/http { Anyone, Request, Response, SignedIn }
 import server/verbs { Verbs }
@@ -26,21 +26,25 @@ pub fn add_routes(edit router: http.Router<Text>) {
   })
 }
 
-data SentHeight is Json { at: Timestamp, height_m: Logged }
+data SentHeight is Json { at: Timestamp, height_m: RawJson }
 type SentHeights = List<SentHeight> where it.size <= batch_size
 data Batch is Json { heights: SentHeights }
 data Receipt is Json { added: Int, already_recorded: Int, skipped: List<Timestamp> }
 
-fn too_precise(position: Int) -> error.Error {
-  error.with_field(
-    error.bad_request("must have at most 3 digits after the point"),
-    "heights[{position}].height_m",
-  )
+// Fails if one of them isn't a number, a string or null.
+fn Batch.logged(self) -> List<Logged> {
+  List.filled_by(@heights.size, i => {
+    Logged.of(@heights[i].height_m) else fail error.with_field(
+      error.bad_request("must be a number, a string or null"),
+      "heights[{i}].height_m",
+    )
+  })
 }
 
-// Skips the heights that are outside the station's range, and saves all of the rest or none. It's
-// safe to send a batch again.
+// Skips the heights that are unreadable or outside the station's range, and saves all of the rest
+// or none. It's safe to send a batch again.
 fn add(caller: SignedIn<Text>, request: Request, station: StationId, batch: Batch) -> Response {
+  values = batch.logged()
   database.write(request, caller, (state, tx) => {
     Station { min_height, max_height, .. } = error.found(state.stations.get(station))
     access.permit_heights(state, tx, station)
@@ -48,12 +52,11 @@ fn add(caller: SignedIn<Text>, request: Request, station: StationId, batch: Batc
     var added = 0, skipped = List<Timestamp>()
     for i, sent in batch.heights {
       at = wire.measured_at(sent.at, tx.now)
-      if sent.height_m.is_outside(min_height, max_height) {
+      height = values[i].rounded_within(min_height, max_height) else {
         skipped.push(wire.timestamp(at))
         continue
       }
 
-      height = sent.height_m.to_meters() else fail too_precise(i)
       match state.heights.get((station, at)) {
         none => {
           state.heights.insert((station, at), height)
