@@ -1240,6 +1240,37 @@ test "a moved logger changes no flow, if a visit says that it was moved" {
   })
 }
 
+test "an hourly logger's move is corrected by a visit just before it and one just after" {
+  with_server(() => {
+    marks = ten_days(60, minute => if minute < june_5 + 780 { 500 } else { 200 })
+    post_marks(plain_mill(), marks)
+    for minute in [0, june_5 + 725] { _ = visit_mill(minute, 500) }
+    _ = visit_mill(june_5 + 730, 500, ["logger_moved"])
+
+    expect read_mill("low-flows").json_at("driest_days.0.mean_m3s") == "0.500000"
+    expect visits_column("correction_m") == "0.000 0.000 0.300"
+    expect visits_column("doubtful") == "false false false"
+    expect of_heights("flow_m3s") == List.filled(marks.size, Text("0.500000"))
+    expect of_heights("provisional") == marks.map(mark => "{mark.minute >= june_5 + 780}")
+  })
+}
+
+test "in a gap, the nearest height stands in if it's within 60 minutes" {
+  with_server(() => {
+    _ = post_at_minutes(plain_mill(), [(0, "0.5"), (360, "0.8")])
+    for (at, ruler) in [
+      ("01:00:00", "0.51"),
+      ("01:00:01", "0.51"),
+      ("04:59:59", "0.82"),
+      ("05:00:00", "0.82"),
+    ] {
+      _ = post_visit(hydrologist(), "2026-06-01T{at}Z", ruler)
+    }
+
+    expect visits_column("correction_m") == "0.010 null null 0.020"
+  })
+}
+
 // The logger is moved some minutes after the last move, to where it reads this many centimeters.
 type MinutesLater = Int where 1 <= it <= 200
 type Centimeters = Int where 0 <= it <= 300
