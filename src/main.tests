@@ -1306,6 +1306,30 @@ test "however a logger is moved, a steady creek has a steady flow" (
   })
 }
 
+type LoggingMinutes = Int where 1 <= it <= 60
+
+test "if a logger reports at least hourly, a move at any time is corrected" (
+  step: LoggingMinutes,
+  moved: MinutesLater,
+  moved_to: Centimeters,
+  max_gap: MinutesLater,
+) {
+  set_time_limit(120s)
+
+  // It reads 0.02 m low at first, so the visit before the move matters too.
+  marks = List.filled_by(moved / step + 2, i => Mark {
+    minute: step * i,
+    mm: if step * i < moved { 480 } else { 10 * moved_to },
+  })
+
+  with_server(() => {
+    post_marks(plain_mill("\{\"name\":\"a\",\"max_gap_minutes\":{max_gap}}"), marks)
+    _ = visit_mill(moved - 1, 500)
+    _ = visit_mill(moved, 500, ["logger_moved"])
+    expect of_heights("flow_m3s") == List.filled(marks.size, Text("0.500000"))
+  })
+}
+
 const up_to_3_m = `{"name":"Mill Creek","min_height_m":0,"max_height_m":3}`
 
 // Posts pairs of a minute and a height, which is sent as it's written.

@@ -135,7 +135,7 @@ fn Creek.error_at(self, visit: RulerMark) -> Int? {
   }
 
   nearest = try @heights.min_by(mark => (mark.minute - visit.minute).abs())
-  if (nearest.minute - visit.minute).abs() > 30 { return none }
+  if (nearest.minute - visit.minute).abs() > 60 { return none }
   visit.mm - nearest.mm
 }
 

@@ -80,14 +80,19 @@ pub fn compare(
     }
   }
 
-  // In a gap or beside a move, only the nearer reading stands in, and only within half an hour.
+  // In a gap or beside a move, only the nearer reading stands in, and only within an hour.
   claim if not is_recording {
     usable = [before, after].filter_map(it => it).filter(it => not moves.splits(it.at, ruler.at))
     match usable.min_by(it => (it.at - ruler.at).abs()) {
-      some(nearest) if -1800 <= nearest.at - ruler.at <= 1800 =>
+      some(nearest) if -3600 <= nearest.at - ruler.at <= 3600 =>
         result is some(found) and nearest.height + found.offset == ruler.height
       else => result is none
     }
+  }
+
+  // If a logger reports at least hourly, a move on one side of a visit never wastes that visit.
+  claim if before is some(a) and after is some(b) and b.at - a.at <= 3600 {
+    if moves.splits(a.at, ruler.at) != moves.splits(ruler.at, b.at) { result is not none }
   }
 
   own_before = if before is some(a) and moves.splits(a.at, ruler.at) { none } else { before }
