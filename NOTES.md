@@ -54,7 +54,9 @@ None.
 - A curve has two or more points, with heights that rise, and flows that never fall and are at most
   10,000 m³/s. A height from before the first curve has no flow, and counts as a gap.
 - A visit is compared with the logger's height interpolated to that time. In a gap, the nearest height
-  within 30 minutes stands in. With none, the visit corrects nothing until such a height arrives.
+  within 60 minutes stands in, and the earlier wins a tie. With none, the visit corrects nothing until
+  such a height arrives. A visit that used one loses its correction if a late height then puts it on
+  a line that's too steep.
 - Between two moves with no visit that can be compared, heights aren't corrected, and are provisional.
   That goes for the time before the first move and after the last, too.
 - A visit that can't be compared isn't doubtful. Heights that arrive late, a withdrawal or a new

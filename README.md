@@ -120,7 +120,8 @@ It's finished, since `days_missing` is 0:
 **A moved logger.** Read the ruler just before the move, and again just after it, and post the second reading with `"logger_moved": true`. That visit splits the record, even while it can't be compared. Heights and visits before its time, and those from its time on, are compared and corrected as separate records. Water and coverage run across the split as usual.
 - From a move on, the first visit that can be compared is never doubtful, so a slip in that one counts.
 - The split is at the visit's time. A height that was logged during the move, or after it but before that time, gets the old correction, so have a hydrologist set it aside.
-- Beside a move, a visit is compared with the nearest height on its own side, within 30 minutes. If the creek rose or fell meanwhile, that's taken for the logger's error. With no such height it corrects nothing, which can happen if the logger reports hourly.
+- Beside a move, as in a gap, a visit is compared with the nearest height on its own side, within 60 minutes. If the creek rose or fell meanwhile, all of that is taken for the logger's error. So move a logger while the creek is steady, and read the ruler at times when the logger records.
+- With no such height the visit corrects nothing, which can happen if the logger reports less often than hourly, or misses a height.
 - A move that nobody flags is taken for drift if it's within `max_drift_m`. A larger one makes the later visits doubtful, and its jump stays in the flows, which are provisional.
 
 **A logger's error codes.** Give each station a `min_height_m` and a higher `max_height_m`, from -100 to 100. A posted height outside that range, before correction, is skipped, whatever is saved for its time. So is a `height_m` that's null, or a string that isn't a number, such as `"NAN"`. A number in quotes is still that number. Any other fault, such as a missing `height_m`, a bad time or a `NAN` with no quotes, which isn't JSON, refuses the whole batch.
@@ -141,7 +142,7 @@ These hold of the calculations, for every input on which they give an answer. Fe
 - Once a posted height has been read as a number, it's skipped just if it's outside the range. Otherwise it's rounded to the nearest millimeter, with a half away from zero, and stays in the range. Reading its digits is only tested.
 - A height is corrected, and then converted by the latest curve that had begun when it was measured. It has no flow only if there's no such curve, or it's set aside.
 - Its flow is on the curve's straight segment, to the nearest milliliter a second, and is never below zero. It's an estimate exactly when the corrected height is outside the curve's range.
-- A visit's correction is the ruler's height less the logger's. The logger's is read at the visit's time, or off the line between the two heights around it. A visit on that line isn't compared if they differ by more than 0.03 m. So if the logger and the ruler are true, and the creek stayed between those heights, at most 0.03 m is taken for drift. In a gap or beside a move, the nearer height within 30 minutes stands in.
+- A visit's correction is the ruler's height less the logger's. The logger's is read at the visit's time, or off the line between the two heights around it. A visit on that line isn't compared if they differ by more than 0.03 m. So if the logger and the ruler are true, and the creek stayed between those heights, at most 0.03 m is taken for drift. In a gap or beside a move, the nearer height within 60 minutes stands in. So between heights that are at most an hour apart, a visit with a move on just one side is always compared.
 - Only visits that count correct heights. One that can be compared counts if it's checked, or is the first from a move on, or its correction is within `max_drift_m` of the last that counts (of zero, if there's none). No other does.
 - Between visits that count, the correction follows a straight line, to the millimeter. Before the first and after the last, it's held and is provisional. No comparison or correction reaches across a move.
 

@@ -1834,16 +1834,16 @@ test "a peak rose from the last height that isn't set aside, however many set-as
   })
 }
 
-test "a visit uses a height that's a second outside a set-aside, up to 30 minutes away" {
+test "a visit uses a height that's a second outside a set-aside, up to 60 minutes away" {
   (at, correction) = each(
-    ("2026-06-01T11:29:59Z", "null"),
-    ("2026-06-01T11:30:00Z", "0.100"),
-    ("2026-06-01T12:30:00Z", "0.100"),
-    ("2026-06-01T12:30:01Z", "null"),
+    ("2026-06-01T10:59:59Z", "null"),
+    ("2026-06-01T11:00:00Z", "0.100"),
+    ("2026-06-01T13:00:00Z", "0.100"),
+    ("2026-06-01T13:00:01Z", "null"),
   )
   with_server(() => {
     logger = plain_mill(`{"name":"a","max_gap_minutes":1}`)
-    (from, to) = ("2026-06-01T11:30:01Z", "2026-06-01T12:29:59Z")
+    (from, to) = ("2026-06-01T11:00:01Z", "2026-06-01T12:59:59Z")
     _ = post_heights(logger, [(at, "0.4"), (from, "0"), (noon, "0"), (to, "0")])
     _ = put_set_aside(hydrologist(), from, to)
     expect post_visit(hydrologist(), noon, "0.5").json_at("correction_m") == correction

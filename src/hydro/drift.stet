@@ -7,8 +7,8 @@ import ./units { Height, Instant, Meters, Reading }
 pub type Offset = Meters where -200 <= it <= 200
 
 // A logger is often out of the water during a visit, or has only just been put in. A height that's
-// this many seconds from the visit can then stand in.
-const nearby_seconds = 1800
+// this many seconds from the visit can then stand in, so an hourly logger's next one always does.
+const nearby_seconds = 3600
 
 // Between two heights that differ by more than this, the creek may have been far from a straight
 // line.

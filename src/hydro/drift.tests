@@ -6,7 +6,7 @@ test "a visit is compared with the logger's height between two readings" {
   low = Reading { at: 0, height: 0.4 }
   expect offset_at(0, low, Reading { at: 7200, height: 0.42 }) == 0.6
   expect offset_at(1800, low, Reading { at: 7200, height: 0.42 }) == 0.595
-  expect offset_at(3600, low, Reading { at: 7201, height: 0.42 }) is none
+  expect offset_at(3600, low, Reading { at: 7201, height: 0.42 }) == 0.6  // That's a gap.
 }
 
 test "between readings that differ by over 0.03 m, a visit isn't compared, however near one it is" {
@@ -16,11 +16,11 @@ test "between readings that differ by over 0.03 m, a visit isn't compared, howev
   for at in [1, 1800, 7199] { expect offset_at(at, first, next) is none }
 }
 
-test "in a gap, a visit is compared with the nearest reading within half an hour" {
+test "in a gap, a visit is compared with the nearest reading within an hour" {
   (low, high) = (Reading { at: 0, height: 0.4 }, Reading { at: 10_000, height: 0.8 })
-  expect offset_at(1800, low, high) == 0.6 and offset_at(1801, low, high) is none
-  expect offset_at(8200, low, high) == 0.2 and offset_at(8199, low, high) is none
-  expect offset_at(1800, low, none) == 0.6 and offset_at(8200, none, high) == 0.2
+  expect offset_at(3600, low, high) == 0.6 and offset_at(3601, low, high) is none
+  expect offset_at(6400, low, high) == 0.2 and offset_at(6399, low, high) is none
+  expect offset_at(3600, low, none) == 0.6 and offset_at(6400, none, high) == 0.2
   expect offset_at(0, none, none) is none
 }
 
@@ -51,13 +51,13 @@ test "the earlier reading stands in if a visit is midway across a gap" {
 }
 
 test "a visit isn't compared with a reading from across a move" {
-  (low, high) = (Reading { at: 0, height: 0.4 }, Reading { at: 3000, height: 0.42 })
+  (low, high) = (Reading { at: 0, height: 0.4 }, Reading { at: 6000, height: 0.42 })
   (at, moved, offset): (Instant, Instant, Offset?) = each(
-    (1500, 0, 0.59),
-    (100, 3000, 0.6),
-    (1200, 1200, 0.58),
-    (1199, 1199, none),
-    (1801, 3000, none),
+    (3000, 0, 0.59),
+    (100, 6000, 0.6),
+    (2400, 2400, 0.58),
+    (2399, 2399, none),
+    (3601, 6000, none),
   )
   found = compare(Reading { at, height: 1 }, low, high, Moves { times: [moved] }, max_gap: 7200)
   expect found?.offset == offset
