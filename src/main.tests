@@ -2005,6 +2005,45 @@ test "fills finish a season, and set no record" {
   })
 }
 
+// The 5th is the driest day by its measured water, but has a gap of 135 minutes.
+fn post_dry_day_with_gap(logger: TestClient) {
+  marks = ten_days(15, minute => if 0 <= minute - june_5 <= 1440 { 400 } else { 500 })
+  post_marks(logger, marks.filter(mark => not (735 <= mark.minute - june_5 <= 840)))
+}
+
+test "a filled day counts in low flows at its total mean, if that's the higher" {
+  (fill, date, day_mean, week_mean, filled) = each(
+    ("20", "2026-06-04", "0.499479", "0.748065", ["false", "true"]),
+    ("0.72", "2026-06-05", "0.430000", "0.489851", ["true", "true"]),
+    ("0", "2026-06-05", "0.400000", "0.485565", ["false", "false"]),
+
+    // The first of these adds too little to show in the total mean.
+    ("0.400005", "2026-06-05", "0.400000", "0.485565", ["false", "false"]),
+    ("0.400006", "2026-06-05", "0.400001", "0.485566", ["true", "true"]),
+  )
+  with_server(() => {
+    post_dry_day_with_gap(plain_mill())
+    _ = post_fills([(4, fill)])
+    lows = read_mill("low-flows?{dates_text(0, 6)}")
+    expect lows.text_at("driest_days.0.from") == date
+    expect lows.json_at("driest_days.0.mean_m3s") == day_mean
+    expect column(lows, "driest_weeks", "mean_m3s") == week_mean
+    expect lows.json_at("driest_days.0.filled") == filled[0]
+    expect lows.json_at("driest_weeks.0.filled") == filled[1]
+  })
+}
+
+test "no fill lets a day with too little coverage into the low flows" {
+  fill = each("20", "0.72", "0")
+  with_server(() => {
+    post_dry_day_with_gap(plain_mill(`{"name":"a","min_coverage_percent":91}`))
+    _ = post_fills([(4, fill)])
+    lows = read_mill("low-flows?{dates_text(0, 6)}")
+    expect lows.int_at("driest_days.size") == 6 and not lows.contains("2026-06-05")
+    expect lows.int_at("driest_weeks.size") == 0
+  })
+}
+
 test "a fill gives way to heights that arrive late" {
   with_server(() => {
     logger = plain_mill()
