@@ -904,7 +904,12 @@ fn expect_seasons(days: [ModelDay]) {
   }
 }
 
-fn expect_low_flows(creek: Creek, days: [ModelDay], means: [Int?]) {
+fn expect_low_flows(creek: Creek, days: [ModelDay], measured: [Int?]) {
+  shown = read_mill("days?{dates_text(0, days.size - 1)}")
+  means = List.filled_by(days.size, i => {
+    measured[i].map(mean => max(mean, ml_at(shown, "days.{i}.total_mean_m3s") else mean))
+  })
+
   listed = read_mill("low-flows?{dates_text(0, days.size - 1)}&limit=100")
   for (list, length) in [("driest_days", 1), ("driest_weeks", 7)] {
     starts = model.driest(means, length)
@@ -913,7 +918,13 @@ fn expect_low_flows(creek: Creek, days: [ModelDay], means: [Int?]) {
       (path, within) = ("{list}.{i}", days[start..start + length])
       expect listed.text_at("{path}.from") == date_text(start)
       expect listed.text_at("{path}.to") == date_text(start + length - 1)
-      expect is_flow(listed, "{path}.mean_m3s", within.sum(day => day.mean()) / F64(length))
+      expect is_flow(
+        listed,
+        "{path}.mean_m3s",
+        within.sum(day => day.low_flow_mean()) / F64(length),
+      )
+      expect listed.json_at("{path}.filled")
+        == "{means[start..start + length] != measured[start..start + length]}"
       expect tags_at(listed, path) == model.merged(within.map(day => day.tags))
     }
 

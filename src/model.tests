@@ -231,6 +231,9 @@ pub fn ModelDay.total(self) -> F64? {
   if @minutes + @filled_minutes == 1440 { @cubic_meters + @filled_cubic_meters } else { none }
 }
 
+// The mean at which a well covered day counts in low flows.
+pub fn ModelDay.low_flow_mean(self) -> F64 { max(@mean(), (@total() else 0.0) / 86_400.0) }
+
 fn ModelDay.take_in(edit self, found: Flowing) {
   if found.flow < (@lowest?.flow else Int.max_value()) { @lowest = found }
   if found.flow > (@highest?.flow else -1) { @highest = found }
@@ -282,7 +285,9 @@ pub fn Creek.spell_means(self, days: [ModelDay], length: Int) -> List<F64> {
   var means = List<F64>()
   for start in 0..days.size - length + 1 {
     spell = days[start..start + length]
-    if spell.all(day => @counts(day)) { means.push(spell.sum(day => day.mean()) / F64(length)) }
+    if spell.all(day => @counts(day)) {
+      means.push(spell.sum(day => day.low_flow_mean()) / F64(length))
+    }
   }
 
   means.sorted_by(mean => mean)

@@ -1,5 +1,6 @@
 // Low-flow records: the driest days and weeks.
 import ./days { Day }
+import ./totals
 import ./units { Percent }
 
 // Some days in a row. `start` is the first one's position, and `total` is the sum of their means.
@@ -13,10 +14,19 @@ pub spec fn may_set_record(days: [Day], start: Int, length: Int, min_coverage: P
     and every i in start..start + length { days[i].has_coverage(min_coverage) }
 }
 
-// The sum of those days' mean flows, each rounded to the nearest unit.
+// Whether the day is filled, and its total mean is higher than its measured mean.
+pub spec fn counts_at_total(day: Day) -> Bool {
+  totals.filled_seconds(day) > 0 and totals.rounded_mean(day) > day.rounded_mean()
+}
+
+spec fn level_of(day: Day) -> Int {
+  if counts_at_total(day) { totals.rounded_mean(day) } else { day.rounded_mean() }
+}
+
+// The sum of the means at which those days count, each rounded to the nearest unit.
 pub spec fn total_of_means(days: [Day], start: Int, length: Int) -> Int {
   if not (0 <= start <= start + length <= days.size) { return 0 }
-  days[start..start + length].sum(day => day.rounded_mean())
+  days[start..start + length].sum(day => level_of(day))
 }
 
 // Whether this spell is drier than another, or is as dry and begins earlier.
@@ -68,6 +78,17 @@ pub fn driest(days: [Day], length: Length, min_coverage: Percent, limit: Size) -
   claim every spell in result {
     may_set_record(days, spell.start, length, min_coverage)
       and spell.total == total_of_means(days, spell.start, length)
+  }
+
+  // No record is drier than its days' measured means say, or than their total means do.
+  claim every spell in result {
+    within = days[spell.start..spell.start + length]
+    spell.total >= within.sum(day => day.rounded_mean())
+      and spell.total >= within.sum(day => if totals.filled_seconds(day) > 0 {
+        totals.rounded_mean(day)
+      } else {
+        day.rounded_mean()
+      })
   }
 
   // The first is the record.
