@@ -25,7 +25,8 @@ None.
 11. A day's measured mean is never below its lowest flow or above its highest.
 12. A set-aside height is kept, but affects no flow or correction. Undoing a set-aside gives the
     figures that we'd have without it. No two of a station's set-asides share an instant.
-13. A fill never replaces measured water, adds coverage, or sets a low-flow record or a peak.
+13. A fill never replaces measured water, adds coverage or sets a peak. It never makes a driest day or
+    week drier, and never lets a day with too little coverage set a record.
 14. A total counts every second once, as measured or as filled. There's no total while any second is
     neither.
 15. A station's `latest_visit` never disagrees with the last entry in its list of visits, and is never
@@ -68,8 +69,9 @@ None.
 - Flow changes evenly from one converted height to the next, even across a change of curve.
 - The flow at midnight is rounded to the nearest milliliter a second, and a tie goes up. If it's the
   same as a day's lowest or highest reading, the reading's labels are used.
-- A week's flow is the mean of its seven daily means. All seven are within the dates asked for, and
-  listed weeks share no day. The earliest wins a tie, for low flows and for peaks.
+- A week's flow is the mean of the means at which its seven days count. All seven are within the dates
+  asked for, and listed weeks share no day. So a fill that changes which week is driest can change
+  which others are listed. The earliest wins a tie, for low flows and for peaks.
 - A peak may be on a day with any coverage. It's higher than the reading before it, however long an
   outage lies between. So a steady flow, a storm's tail and the record's first flow aren't peaks.
 - A season is reported whole, even if the dates cover only part of it. None starts on February 29.

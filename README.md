@@ -58,15 +58,15 @@ Anyone may read the reports. Each takes the dates `from` and `to`, which are bot
 | `GET …/days` | Each day's mean, lowest and highest flow, volume, coverage and totals |
 | `GET …/seasons` | The volume and totals of each season that the dates touch. Seasons start in March, June, September and December, or on the days you give: `start=10-01` is water years, and `start=04-15&start=10-16` splits the year in two |
 | `GET …/peaks` | The `limit` (10) highest storm peaks. A peak is a reading that the creek rose to, and the highest within `storm_days` (2) days on each side of its own |
-| `GET …/low-flows` | The `limit` (10) driest days, and driest runs of seven days |
+| `GET …/low-flows` | The `limit` (10) driest days, and driest runs of seven days. A well covered day that's filled counts at its total mean, if `days` shows that as higher than its measured mean |
 | `GET …/exceedance` | The daily mean that was equaled or exceeded on each `percent` of days, and how many days reached each `flow`. Both may be repeated, as in `percent=50&percent=95&flow=0.25`. With `filled=true`, each filled day counts at its total mean, and `days_filled` says how many did |
 
 - `estimated`: a height behind the figure was beyond its curve's range.
 - `provisional`: a height behind it doesn't have a visit that counts on each side with no move between, so its drift isn't known.
-- `coverage_percent`: how much of the time lies between converted heights that are at most `max_gap_minutes` apart. A `mean_m3s` or a `measured_volume_m3` is for the covered time only, whatever fills there are.
+- `coverage_percent`: how much of the time lies between converted heights that are at most `max_gap_minutes` apart. A `mean_m3s` or a `measured_volume_m3` is for the covered time only, whatever fills there are, except in a driest day or week that's `filled`.
 - `well_covered`: the day has `min_coverage_percent`. Low flows use only such days, and so does exceedance without `filled=true`.
 - `near_gap`: there's a gap on a peak's day or the one on either side, so the true peak may have been higher.
-- `filled`: the day, or one of the season's, has a fill and some uncovered time. In exceedance, a day with that mean was counted as filled. The other labels come from measured water alone.
+- `filled`: the day, or one of the season's, has a fill and some uncovered time. In low flows, one of its days counted at its total mean. In exceedance, a day with that mean was counted as filled. The other labels come from measured water alone.
 - `filled_volume_m3`: each fill's flow times its day's uncovered time.
 - `total_volume_m3` and `total_mean_m3s`: measured and filled water together, over the whole time. They're null if any time is neither covered nor filled, and a season's `days_missing` counts the days with such time. A total mean may lie outside its day's lowest and highest.
 
@@ -151,11 +151,12 @@ These hold of the calculations, for every input on which they give an answer. Fe
 - Days in a row add up to exactly the water and coverage of their whole time. Each day that's asked for is in exactly one season.
 - A day's lowest and highest flows come from its own readings, and from each midnight that its covered time reaches. Its measured mean is never outside them.
 - A day is an estimate, or provisional, exactly when its lowest or highest flow is, or any flow that went into its water. A driest day, a week or a season takes its labels from its water alone.
-- A fill counts for just its day's uncovered seconds. It changes no measured figure or label, no low flow and no peak.
+- A fill counts for just its day's uncovered seconds. It changes no measured figure or label, and no peak.
 - A day or a season has a total exactly when every second is covered or filled, and `days_missing` counts the days that fall short. Measured and filled water are added before they're rounded.
 
 **Records**
-- Every day of a driest day or week has enough coverage. They're listed driest first, the earliest wins a tie, and no two share a day. One is left out only if it overlaps a listed one that beats it, or the list is full of those that do.
+- In a driest day or week, a filled day counts at the higher of its measured and total means, and any other at its measured mean. So a fill never makes one drier. It's `filled` exactly when one of its days' total means was the higher.
+- Every day of a driest day or week has enough coverage, whatever fills there are. They're listed driest first, the earliest wins a tie, and no two share a day. One is left out only if it overlaps a listed one that beats it, or the list is full of those that do.
 - A peak is the highest reading within `storm_days` days, or the earliest of equals, if it's also higher than the reading before it. So no two peaks are that close. All are found, and sorted highest first, and then by time.
 - Exceedance ranks each day with enough coverage once, and no other. With `filled=true`, each filled day is ranked once too, at its total mean.
 - A percent's flow is the highest daily mean that was reached on that share of the days. It has the labels of the measured water of every day with that mean, and is `filled` if one of them was ranked as filled.

@@ -626,7 +626,7 @@ test "a day with too little coverage never sets a low-flow record" {
     expect column(lows, "driest_days", "from") == `"2026-08-07"`
     expect lows.json_at("driest_weeks")
       == `[{"from":"2026-08-01","to":"2026-08-07",`
-        + `"mean_m3s":1.049405,"estimated":true,"provisional":true}]`
+        + `"mean_m3s":1.049405,"estimated":true,"provisional":true,"filled":false}]`
     expect read_mill("low-flows?from=2026-08-02").int_at("driest_weeks.size") == 0
 
     // The rest of that day arrives.

@@ -124,7 +124,15 @@ fn list_days(_: Anyone, request: Request, station: StationId, dates: Dates) -> R
 type Limit = Int where 1 <= it <= 1000
 data Top is http.Query { limit: Limit = 10 }
 
-data SpellView is Json { from: Date, to: Date, mean_m3s: Flow, estimated: Bool, provisional: Bool }
+data SpellView is Json {
+  from: Date,
+  to: Date,
+  mean_m3s: Flow,
+  estimated: Bool,
+  provisional: Bool,
+  filled: Bool,
+}
+
 data LowFlows is Json { driest_days: List<SpellView>, driest_weeks: List<SpellView> }
 
 fn driest(all_days: [Day], length: Length, min_coverage: Percent, limit: Limit) -> List<SpellView> {
@@ -135,6 +143,7 @@ fn driest(all_days: [Day], length: Length, min_coverage: Percent, limit: Limit) 
         and view.to == Date.from_day_number(within[length - 1].number)
         and -length <= 2 * (view.mean_m3s.units * length - spell.total) <= length
         and are_labels_of(view.estimated, view.provisional, within)
+        and view.filled == spell.is_filled
     }
   }
 
@@ -147,6 +156,7 @@ fn driest(all_days: [Day], length: Length, min_coverage: Percent, limit: Limit) 
       mean_m3s: Cumecs.units(spell.total).div(length, :half_up),
       estimated: labels.is_estimate,
       provisional: labels.is_provisional,
+      filled: spell.is_filled,
     }
   })
 }
