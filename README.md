@@ -182,6 +182,6 @@ It's also proved that the routes on keys are only for a hydrologist, and that th
 - **Failures and races.** A crash or a full disk loses no accepted height or fill, and of two different heights, visits or overlapping set-asides that are posted at once for the same time, just one is saved.
 
 ### Checked at run time
-Overflow, and the limits that are written on types, such as a height's range, a curve's rising points and the order of a station's curves and visits. Each write checks that no two set-asides share an instant. test/largest.py tries the greatest flow, ten years of heights, a full batch of error codes, a thousand moves, a thousand stations' latest visits, a set-aside for every day of ten years, and 126 years of fills.
+Overflow, and the limits that are written on types, such as a height's range, a curve's rising points and the order of a station's curves and visits. Each write checks that no two set-asides share an instant. test/largest.py tries the greatest flow, ten years of heights, full batches of error codes and over-precise heights, a height of nearly two million digits, a thousand moves, a thousand stations' latest visits, a set-aside for every day of ten years, and 126 years of fills, with their low flows.
 
 With 3.5 million heights at one station, which is a century at one every 15 minutes, the server took about 95 MB at rest and a second to start, and a report on all of them took 0.8 s. Posting a visit goes through the station's other visits, which took 7 ms with 5,200 of them. So does showing a `latest_visit`, and 20 such stations were listed in 84 ms. The lists of fills and set-asides have no pages, and get 507 if they need over 256 MiB. 46,000 fills with a basis of 2,000 letters each are listed in 0.3 s, but wouldn't fit if every byte had to be escaped in JSON.

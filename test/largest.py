@@ -143,6 +143,21 @@ def check_latest_visits():
     assert not any("latest_visit" in it for it in call("GET", "")["stations"])
 
 
+def check_long_heights():
+    """A full batch of over-precise and unreadable heights, and single ones that fill a request."""
+    call("PUT", "weir", {"name": "Weir"}, 201)
+    kinds = ["0.5004" + "9" * 220, "0.5005" + "0" * 220, "NAN" * 75, None, 0.1 + 0.2]
+    heights = [{"at": when(i), "height_m": kinds[i % 5]} for i in range(BATCH)]
+    skipped = call("POST", "weir/heights", {"heights": heights})["skipped"]
+    assert skipped == [when(i) for i in range(BATCH) if i % 5 in (2, 3)]
+
+    nines = "9" * 1_999_900
+    for i, height in enumerate([f"0.{nines}", f"1e-{nines}", f"1e{nines}", nines, f"0.{nines}?"]):
+        call("POST", "weir/heights", {"heights": [{"at": when(BATCH + i), "height_m": height}]})
+    listed = call("GET", f"weir/heights?limit={BATCH}")["heights"]
+    assert [it["height_m"] for it in listed] == [0.5, 0.501, 0.3] * (BATCH // 5) + [1, 0]
+
+
 def check_set_asides():
     """A set-aside for each of mill's days, with the longest reason, and one for the rest of time."""
     for day in range(DAYS):
@@ -170,6 +185,19 @@ def check_fills():
     assert call("GET", f"mill/exceedance?{WIDEST}&filled=true")["days_filled"] == count
     assert call("DELETE", f"mill/fills?{WIDEST}") == {"removed": count}
 
+    # Here each of those days is also measured as dry for six hours, which is enough to set a record.
+    call("PUT", "wash", {"name": "Wash", "max_gap_minutes": 360, "min_coverage_percent": 25}, 201)
+    points = [{"height_m": 0, "flow_m3s": 0}, {"height_m": 1, "flow_m3s": 1}]
+    call("PUT", "wash/curves/1900-01-01T00:00:00Z", {"points": points}, 201)
+    for at in range(0, count, 1000):
+        some = fills[at : at + 1000]
+        heights = [{"at": f"{it['date']}T0{hour}:00:00Z", "height_m": 0} for it in some for hour in (0, 6)]
+        call("POST", "wash/heights", {"heights": heights})
+        call("POST", "wash/fills", {"basis": "b", "fills": some})
+    lows = call("GET", f"wash/low-flows?{WIDEST}&limit=1000")
+    for spells in [lows["driest_days"], lows["driest_weeks"]]:
+        assert [(it["mean_m3s"], it["filled"]) for it in spells] == [(7500, True)] * 1000
+
 
 server = start()
 try:
@@ -181,6 +209,7 @@ try:
     check_greatest_flow()
     check_mishaps()
     check_latest_visits()
+    check_long_heights()
     check_set_asides()
     check_fills()
     server.terminate()
