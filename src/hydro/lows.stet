@@ -4,8 +4,7 @@ import ./totals
 import ./units { Flow, Percent }
 
 // Some days in a row. `start` is the first one's position, and `total` is the sum of their means.
-// It's filled if any of them counts at its total mean.
-pub data Spell { start: Size, total: Int, is_filled: Bool }
+pub data Spell { start: Size, total: Int }
 
 pub type Length = Int where 1 <= it <= 7
 
@@ -16,7 +15,7 @@ pub spec fn may_set_record(days: [Day], start: Int, length: Int, min_coverage: P
 }
 
 // Whether the day is filled, and its total mean is higher than its measured mean.
-spec fn counts_at_total(day: Day) -> Bool {
+pub spec fn counts_at_total(day: Day) -> Bool {
   totals.filled_seconds(day) > 0 and totals.rounded_mean(day) > day.rounded_mean()
 }
 
@@ -28,10 +27,6 @@ spec fn level_of(day: Day) -> Int {
 pub spec fn total_of_means(days: [Day], start: Int, length: Int) -> Int {
   if not (0 <= start <= start + length <= days.size) { return 0 }
   days[start..start + length].sum(day => level_of(day))
-}
-
-spec fn any_counts_at_total(days: [Day], start: Int, length: Int) -> Bool {
-  0 <= start <= days.size - length and any i in start..start + length { counts_at_total(days[i]) }
 }
 
 // Whether this spell is drier than another, or is as dry and begins earlier.
@@ -58,16 +53,25 @@ spec fn is_accounted_for(listed: [Spell], start: Int, total: Int, length: Int) -
   )
 }
 
-// Returns the mean at which a well covered day counts, and whether that's its total mean.
-fn counted_mean(day: Day) -> (Flow, Bool) {
-  claim result.0.units == level_of(day), result.1 == counts_at_total(day)
+data CountedMean { flow: Flow, is_total: Bool }
+
+// Returns the mean at which a well covered day counts.
+fn counted_mean(day: Day) -> CountedMean {
+  claim result.flow.units == level_of(day), result.is_total == counts_at_total(day)
 
   measured = day.water.mean() else panic("a well covered day has a mean")
   if totals.is_filled(day) and totals.of([day]).mean is some(total) and total > measured {
-    (total, true)
+    CountedMean { flow: total, is_total: true }
   } else {
-    (measured, false)
+    CountedMean { flow: measured, is_total: false }
   }
+}
+
+// Whether any of a spell's days counts at its total mean.
+pub fn is_filled(within: [Day]) -> Bool {
+  claim result == within.any(day => counts_at_total(day))
+
+  within.any(day => counted_mean(day).is_total)
 }
 
 // Returns none if one of the days has too little coverage.
@@ -75,23 +79,18 @@ fn spell_at(days: [Day], start: Size, length: Length, min_coverage: Percent) -> 
   require start + length <= days.size
   claim (result is not none) == may_set_record(days, start, length, min_coverage)
   claim if result is some(spell) {
-    spell.start == start
-      and spell.total == total_of_means(days, start, length)
-      and spell.is_filled == any_counts_at_total(days, start, length)
+    spell.start == start and spell.total == total_of_means(days, start, length)
   }
 
-  var total = 0, is_filled = false
+  var total = 0
   for i in start..start + length {
     invariant total == days[start..i].sum(day => level_of(day))
-    invariant is_filled == any j in start..i { counts_at_total(days[j]) }
 
     if not days[i].is_well_covered(min_coverage) { return none }
-    (mean, is_total) = counted_mean(days[i])
-    total += mean.units
-    if is_total { is_filled = true }
+    total += counted_mean(days[i]).flow.units
   }
 
-  Spell { start, total, is_filled }
+  Spell { start, total }
 }
 
 // Returns up to `limit` spells, driest first. No two share a day, so that one drought doesn't fill
@@ -100,7 +99,6 @@ pub fn driest(days: [Day], length: Length, min_coverage: Percent, limit: Size) -
   claim every spell in result {
     may_set_record(days, spell.start, length, min_coverage)
       and spell.total == total_of_means(days, spell.start, length)
-      and spell.is_filled == any_counts_at_total(days, spell.start, length)
   }
 
   // No record is drier than its days' measured means say, or than their total means do.
@@ -142,7 +140,6 @@ fn every_spell(days: [Day], length: Length, min_coverage: Percent) -> List<Spell
   claim every spell in result {
     may_set_record(days, spell.start, length, min_coverage)
       and spell.total == total_of_means(days, spell.start, length)
-      and spell.is_filled == any_counts_at_total(days, spell.start, length)
   }
 
   claim every start in 0..days.size {

@@ -67,8 +67,8 @@ fn read_number(text: Str) -> Fine? {
   Fine.units(sign * (10 * units + if has_more { 1 } else { 0 }))
 }
 
-// One that's too long to read is clamped. No request has enough digits to make up for that one
-// either.
+// A huge exponent is clamped to 2^56, which gives the same answer, since no number that's sent has
+// nearly that many digits.
 fn read_exponent(text: Str) -> Int? {
   (sign, digits) = split_sign(text)
   sign * (try digits.bytes.parse_size_clamped())

@@ -135,30 +135,38 @@ data SpellView is Json {
 
 data LowFlows is Json { driest_days: List<SpellView>, driest_weeks: List<SpellView> }
 
+spec fn SpellView.shows(self, within: [Day], total: Int) -> Bool {
+  within.size > 0
+    and @from == Date.from_day_number(within[0].number)
+    and @to == Date.from_day_number(within[within.size - 1].number)
+    and -within.size <= 2 * (@mean_m3s.units * within.size - total) <= within.size
+    and are_labels_of(@estimated, @provisional, within)
+    and @filled == within.any(day => lows.counts_at_total(day))
+}
+
+fn spell_view(within: [Day], total: Int) -> SpellView {
+  claim result.shows(within, total)
+
+  labels = days.water_of(within).labels
+  SpellView {
+    from: Date.from_day_number(within[0].number),
+    to: Date.from_day_number(within[within.size - 1].number),
+    mean_m3s: Cumecs.units(total).div(within.size, :half_up),
+    estimated: labels.is_estimate,
+    provisional: labels.is_provisional,
+    filled: lows.is_filled(within),
+  }
+}
+
 fn driest(all_days: [Day], length: Length, min_coverage: Percent, limit: Limit) -> List<SpellView> {
   claim if lows.driest(all_days, length, min_coverage, limit) returns spells {
     result.size == spells.size and every i, spell in spells {
-      (view, within) = (result[i], all_days[spell.start..spell.start + length])
-      view.from == Date.from_day_number(within[0].number)
-        and view.to == Date.from_day_number(within[length - 1].number)
-        and -length <= 2 * (view.mean_m3s.units * length - spell.total) <= length
-        and are_labels_of(view.estimated, view.provisional, within)
-        and view.filled == spell.is_filled
+      result[i].shows(all_days[spell.start..spell.start + length], spell.total)
     }
   }
 
-  lows.driest(all_days, length, min_coverage, limit).map(spell => {
-    within = all_days[spell.start..spell.start + length]
-    labels = days.water_of(within).labels
-    SpellView {
-      from: Date.from_day_number(within[0].number),
-      to: Date.from_day_number(within[length - 1].number),
-      mean_m3s: Cumecs.units(spell.total).div(length, :half_up),
-      estimated: labels.is_estimate,
-      provisional: labels.is_provisional,
-      filled: spell.is_filled,
-    }
-  })
+  lows.driest(all_days, length, min_coverage, limit)
+    .map(spell => spell_view(all_days[spell.start..spell.start + length], spell.total))
 }
 
 fn list_low_flows(
