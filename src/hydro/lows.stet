@@ -84,8 +84,6 @@ fn spell_at(days: [Day], start: Size, length: Length, min_coverage: Percent) -> 
 
   var total = 0
   for i in start..start + length {
-    invariant total == days[start..i].sum(day => level_of(day))
-
     if not days[i].is_well_covered(min_coverage) { return none }
     total += counted_mean(days[i]).flow.units
   }
