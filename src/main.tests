@@ -131,8 +131,8 @@ test "a logger's key is for a station that exists" {
   })
 }
 
-// Posts pairs of a time and a height to the station "mill".
-fn post_heights(client: TestClient, heights: [(Str, Str)]) -> Reply {
+// Posts pairs of a time and a height to "mill", just as they're written.
+fn post_heights(client: TestClient, heights: [(Text, Text)]) -> Reply {
   items = heights.map(((at, height)) => "\{\"at\":\"{at}\",\"height_m\":{height}}")
   client.post("/stations/mill/heights", "\{\"heights\":[{items.join(",")}]}")
 }
@@ -202,7 +202,10 @@ test "a height may be at each limit, and a time that's past one refuses its whol
         .json_at("skipped")
       == json.encode([one_pm, noon])
 
-    limits = [("1900-01-01T00:00:00.9Z", "-100"), ("2027-03-01T10:00:00Z", "100")]
+    limits: List<(Text, Text)> = [
+      ("1900-01-01T00:00:00.9Z", "-100"),
+      ("2027-03-01T10:00:00Z", "100"),
+    ]
     expect post_heights(logger, limits).status() == 200
     listed = read_mill("heights")
     expect column(listed, "heights", "at") == `"1900-01-01T00:00:00Z" "2027-03-01T10:00:00Z"`
@@ -244,7 +247,7 @@ test "when two batches disagree about a height, just one is saved" {
 test "whatever fails, a batch is saved whole or not at all, and an accepted one is kept" {
   with_server(() => {
     logger = add_station("mill")
-    batch = [(noon, "0.1"), (one_pm, "0.2")]
+    batch: List<(Text, Text)> = [(noon, "0.1"), (one_pm, "0.2")]
     reply = simulate(() => post_heights(logger, batch))
     saved = read_mill("heights").int_at("heights.size")
     expect saved == 2 or (saved == 0 and reply.end is not :status(200))
@@ -439,16 +442,17 @@ test "a logger's move is confined by a visit at or beyond the height on each sid
   // The logger is moved between its heights at minutes 600 and 615.
   (before, after) = (each(600, 590), each(615, 625))
   with_server(() => {
-    minutes = List.filled_by(97, i => 15 * i)
-    heights = minutes.map(it => (minute_text(it), if it <= 600 { "0.5" } else { "0.8" }))
-    _ = post_heights(rated_mill(), heights.map(it => (it.0[..], it.1)))
+    marks = marks_every(15, 1440, minute => if minute <= 600 { 500 } else { 800 })
+    post_marks(rated_mill(), marks)
     for minute in [0, before, after, 1440] {
       expect post_visit(hydrologist(), minute_text(minute), "0.5", ["checked"]).status() == 201
     }
 
     listed = read_mill("heights")
-    for i, minute in minutes {
-      if not (before < minute < after) { expect ml_at(listed, "heights.{i}.flow_m3s") == 500_000 }
+    for i, mark in marks {
+      if not (before < mark.minute < after) {
+        expect ml_at(listed, "heights.{i}.flow_m3s") == 500_000
+      }
     }
   })
 }
@@ -492,12 +496,16 @@ test "a removal takes only its own station's rows, and only those asked for" {
   })
 }
 
-// Posts a height for each hour from the start of a day in UTC, apart from those that are "".
-fn post_hourly(logger: TestClient, date: Str, heights: [Str]) {
+// A height for each of `count` hours from the start of a day in UTC, unless `mm_at` gives none.
+fn hourly(date: Str, count: Int, mm_at: fn(Int) -> Int?) -> List<Mark> {
   midnight = time.parse("{date}T00:00:00Z") else panic("that isn't a date")
-  times = List.filled_by(heights.size, hour => "{midnight + 1h * hour}")
-  pairs = List.filled_by(heights.size, hour => (times[hour][..], heights[hour]))
-  expect post_heights(logger, pairs.filter(pair => pair.1 != "")).status() == 200
+  first = (midnight.seconds() - minute_zero) / 60
+  var marks = List<Mark>()
+  for hour in 0..count {
+    if mm_at(hour) is some(mm) { marks.push(Mark { minute: first + 60 * hour, mm }) }
+  }
+
+  marks
 }
 
 // Sets up "mill" with the curve `bent`, and returns its logger.
@@ -510,11 +518,7 @@ fn rated_mill(settings: Str = `{"name":"Mill Creek"}`) -> TestClient {
 test "heights are converted before they're averaged" {
   with_server(() => {
     // The mean height is 1 meter, whose flow is only 1.
-    post_hourly(rated_mill(), "2026-06-01", List.filled_by(25, hour => if hour % 2 == 0 {
-      "0"
-    } else {
-      "2"
-    }))
+    post_marks(rated_mill(), hourly("2026-06-01", 25, hour => if hour % 2 == 0 { 0 } else { 2000 }))
 
     expect read_mill("days").json_at("days.0")
       == `{"date":"2026-06-01","mean_m3s":4.500000,`
@@ -529,11 +533,7 @@ test "days begin at the station's midnight, and one with no heights has no flow"
     logger = rated_mill(`{"name":"Mill Creek","utc_offset_minutes":-360}`)
     expect read_mill("days").int_at("days.size") == 0
 
-    post_hourly(logger, "2026-06-01", List.filled_by(31, hour => if hour == 0 {
-      "2.5"
-    } else {
-      "1"
-    }))
+    post_marks(logger, hourly("2026-06-01", 31, hour => if hour == 0 { 2500 } else { 1000 }))
 
     expect column(read_mill("days"), "days", "date") == `"2026-05-31" "2026-06-01" "2026-06-02"`
     listed = read_mill("days?from=2026-05-30&to=2026-06-01")
@@ -576,7 +576,7 @@ test "a station's new settings replace all of the old, and apply to its whole re
     old_settings =
       `{"name":"a","utc_offset_minutes":60,"max_gap_minutes":59,"min_coverage_percent":1,`
         + `"max_drift_m":200,"min_height_m":0,"max_height_m":1}`
-    post_hourly(rated_mill(old_settings), "2026-06-01", List.filled(7, "1"))
+    post_marks(rated_mill(old_settings), hourly("2026-06-01", 7, _ => 1000))
     expect column(read_mill("days"), "days", "coverage_percent") == "0.00"
 
     expect hydrologist().put("/stations/mill", `{"name":"b"}`).body
@@ -601,9 +601,9 @@ test "a stretch of just the longest gap counts, even with one second of it in th
 }
 
 test "a day's lowest or highest flow is labeled even if it's a lone reading beyond the curve" {
-  (height, extreme, flow) = each(("-0.1", "min_m3s", "0.000000"), ("2.5", "max_m3s", "13.000000"))
+  (mm, extreme, flow) = each((-100, "min_m3s", "0.000000"), (2500, "max_m3s", "13.000000"))
   with_server(() => {
-    post_hourly(rated_mill(), "2026-06-01", ["1", "1", "", "", height])
+    post_marks(rated_mill(), hourly("2026-06-01", 5, hour => [1000, 1000, none, none, mm][hour]))
     day = read_mill("days")
     expect column(day, "days", "mean_m3s") == "1.000000" and column(day, "days", extreme) == flow
     expect column(day, "days", "estimated") == "true"
@@ -615,13 +615,8 @@ test "a day with too little coverage never sets a low-flow record" {
     logger = rated_mill()
 
     // A week at one meter is followed by a day on which the creek looks dry, for just 20 hours.
-    post_hourly(logger, "2026-08-01", List.filled_by(7 * 24, hour => if hour == 30 {
-      "2.1"
-    } else {
-      "1"
-    }))
-
-    post_hourly(logger, "2026-08-08", List.filled(21, "0"))
+    post_marks(logger, hourly("2026-08-01", 7 * 24, hour => if hour == 30 { 2100 } else { 1000 }))
+    post_marks(logger, hourly("2026-08-08", 21, _ => 0))
     lows = read_mill("low-flows?limit=1")
     expect column(lows, "driest_days", "from") == `"2026-08-07"`
     expect lows.json_at("driest_weeks")
@@ -630,7 +625,7 @@ test "a day with too little coverage never sets a low-flow record" {
     expect read_mill("low-flows?from=2026-08-02").int_at("driest_weeks.size") == 0
 
     // The rest of that day arrives.
-    post_hourly(logger, "2026-08-08", List.filled(24, "0"))
+    post_marks(logger, hourly("2026-08-08", 24, _ => 0))
     later = read_mill("low-flows?limit=1")
     expect column(later, "driest_days", "from") == `"2026-08-08"`
     expect column(later, "driest_weeks", "from") == `"2026-08-02"`
@@ -641,11 +636,7 @@ test "a season's volume is the water that was measured in it" {
   with_server(() => {
     logger = rated_mill()
     expect read_mill("seasons").int_at("seasons.size") == 0
-    post_hourly(logger, "2026-05-31", List.filled_by(73, hour => if hour == 0 {
-      "2.5"
-    } else {
-      "1"
-    }))
+    post_marks(logger, hourly("2026-05-31", 73, hour => if hour == 0 { 2500 } else { 1000 }))
 
     four = read_mill("seasons?to=2026-09-01")
     expect column(four, "seasons", "from") == `"2026-03-01" "2026-06-01" "2026-09-01"`
@@ -663,12 +654,15 @@ test "a season's volume is the water that was measured in it" {
 
 test "a storm's peak is its highest reading, whichever dates are asked for" {
   with_server(() => {
-    post_hourly(rated_mill(), "2026-11-01", List.filled_by(10 * 24, hour => match hour {
-      47 => "2.5"
-      48..=60 => "1.5"
-      230 => "2"
-      else => "1"
-    }))
+    post_marks(
+      rated_mill(),
+      hourly("2026-11-01", 10 * 24, hour => match hour {
+        47 => 2500
+        48..=60 => 1500
+        230 => 2000
+        else => 1000
+      }),
+    )
 
     listed = read_mill("peaks")
     expect column(listed, "peaks", "at") == `"2026-11-02T23:00:00Z" "2026-11-10T14:00:00Z"`
@@ -686,12 +680,14 @@ test "a storm's peak is its highest reading, whichever dates are asked for" {
 test "an outage doesn't make a second storm of the first one's tail" {
   with_server(() => {
     // The creek peaks on the 2nd and then only falls. The logger is out on the 4th and the 5th.
-    falling = List.filled_by(8 * 24, hour => meters_text(1024 - hour))
-    post_hourly(rated_mill(), "2026-11-01", List.filled_by(falling.size, hour => match hour {
-      0..=23 => "0.2"
-      72..=119 => ""
-      else => falling[hour][..]
-    }))
+    post_marks(
+      rated_mill(),
+      hourly("2026-11-01", 8 * 24, hour => match hour {
+        0..=23 => 200
+        72..=119 => none
+        else => 1024 - hour
+      }),
+    )
 
     expect column(read_mill("peaks"), "peaks", "at") == `"2026-11-02T00:00:00Z"`
     expect read_mill("peaks?from=2026-11-05").int_at("peaks.size") == 0
@@ -701,9 +697,8 @@ test "an outage doesn't make a second storm of the first one's tail" {
 test "a record that begins steady or falling doesn't begin with a peak" {
   steady_hours = each(1, 30)
   with_server(() => {
-    post_hourly(rated_mill(), "2026-11-01", List.filled_by(4 * 24, hour => {
-      if hour < steady_hours { "1" } else { "0.9" }
-    }))
+    marks = hourly("2026-11-01", 4 * 24, hour => if hour < steady_hours { 1000 } else { 900 })
+    post_marks(rated_mill(), marks)
 
     expect column(read_mill("peaks"), "peaks", "at") == ""
   })
@@ -728,10 +723,10 @@ test "exceedance counts the well covered days" {
     expect read_mill("exceedance?flow=1").body
       == `{"days_counted":0,"days_left_out":0,"days_estimated":0,"days_filled":0,"by_percent":[],"by_flow":[]}`
 
-    post_hourly(logger, "2026-06-01", List.filled(25, "0.5"))
-    post_hourly(logger, "2026-06-03", List.filled(25, "2.5"))
-    post_hourly(logger, "2026-06-05", List.filled(25, "1"))
-    post_hourly(logger, "2026-06-07", List.filled(12, "0"))
+    post_marks(logger, hourly("2026-06-01", 25, _ => 500))
+    post_marks(logger, hourly("2026-06-03", 25, _ => 2500))
+    post_marks(logger, hourly("2026-06-05", 25, _ => 1000))
+    post_marks(logger, hourly("2026-06-07", 12, _ => 0))
     found = read_mill("exceedance?percent=10&percent=50&percent=100&flow=1&flow=20")
     expect found.int_at("days_counted") == 3 and found.int_at("days_left_out") == 4
     expect found.int_at("days_estimated") == 1
@@ -747,9 +742,9 @@ test "the reports have the defaults that README.md gives, and use the station's 
   with_server(() => {
     // One height each noon covers just half of the first day. The creek repeats every eight days.
     logger = rated_mill(`{"name":"a","max_gap_minutes":1440,"min_coverage_percent":50}`)
-    pattern = ["0.9", "0.1", "0.8", "0.1", "0.1", "0.7", "0.1", "0.1"]
-    post_hourly(logger, "2026-06-01", List.filled_by(96 * 24, hour => {
-      if hour % 24 == 12 { pattern[hour / 24 % 8] } else { "" }
+    pattern = [900, 100, 800, 100, 100, 700, 100, 100]
+    post_marks(logger, hourly("2026-06-01", 96 * 24, hour => {
+      if hour % 24 == 12 { pattern[hour / 24 % 8] } else { none }
     }))
 
     lows = read_mill("low-flows")
@@ -763,8 +758,11 @@ test "the reports have the defaults that README.md gives, and use the station's 
   })
 }
 
+// Tests count minutes and days from 2026-06-01T00:00Z, which is this many seconds after 1970.
+const minute_zero = 1_780_272_000
+
 fn minute_text(minute: Int) -> Text {
-  "{Moment.from_seconds(1_780_272_000 + 60 * minute)}".replace(".000Z", "Z")
+  "{Moment.from_seconds(minute_zero + 60 * minute)}".replace(".000Z", "Z")
 }
 
 fn meters_text(mm: Int) -> Text { (F64(mm) / 1e3).to_fixed(3) }
@@ -787,8 +785,7 @@ fn post_creek(creek: Creek) {
   fills = creek.fills.map((day, ml) => (day, (F64(ml) / 1e6).to_fixed(6)))
   expect post_fills(fills.map(it => (it.0, it.1[..]))).status() == 200
   for (from, to) in creek.set_asides { expect set_aside(from, to).status() == 201 }
-  heights = creek.heights.reversed().map(mark => (minute_text(mark.minute), meters_text(mark.mm)))
-  expect post_heights(logger, heights.map(it => (it.0[..], it.1[..]))).status() == 200
+  post_marks(logger, creek.heights.reversed())
   for table in creek.tables {
     points = table.points.map(((mm, flow)) => (meters_text(mm), (F64(flow) / 1e6).to_fixed(6)))
     reply =
@@ -1045,8 +1042,7 @@ test "whatever outages there are, each peak is a rise, and no clear rise is miss
 
   with_server(() => {
     post_neighbors()
-    heights = marks.map(mark => (minute_text(mark.minute), meters_text(mark.mm)))
-    _ = post_heights(add_station("mill"), heights.map(it => (it.0[..], it.1[..])))
+    post_marks(add_station("mill"), marks)
     _ = put_curve(hydrologist(), minute_text(60 * curve_hour), bent)
     first_day = from_hour / 24
     peaks = read_mill("peaks?from={date_text(first_day)}&storm_days={storm_days}&limit=100")
@@ -1073,17 +1069,19 @@ fn plain_mill(settings: Str = `{"name":"Mill Creek"}`) -> TestClient {
   logger
 }
 
+// Posts well-formed heights, which have to be accepted.
 fn post_marks(logger: TestClient, marks: [Mark]) {
   heights = marks.map(mark => (minute_text(mark.minute), meters_text(mark.mm)))
-  expect post_heights(logger, heights.map(it => (it.0[..], it.1[..]))).status() == 200
+  expect post_heights(logger, heights).status() == 200
 }
 
-// The minutes at which the 3rd and the 5th of June begin.
+// The minutes at which the 3rd, the 5th and the 11th of June begin.
 const june_3 = 2880
 const june_5 = 5760
+const june_11 = 14_400
 
 // Half a meter every 15 minutes, from the start of the 1st through the start of the 5th.
-fn steady_creek() -> List<Mark> { List.filled_by(385, i => Mark { minute: 15 * i, mm: 500 }) }
+fn steady_creek() -> List<Mark> { marks_every(15, june_5, _ => 500) }
 
 fn visit_mill(minute: Int, mm: Int, flags: [Str] = []) -> Reply {
   post_visit(hydrologist(), minute_text(minute), meters_text(mm), flags)
@@ -1186,18 +1184,16 @@ test "whichever ruler readings are far off, the record is as if they'd never bee
   })
 }
 
-// The minute at which the 11th of June begins.
-const june_11 = 14_400
-
-// A height every `step` minutes, from the start of the 1st through the start of the 11th.
-fn ten_days(step: Int, mm_at: fn(Int) -> Int) -> List<Mark> {
-  List.filled_by(june_11 / step + 1, i => Mark { minute: step * i, mm: mm_at(step * i) })
+// A height every `step` minutes, from the start of the 1st through the minute `last`.
+fn marks_every(step: Int, last: Int, mm_at: fn(Int) -> Int) -> List<Mark> {
+  List.filled_by(last / step + 1, i => Mark { minute: step * i, mm: mm_at(step * i) })
 }
 
 test "a true ruler reading in a storm isn't taken for drift, even if it's checked" {
   is_checked = each(false, true)
   with_server(() => {
-    storm = ten_days(60, minute => if 780 <= minute - june_5 <= 1080 { 500 } else { 100 })
+    storm =
+      marks_every(60, june_11, minute => if 780 <= minute - june_5 <= 1080 { 500 } else { 100 })
     post_marks(plain_mill(), storm)
     for minute in [0, june_11] { _ = visit_mill(minute, 100) }
     _ = visit_mill(june_5 + 750, 210, ["checked"].filter(_ => is_checked))
@@ -1214,7 +1210,8 @@ test "a true ruler reading in a storm isn't taken for drift, even if it's checke
 
 test "between heights that differ by over 0.03 m, only a visit at the time of one is compared" {
   with_server(() => {
-    _ = post_at_minutes(plain_mill(), [(720, "0.5"), (780, "0.53"), (840, "0.561"), (900, "0.53")])
+    heights = [(720, 500), (780, 530), (840, 561), (900, 530)]
+    post_marks(plain_mill(), heights.map(((minute, mm)) => Mark { minute, mm }))
     for (minute, mm) in [(750, 520), (780, 540), (870, 550)] { _ = visit_mill(minute, mm) }
     _ = post_visit(hydrologist(), "2026-06-01T13:00:01Z", "0.54")
     expect visits_column("correction_m") == "0.005 0.010 null null"
@@ -1226,13 +1223,8 @@ test "between heights that differ by over 0.03 m, only a visit at the time of on
 
 test "a moved logger changes no flow, if a visit says that it was moved" {
   with_server(() => {
-    post_marks(
-      plain_mill(),
-      steady_creek().map(mark => {
-        Mark { ..mark, mm: if mark.minute < june_3 + 735 { 500 } else { 800 } }
-      }),
-    )
-
+    marks = marks_every(15, june_5, minute => if minute < june_3 + 735 { 500 } else { 800 })
+    post_marks(plain_mill(), marks)
     for minute in [0, june_3 + 725, june_5] { _ = visit_mill(minute, 500) }
     expect visit_mill(june_3 + 730, 500, ["logger_moved"]).status() == 201
     expect visits_column("correction_m") == "0.000 0.000 -0.300 -0.300"
@@ -1253,7 +1245,7 @@ test "a moved logger changes no flow, if a visit says that it was moved" {
 
 test "an hourly logger's move is corrected by a visit just before it and one just after" {
   with_server(() => {
-    marks = ten_days(60, minute => if minute < june_5 + 780 { 500 } else { 200 })
+    marks = marks_every(60, june_11, minute => if minute < june_5 + 780 { 500 } else { 200 })
     post_marks(plain_mill(), marks)
     for minute in [0, june_5 + 725] { _ = visit_mill(minute, 500) }
     _ = visit_mill(june_5 + 730, 500, ["logger_moved"])
@@ -1268,7 +1260,7 @@ test "an hourly logger's move is corrected by a visit just before it and one jus
 
 test "in a gap, the nearest height stands in if it's within 60 minutes" {
   with_server(() => {
-    _ = post_at_minutes(plain_mill(), [(0, "0.5"), (360, "0.8")])
+    post_marks(plain_mill(), [Mark { minute: 0, mm: 500 }, Mark { minute: 360, mm: 800 }])
     for (at, ruler) in [
       ("01:00:00", "0.51"),
       ("01:00:01", "0.51"),
@@ -1299,13 +1291,8 @@ test "however a logger is moved, a steady creek has a steady flow" (
   })
 
   with_server(() => {
-    post_marks(
-      plain_mill(),
-      steady_creek().map(mark => {
-        Mark { ..mark, mm: moves.last_where(move => move.minute <= mark.minute)?.mm else 500 }
-      }),
-    )
-
+    marks = marks_every(15, june_5, at => moves.last_where(move => move.minute <= at)?.mm else 500)
+    post_marks(plain_mill(), marks)
     for move in moves {
       expect visit_mill(move.minute, 500, ["logger_moved"]).status() == 201
     }
@@ -1343,12 +1330,6 @@ test "if a logger reports at least hourly, a move at any time is corrected" (
 
 const up_to_3_m = `{"name":"Mill Creek","min_height_m":0,"max_height_m":3}`
 
-// Posts pairs of a minute and a height, which is sent as it's written.
-fn post_at_minutes(logger: TestClient, heights: [(Int, Str)]) -> Reply {
-  times = heights.map(it => minute_text(it.0))
-  post_heights(logger, List.filled_by(heights.size, i => (times[i][..], heights[i].1)))
-}
-
 test "a logger's -9999 doesn't cost the rest of its batch" {
   with_server(() => {
     expect post_heights(add_station("mill"), [(noon, "0.5"), (one_pm, "-9999")]).body
@@ -1359,18 +1340,27 @@ test "a logger's -9999 doesn't cost the rest of its batch" {
 test "heights outside a station's range are skipped, and a conflict still refuses its batch" {
   with_server(() => {
     logger = plain_mill(up_to_3_m)
-    batch = [(0, "0.5"), (15, "-9999"), (30, "-99.9"), (45, "3")]
+    batch: List<(Text, Text)> = [
+      (minute_text(0), "0.5"),
+      (minute_text(15), "-9999"),
+      (minute_text(30), "-99.9"),
+      (minute_text(45), "3"),
+    ]
     skipped = `"skipped":["2026-06-01T00:15:00Z","2026-06-01T00:30:00Z"]}`
-    expect post_at_minutes(logger, batch).body == `{"added":2,"already_recorded":0,` + skipped
-    expect post_at_minutes(logger, batch).body == `{"added":0,"already_recorded":2,` + skipped
-    expect post_at_minutes(logger, [(0, "0.6"), (60, "-9999"), (75, "0.5")]).status() == 409
+    expect post_heights(logger, batch).body == `{"added":2,"already_recorded":0,` + skipped
+    expect post_heights(logger, batch).body == `{"added":0,"already_recorded":2,` + skipped
+    expect post_heights(logger, [
+      (minute_text(0), "0.6"),
+      (minute_text(60), "-9999"),
+      (minute_text(75), "0.5"),
+    ]).status() == 409
     expect of_heights("height_m") == ["0.500", "3.000"]
   })
 }
 
-// Posts a height for each hour from the start of the 1st, which is sent as it's written.
-fn post_on_the_hour(logger: TestClient, heights: [Str]) -> Reply {
-  post_at_minutes(logger, List.filled_by(heights.size, hour => (60 * hour, heights[hour])))
+// Gives each height a time, an hour apart from the start of the 1st.
+fn on_the_hour(heights: [Str]) -> List<(Text, Text)> {
+  List.filled_by(heights.size, hour => (minute_text(60 * hour), Text(heights[hour])))
 }
 
 const from_10_cm_to_3_m = `{"name":"Mill Creek","min_height_m":0.1,"max_height_m":3}`
@@ -1378,19 +1368,29 @@ const from_10_cm_to_3_m = `{"name":"Mill Creek","min_height_m":0.1,"max_height_m
 test "an unreadable height is skipped, and an over-precise one is rounded if it's in range" {
   with_server(() => {
     logger = plain_mill(from_10_cm_to_3_m)
-    batch = ["0.5", `"NAN"`, "null", "0.5004", "0.5005", "0.30000000000000004", "3.0004", "0.0996"]
+    batch = on_the_hour([
+      "0.5",
+      `"NAN"`,
+      "null",
+      "0.5004",
+      "0.5005",
+      "0.30000000000000004",
+      "3.0004",
+      "0.0996",
+    ])
     skipped = `"skipped":` + json.encode([1, 2, 6, 7].map(hour => minute_text(60 * hour))) + "}"
-    expect post_on_the_hour(logger, batch).body == `{"added":4,"already_recorded":0,` + skipped
+    expect post_heights(logger, batch).body == `{"added":4,"already_recorded":0,` + skipped
     saved = of_heights("height_m")
     expect saved == ["0.500", "0.500", "0.501", "0.300"]
 
     kill()
     start([])
     expect of_heights("height_m") == saved
-    expect post_on_the_hour(logger, batch).body == `{"added":0,"already_recorded":4,` + skipped
-    expect post_on_the_hour(logger, ["0.4996"]).int_at("already_recorded") == 1
-    expect post_on_the_hour(logger, ["0.5005"]).status() == 409
-    expect post_on_the_hour(logger, ["null"]).json_at("skipped") == `["2026-06-01T00:00:00Z"]`
+    expect post_heights(logger, batch).body == `{"added":0,"already_recorded":4,` + skipped
+    expect post_heights(logger, on_the_hour(["0.4996"])).int_at("already_recorded") == 1
+    expect post_heights(logger, on_the_hour(["0.5005"])).status() == 409
+    expect post_heights(logger, on_the_hour(["null"])).json_at("skipped")
+      == `["2026-06-01T00:00:00Z"]`
     expect of_heights("height_m") == saved
   })
 }
@@ -1398,13 +1398,16 @@ test "an unreadable height is skipped, and an over-precise one is rounded if it'
 test "a half is rounded away from zero, and any other fault still refuses its batch" {
   with_server(() => {
     logger = plain_mill()
-    batch = ["-0.0005", "-0.0004", "0.50049999999999999999", `"0.5005"`]
-    expect post_on_the_hour(logger, batch).status() == 200
+    batch = on_the_hour(["-0.0005", "-0.0004", "0.50049999999999999999", `"0.5005"`])
+    expect post_heights(logger, batch).status() == 200
 
     no_height =
       `{"heights":[{"at":"2026-06-01T04:00:00Z","height_m":0.5},{"at":"2026-06-01T05:00:00Z"}]}`
     expect logger.post("/stations/mill/heights", no_height).status() == 400
-    bad_time = [("2026-06-01T04:00:00Z", "0.5"), ("2199-01-01T00:00:00Z", `"NAN"`)]
+    bad_time: List<(Text, Text)> = [
+      ("2026-06-01T04:00:00Z", "0.5"),
+      ("2199-01-01T00:00:00Z", `"NAN"`),
+    ]
     expect post_heights(logger, bad_time).status() == 400
     expect of_heights("height_m") == ["-0.001", "0.000", "0.500", "0.501"]
   })
@@ -1416,7 +1419,10 @@ test "a height with a huge negative exponent is skipped if it's out of range, or
     (`{"name":"Mill Creek"}`, "0.500 0.000", "[]"),
   )
   with_server(() => {
-    batch = [("2026-06-01T00:00:02Z", "0.5"), ("2026-06-01T00:01:40Z", "1e-1000000000000000")]
+    batch: List<(Text, Text)> = [
+      ("2026-06-01T00:00:02Z", "0.5"),
+      ("2026-06-01T00:01:40Z", "1e-1000000000000000"),
+    ]
     reply = post_heights(plain_mill(settings), batch)
     expect reply.status() == 200 and reply.int_at("added") == saved.words().count()
     expect reply.json_at("skipped") == skipped and of_heights("height_m").join(" ") == saved
@@ -1438,10 +1444,14 @@ test "a ruler reading, a curve or a setting takes three decimals at most" {
 test "a new range leaves saved heights alone, and is for heights before their correction" {
   with_server(() => {
     logger = plain_mill()
-    _ = post_at_minutes(logger, [(0, "-99.9"), (15, "1")])
+    _ = post_heights(logger, [(minute_text(0), "-99.9"), (minute_text(15), "1")])
     _ = visit_mill(15, 5000, ["checked"])
     expect hydrologist().put("/stations/mill", up_to_3_m).status() == 200
-    again = post_at_minutes(logger, [(0, "-99.9"), (30, "-3"), (45, "2")])
+    again = post_heights(logger, [
+      (minute_text(0), "-99.9"),
+      (minute_text(30), "-3"),
+      (minute_text(45), "2"),
+    ])
     expect again.int_at("skipped.size") == 2 and again.int_at("already_recorded") == 0
     expect of_heights("height_m") == ["-99.900", "1.000", "2.000"]
     expect of_heights("flow_m3s") == ["0.000000", "5.000000", "6.000000"]
@@ -1455,7 +1465,11 @@ test "a batch that's posted as the range changes is judged by just one range" {
       if i == 0 {
         hydrologist().put("/stations/mill", up_to_3_m)
       } else {
-        post_at_minutes(logger, [(0, "4"), (15, "1"), (30, "4")])
+        post_heights(logger, [
+          (minute_text(0), "4"),
+          (minute_text(15), "1"),
+          (minute_text(30), "4"),
+        ])
       }
     }))
 
@@ -1577,9 +1591,12 @@ test "whatever a batch has, just its heights in range are saved, unless two disa
     logger = add_station("mill", settings)
     var saved = Map<Int, Int>()
     for batch in batches {
-      var texts = List<Text>(), skipped = List<Text>(), after = copy saved, disagree = false
+      var heights = List<(Text, Text)>()
+      var skipped = List<Text>()
+      var after = copy saved
+      var disagree = false
       for (minute, sent) in batch {
-        texts.push(sent.as_json())
+        heights.push((minute_text(minute), sent.as_json()))
         if sent.exact() is some(exact) and low * exact_mm <= exact <= high * exact_mm {
           mm = (exact + exact.sign() * exact_mm / 2) / exact_mm
           if after.get_or_insert(minute, mm) != mm { disagree = true }
@@ -1588,8 +1605,7 @@ test "whatever a batch has, just its heights in range are saved, unless two disa
         }
       }
 
-      reply =
-        post_at_minutes(logger, List.filled_by(batch.size, i => (Int(batch[i].0), texts[i][..])))
+      reply = post_heights(logger, heights)
       expect reply.status() == if disagree { 409 } else { 200 }
       if not disagree {
         added = after.size - saved.size
@@ -1617,13 +1633,7 @@ fn listed_peaks() -> Text {
 
 test "a flood that arrives at midnight is the highest flow of the day before" {
   with_server(() => {
-    post_marks(
-      plain_mill(),
-      List.filled_by(49, hour => {
-        Mark { minute: 60 * hour, mm: if hour < 24 { 500 } else { 9000 } }
-      }),
-    )
-
+    post_marks(plain_mill(), hourly("2026-06-01", 49, hour => if hour < 24 { 500 } else { 9000 }))
     expect flows_of_day(0) == "0.677083 0.500000 9.000000"
     expect listed_peaks() == `9.000000 at "2026-06-02T00:00:00Z"`
   })
@@ -1750,8 +1760,7 @@ const ice_from = 1815
 const ice_to = 3945
 
 fn iced_creek() -> List<Mark> {
-  steady_creek()
-    .map(mark => Mark { ..mark, mm: if ice_from <= mark.minute <= ice_to { 0 } else { 500 } })
+  marks_every(15, june_5, minute => if ice_from <= minute <= ice_to { 0 } else { 500 })
 }
 
 const june_1_to_4 = "from=2026-06-01&to=2026-06-04"
@@ -1811,15 +1820,15 @@ test "a spike that's set aside before it's posted is saved, and is bridged like 
   with_server(() => {
     (logger, at) = (plain_mill(), 2160)
     expect set_aside(at, at).status() == 201
-    post_marks(logger, steady_creek()
-      .map(it => Mark { ..it, mm: if it.minute == at { spike } else { 500 } }))
+    post_marks(logger, marks_every(15, june_5, minute => if minute == at { spike } else { 500 }))
     expect four_days("coverage_percent") == "100.00 100.00 100.00 100.00"
     expect four_days("max_m3s") == "0.500000 0.500000 0.500000 0.500000"
     expect read_mill("peaks").int_at("peaks.size") == 0
     expect not of_heights("estimated").has("true")
 
-    expect post_at_minutes(logger, [(at, meters_text(spike))]).int_at("already_recorded") == 1
-    expect post_at_minutes(logger, [(at, "0.5")]).status() == 409
+    expect post_heights(logger, [(minute_text(at), meters_text(spike))]).int_at("already_recorded")
+      == 1
+    expect post_heights(logger, [(minute_text(at), "0.5")]).status() == 409
     expect set_aside(at - 60, at).status() == 409
     expect put_set_aside(hydrologist(), minute_text(at - 60), "2026-06-02T11:59:59Z").status()
       == 201
@@ -2018,7 +2027,7 @@ test "fills finish a season, and set no record" {
 
 // The 5th is the driest day by its measured water, but has a gap of 135 minutes.
 fn post_dry_day_with_gap(logger: TestClient) {
-  marks = ten_days(15, minute => if 0 <= minute - june_5 <= 1440 { 400 } else { 500 })
+  marks = marks_every(15, june_11, minute => if 0 <= minute - june_5 <= 1440 { 400 } else { 500 })
   post_marks(logger, marks.filter(mark => not (735 <= mark.minute - june_5 <= 840)))
 }
 
@@ -2197,7 +2206,7 @@ test "a latest visit that's read as it's withdrawn is wholly from before that, o
     (logger, val) = (add_station("mill"), volunteer("val"))
     for (day, ruler) in [(1, "0.7"), (2, "0.52")] {
       at = june_noon(day)
-      _ = post_heights(logger, [(at[..], "0.5")])
+      _ = post_heights(logger, [(at, "0.5")])
       _ = post_visit(val, at, ruler)
     }
 
@@ -2309,7 +2318,7 @@ test "a visit's correction is public, but not its observer or its note" {
   two_worlds.run(with_server, except: ["POST /stations/:station/heights"], worlds => {
     logger = rated_mill(`{"name":"Mill Creek","min_coverage_percent":1}`)
     (val, wes) = (volunteer("val"), volunteer("wes"))
-    post_hourly(logger, "2027-03-01", ["0.5", "2"])
+    post_marks(logger, hourly("2027-03-01", 2, hour => [500, 2000][hour]))
     _ = worlds.secretly_either(
       owner: hydrologist(),
       outsiders: [logger, anonymous()],
