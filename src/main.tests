@@ -76,6 +76,8 @@ fn issue_key(name: Str, body: Str) -> TestClient {
   with_token(name, hydrologist().post("/keys", body).text_at("token"))
 }
 
+fn first_key_id() -> Text { hydrologist().get("/keys").text_at("keys.0.id") }
+
 fn volunteer(name: Str) -> TestClient {
   issue_key(name, json.object().put("name", name).put("role", "volunteer").finish())
 }
@@ -104,7 +106,7 @@ test "a key's token is shown once, and works until it's revoked" {
 test "only a hydrologist manages stations and keys" {
   with_server(() => {
     for client in [add_station("mill"), volunteer("val")] {
-      id = hydrologist().get("/keys").text_at("keys.0.id")
+      id = first_key_id()
       expect client.put("/stations/mill", `{"name":"Mine"}`).status() == 403
       expect client.post("/keys", `{"name":"Eve","role":"volunteer"}`).status() == 403
       expect client.delete("/keys/{id}").status() == 403
@@ -312,6 +314,11 @@ fn column(reply: Reply, list: Str, field: Str) -> Text {
   List.filled_by(reply.int_at("{list}.size"), i => reply.json_at("{list}.{i}.{field}")).join(" ")
 }
 
+// Returns some fields of one item, as JSON, with spaces between.
+fn row(reply: Reply, item: Str, fields: [Str]) -> Text {
+  fields.map(field => reply.json_at("{item}.{field}")).join(" ")
+}
+
 test "each height uses the curve in force when it was measured, whenever that was posted" {
   with_server(() => {
     logger = add_station("mill")
@@ -451,7 +458,7 @@ test "a logger's move is confined by a visit at or beyond the height on each sid
     listed = read_mill("heights")
     for i, mark in marks {
       if not (before < mark.minute < after) {
-        expect ml_at(listed, "heights.{i}.flow_m3s") == 500_000
+        expect units_at(listed, "heights.{i}.flow_m3s") == 500_000
       }
     }
   })
@@ -555,7 +562,7 @@ test "heights and visits outlast their keys, their curve, new settings and a pow
     _ = post_heights(logger, [(noon, "0.1"), (one_pm, "0.2")])
     _ = post_visit(val, noon, "0.4", ["checked"])
     for _ in 0..2 {
-      id = hydrologist().get("/keys").text_at("keys.0.id")
+      id = first_key_id()
       expect hydrologist().delete("/keys/{id}").status() == 204
     }
 
@@ -767,6 +774,8 @@ fn minute_text(minute: Int) -> Text {
 
 fn meters_text(mm: Int) -> Text { (F64(mm) / 1e3).to_fixed(3) }
 
+fn flow_text(ml: Int) -> Text { (F64(ml) / 1e6).to_fixed(6) }
+
 // Posts the visits first and the heights newest first, since the order mustn't matter.
 fn post_creek(creek: Creek) {
   settings = json.object()
@@ -782,12 +791,12 @@ fn post_creek(creek: Creek) {
     expect visit_mill(visit.minute, visit.mm, flags).status() == 201
   }
 
-  fills = creek.fills.map((day, ml) => (day, (F64(ml) / 1e6).to_fixed(6)))
+  fills = creek.fills.map((day, ml) => (day, flow_text(ml)))
   expect post_fills(fills.map(it => (it.0, it.1[..]))).status() == 200
   for (from, to) in creek.set_asides { expect set_aside(from, to).status() == 201 }
   post_marks(logger, creek.heights.reversed())
   for table in creek.tables {
-    points = table.points.map(((mm, flow)) => (meters_text(mm), (F64(flow) / 1e6).to_fixed(6)))
+    points = table.points.map(((mm, flow)) => (meters_text(mm), flow_text(flow)))
     reply =
       put_curve(hydrologist(), minute_text(table.from), points.map(it => (it.0[..], it.1[..])))
     expect reply.status() == 201
@@ -821,8 +830,9 @@ fn is_near(reply: Reply, path: Str, expected: F64, tolerance: F64) -> Bool {
   reply.json_at(path).to_float() is some(found) and (found - expected).abs() <= tolerance
 }
 
-// Returns a flow in milliliters a second or a length in millimeters, or none for a null.
-fn ml_at(reply: Reply, path: Str) -> Int? { reply.json_at(path).replace(".", "").to_int() }
+// Returns a figure in its smallest unit, which is milliliters a second or millimeters, or none for
+// a null.
+fn units_at(reply: Reply, path: Str) -> Int? { reply.json_at(path).replace(".", "").to_int() }
 
 fn tags_at(reply: Reply, path: Str) -> Tags {
   Tags {
@@ -858,8 +868,8 @@ fn expect_days(creek: Creek, days: [ModelDay]) -> List<Int?> {
     expect listed.text_at("days.{i}.date") == date_text(i)
     expect is_near(listed, "days.{i}.coverage_percent", F64(day.minutes) / 14.4, 0.01)
     expect listed.json_at("days.{i}.well_covered") == "{creek.counts(day)}"
-    expect ml_at(listed, "days.{i}.min_m3s") == day.lowest?.flow
-    expect ml_at(listed, "days.{i}.max_m3s") == day.highest?.flow
+    expect units_at(listed, "days.{i}.min_m3s") == day.lowest?.flow
+    expect units_at(listed, "days.{i}.max_m3s") == day.highest?.flow
     expect tags_at(listed, "days.{i}")
       == model.merged([day.tags, day.lowest?.tags else Tags {}, day.highest?.tags else Tags {}])
     expect_totals(listed, "days.{i}", [day])
@@ -873,7 +883,7 @@ fn expect_days(creek: Creek, days: [ModelDay]) -> List<Int?> {
   }
 
   List.filled_by(days.size, i => if creek.counts(days[i]) {
-    ml_at(listed, "days.{i}.mean_m3s")
+    units_at(listed, "days.{i}.mean_m3s")
   } else {
     none
   })
@@ -904,7 +914,7 @@ fn expect_seasons(days: [ModelDay]) {
 fn expect_low_flows(creek: Creek, days: [ModelDay], measured: [Int?]) {
   shown = read_mill("days?{dates_text(0, days.size - 1)}")
   means = List.filled_by(days.size, i => {
-    measured[i].map(mean => max(mean, ml_at(shown, "days.{i}.total_mean_m3s") else mean))
+    measured[i].map(mean => max(mean, units_at(shown, "days.{i}.total_mean_m3s") else mean))
   })
 
   listed = read_mill("low-flows?{dates_text(0, days.size - 1)}&limit=100")
@@ -936,14 +946,13 @@ fn expect_exceedance(days: [ModelDay], measured: [Int?], uses_fills: Bool) {
   var means = copy measured, filled = List<Int?>()
   for i, day in days {
     if uses_fills and day.filled_minutes > 0 {
-      means[i] = ml_at(listed, "days.{i}.total_mean_m3s")
+      means[i] = units_at(listed, "days.{i}.total_mean_m3s")
       filled.push(means[i])
     }
   }
 
   (percents, counted) = ([1, 25, 50, 90, 100], means.filter_map(mean => mean))
-  levels =
-    percents.map(it => "&percent={it}") + counted.map(ml => "&flow={(F64(ml) / 1e6).to_fixed(6)}")
+  levels = percents.map(it => "&percent={it}") + counted.map(ml => "&flow={flow_text(ml)}")
   found =
     read_mill("exceedance?{dates_text(0, days.size - 1)}&filled={uses_fills}{levels.join("")}")
   tags = List.filled_by(days.size, i => (means[i], days[i].tags))
@@ -959,7 +968,7 @@ fn expect_exceedance(days: [ModelDay], measured: [Int?], uses_fills: Bool) {
     reached =
       counted.filter(level => counted.count(mean => mean >= level) * 100 >= percent * counted.size)
     flow = reached.max() else break
-    expect ml_at(found, "by_percent.{i}.flow_m3s") == flow
+    expect units_at(found, "by_percent.{i}.flow_m3s") == flow
     expect found.json_at("by_percent.{i}.filled") == "{filled.has(flow)}"
     expect tags_at(found, "by_percent.{i}")
       == model.merged(tags.filter(it => it.0 == flow).map(it => it.1))
@@ -973,7 +982,7 @@ fn expect_peaks(creek: Creek, days: [ModelDay], storm_days: Int) {
   for i, peak in peaks {
     is_near_gap = days[peak.day - 1..peak.day + 2].any(day => day.minutes < 1440)
     expect listed.text_at("peaks.{i}.at") == minute_text(peak.minute)
-    expect ml_at(listed, "peaks.{i}.flow_m3s") == peak.flow
+    expect units_at(listed, "peaks.{i}.flow_m3s") == peak.flow
     expect listed.json_at("peaks.{i}.near_gap") == "{is_near_gap}"
     expect tags_at(listed, "peaks.{i}") == peak.tags
   }
@@ -982,7 +991,7 @@ fn expect_peaks(creek: Creek, days: [ModelDay], storm_days: Int) {
 fn expect_visits(creek: Creek) {
   listed = hydrologist().get("/stations/mill/visits")
   for i, finding in creek.findings() {
-    expect ml_at(listed, "visits.{i}.correction_m") == finding.error
+    expect units_at(listed, "visits.{i}.correction_m") == finding.error
     expect listed.json_at("visits.{i}.doubtful") == "{finding.is_doubtful}"
   }
 
@@ -1095,7 +1104,8 @@ fn visits_column(field: Str) -> Text {
   column(hydrologist().get("/stations/mill/visits"), "visits", field)
 }
 
-fn four_days(field: Str) -> Text { column(read_mill("days?to=2026-06-04"), "days", field) }
+// The report on the days through June 4.
+fn four_days() -> Reply { read_mill("days?to=2026-06-04") }
 
 // Returns one field of each of "mill"'s heights, as JSON.
 fn of_heights(field: Str) -> List<Text> {
@@ -1117,7 +1127,7 @@ test "a mistyped ruler reading is doubtful, and changes no flow" {
     if not are_heights_first { post_marks(logger, steady_creek()) }
 
     for _ in 0..2 {
-      expect four_days("mean_m3s") == "0.500000 0.500000 0.500000 0.500000"
+      expect column(four_days(), "days", "mean_m3s") == "0.500000 0.500000 0.500000 0.500000"
       expect_steady_flows()
       expect not of_heights("provisional").has("true")
       expect visits_column("correction_m") == "0.000 -0.450 0.000"
@@ -1143,8 +1153,8 @@ test "a doubtful visit is confirmed by withdrawing it, and posting it again as c
     expect visit_mill(june_3, 50).status() == 409
     expect visits_column("checked") == "false true false"
     expect visits_column("doubtful") == "false false true"
-    expect four_days("mean_m3s") == "0.387484 0.162484 0.050000 0.050000"
-    expect four_days("provisional") == "false false true true"
+    expect column(four_days(), "days", "mean_m3s") == "0.387484 0.162484 0.050000 0.050000"
+    expect column(four_days(), "days", "provisional") == "false false true true"
   })
 }
 
@@ -1153,13 +1163,13 @@ test "a station's max_drift_m says which of its visits are doubtful" {
     post_marks(plain_mill(), steady_creek())
     for (minute, mm) in [(0, 600), (june_3, 700), (june_5, 801)] { _ = visit_mill(minute, mm) }
     expect visits_column("doubtful") == "false false true"
-    expect four_days("mean_m3s").ends_with(" 0.700000")
-    expect four_days("provisional") == "false false true true"
+    expect column(four_days(), "days", "mean_m3s").ends_with(" 0.700000")
+    expect column(four_days(), "days", "provisional") == "false false true true"
 
     _ = hydrologist().put("/stations/mill", `{"name":"Mill Creek","max_drift_m":0.101}`)
     expect visits_column("doubtful") == "false false false"
-    expect four_days("mean_m3s").ends_with(" 0.775740")
-    expect four_days("provisional") == "false false false false"
+    expect column(four_days(), "days", "mean_m3s").ends_with(" 0.775740")
+    expect column(four_days(), "days", "provisional") == "false false false false"
   })
 }
 
@@ -1232,7 +1242,7 @@ test "a moved logger changes no flow, if a visit says that it was moved" {
     expect visits_column("logger_moved") == "false false true false"
     expect_steady_flows()
     expect not of_heights("provisional").has("true")
-    expect four_days("coverage_percent") == "100.00 100.00 100.00 100.00"
+    expect column(four_days(), "days", "coverage_percent") == "100.00 100.00 100.00 100.00"
     expect visit_mill(june_3 + 730, 500).status() == 409
 
     // The heights before the move no longer have a visit on each side.
@@ -1300,7 +1310,7 @@ test "however a logger is moved, a steady creek has a steady flow" (
     for i in 0..visit_steps.size { _ = visit_mill(visit_steps[..i + 1].sum(), 500) }
     expect_steady_flows()
     expect not visits_column("doubtful").contains("true")
-    expect four_days("coverage_percent") == "100.00 100.00 100.00 100.00"
+    expect column(four_days(), "days", "coverage_percent") == "100.00 100.00 100.00 100.00"
   })
 }
 
@@ -1620,11 +1630,7 @@ test "whatever a batch has, just its heights in range are saved, unless two disa
   })
 }
 
-// The mean, lowest and highest flow of the day at this position in the list.
-fn flows_of_day(day: Int) -> Text {
-  listed = read_mill("days")
-  ["mean_m3s", "min_m3s", "max_m3s"].map(field => listed.json_at("days.{day}.{field}")).join(" ")
-}
+const flow_fields = ["mean_m3s", "min_m3s", "max_m3s"]
 
 fn listed_peaks() -> Text {
   listed = read_mill("peaks")
@@ -1634,7 +1640,7 @@ fn listed_peaks() -> Text {
 test "a flood that arrives at midnight is the highest flow of the day before" {
   with_server(() => {
     post_marks(plain_mill(), hourly("2026-06-01", 49, hour => if hour < 24 { 500 } else { 9000 }))
-    expect flows_of_day(0) == "0.677083 0.500000 9.000000"
+    expect row(read_mill("days"), "days.0", flow_fields) == "0.677083 0.500000 9.000000"
     expect listed_peaks() == `9.000000 at "2026-06-02T00:00:00Z"`
   })
 }
@@ -1646,7 +1652,7 @@ test "rounding doesn't take the mean above the highest on a day with one second 
       ("2026-06-01T23:00:01Z", "0.501"),
       ("2026-06-02T00:00:01Z", "0.5"),
     ])
-    expect flows_of_day(1) == "0.500000 0.500000 0.500000"
+    expect row(read_mill("days"), "days.1", flow_fields) == "0.500000 0.500000 0.500000"
   })
 }
 
@@ -1788,8 +1794,8 @@ test "an iced stretch that's set aside is kept, and sets no record until that's 
       expect of_heights(field).map(it => "{it == "null"}") == of_heights("set_aside")
     }
 
-    expect four_days("mean_m3s") == "0.500000 0.500000 0.500000 0.500000"
-    expect four_days("coverage_percent") == "100.00 25.00 25.00 100.00"
+    expect column(four_days(), "days", "mean_m3s") == "0.500000 0.500000 0.500000 0.500000"
+    expect column(four_days(), "days", "coverage_percent") == "100.00 25.00 25.00 100.00"
     expect driest_days("from") == `"2026-06-01" "2026-06-04"`
     expect driest_days("mean_m3s") == "0.500000 0.500000"
 
@@ -1821,8 +1827,8 @@ test "a spike that's set aside before it's posted is saved, and is bridged like 
     (logger, at) = (plain_mill(), 2160)
     expect set_aside(at, at).status() == 201
     post_marks(logger, marks_every(15, june_5, minute => if minute == at { spike } else { 500 }))
-    expect four_days("coverage_percent") == "100.00 100.00 100.00 100.00"
-    expect four_days("max_m3s") == "0.500000 0.500000 0.500000 0.500000"
+    expect column(four_days(), "days", "coverage_percent") == "100.00 100.00 100.00 100.00"
+    expect column(four_days(), "days", "max_m3s") == "0.500000 0.500000 0.500000 0.500000"
     expect read_mill("peaks").int_at("peaks.size") == 0
     expect not of_heights("estimated").has("true")
 
@@ -1980,13 +1986,7 @@ test "whatever fails, fills are saved all together or not at all, and accepted o
 
 const total_fields = ["filled", "filled_volume_m3", "total_volume_m3", "total_mean_m3s"]
 
-// Some fields of one of the first four days, counted from 0.
-fn of_day(day: Int, fields: [Str]) -> Text {
-  listed = read_mill("days?{june_1_to_4}")
-  fields.map(field => listed.json_at("days.{day}.{field}")).join(" ")
-}
-
-// Some fields of the season that has just those days.
+// Some fields of a season of June 1 through 4.
 fn of_season(fields: [Str]) -> Text {
   listed = read_mill("seasons?{june_1_to_4}&start=06-01&start=06-05")
   fields.map(field => column(listed, "seasons", field)).join(" ")
@@ -1994,20 +1994,23 @@ fn of_season(fields: [Str]) -> Text {
 
 const ice_fills: [(Int, Str); 3] = [(1, "2"), (2, "0.1"), (3, "9")]
 
-test "fills finish a season, and set no record" {
+test "fills finish a season, and make no peak or low-flow record of its poorly covered days" {
   with_server(() => {
     post_marks(plain_mill(), iced_creek())
     _ = set_aside(ice_from, ice_to)
-    for day in [1, 2] { expect of_day(day, total_fields) == "false 0.0 null null" }
+    for day in [1, 2] {
+      expect row(four_days(), "days.{day}", total_fields) == "false 0.0 null null"
+    }
+
     expect of_season(total_fields) == "false 0.0 null null"
     expect of_season(["measured_volume_m3", "days_missing"]) == "108000.0 2"
     lows = read_mill("low-flows?{june_1_to_4}").body
 
     expect post_fills(ice_fills).int_at("added") == 3
     for _ in 0..2 {
-      expect of_day(1, total_fields) == "true 129600.0 140400.0 1.625000"
-      expect of_day(2, total_fields) == "true 6480.0 17280.0 0.200000"
-      expect of_day(3, total_fields) == "false 0.0 43200.0 0.500000"
+      expect row(four_days(), "days.1", total_fields) == "true 129600.0 140400.0 1.625000"
+      expect row(four_days(), "days.2", total_fields) == "true 6480.0 17280.0 0.200000"
+      expect row(four_days(), "days.3", total_fields) == "false 0.0 43200.0 0.500000"
       expect of_season(total_fields) == "true 136080.0 244080.0 0.706250"
       expect of_season(["measured_volume_m3", "days_missing", "coverage_percent"])
         == "108000.0 0 62.50"
@@ -2019,7 +2022,7 @@ test "fills finish a season, and set no record" {
 
     _ = undo_set_aside(minute_text(ice_from))
     expect_ice_is_driest()
-    expect four_days("filled") == "false false false false"
+    expect column(four_days(), "days", "filled") == "false false false false"
     expect of_season(["filled", "total_volume_m3"]) == "false 108450.0"
     expect read_mill("fills").int_at("fills.size") == 3
   })
@@ -2070,11 +2073,11 @@ test "a fill gives way to heights that arrive late" {
     post_marks(logger, steady_creek().filter(mark => not (1440 < mark.minute < june_3)))
     _ = post_fills([(1, "2")])
     fields = ["mean_m3s", "measured_volume_m3", "filled", "filled_volume_m3", "total_volume_m3"]
-    expect of_day(1, fields) == "null null true 172800.0 172800.0"
+    expect row(four_days(), "days.1", fields) == "null null true 172800.0 172800.0"
     post_marks(logger, steady_creek().filter(mark => mark.minute <= 2160))
-    expect of_day(1, fields) == "0.500000 21600.0 true 86400.0 108000.0"
+    expect row(four_days(), "days.1", fields) == "0.500000 21600.0 true 86400.0 108000.0"
     post_marks(logger, steady_creek())
-    expect of_day(1, fields) == "0.500000 43200.0 false 0.0 43200.0"
+    expect row(four_days(), "days.1", fields) == "0.500000 43200.0 false 0.0 43200.0"
   })
 }
 
@@ -2228,7 +2231,7 @@ test "a latest visit that's read as it's withdrawn is wholly from before that, o
 test "a stranger, a logger or a revoked volunteer reads stations without their latest visits" {
   with_server(() => {
     val = volunteer("val")
-    id = hydrologist().get("/keys").text_at("keys.0.id")
+    id = first_key_id()
     logger = add_station("mill")
     _ = post_heights(logger, [(today, "0.5")])
     _ = post_noted_visit(val, "The gate's code is 1234")
@@ -2247,7 +2250,7 @@ test "a stranger, a logger or a revoked volunteer reads stations without their l
 test "a key that's revoked while its request is arriving saves nothing" {
   with_server(() => {
     slow_logger = add_station("mill").with_slow_body(10s)
-    id = hydrologist().get("/keys").text_at("keys.0.id")
+    id = first_key_id()
     statuses = tasks.map_index(2, i => {
       if i == 0 { return post_heights(slow_logger, [(noon, "1")]).status() }
       wait(5s)
@@ -2289,7 +2292,7 @@ test "no sequence of requests breaks a rule or gets a 500" (seed: request_search
 test "when a key is revoked as it posts, the batch is either saved or refused as a stranger's" {
   with_server(() => {
     logger = add_station("mill")
-    id = hydrologist().get("/keys").text_at("keys.0.id")
+    id = first_key_id()
     statuses = simulate(only: [], () => tasks.map_index(2, i => {
       if i == 0 {
         hydrologist().delete("/keys/{id}").status()
