@@ -2,8 +2,8 @@
 import server/scenarios
 import /src/main { with_server }
 import ./helpers {
-  add_station, bent, column, hydrologist, new_year, noon, one_pm, post_heights, put_curve,
-  read_mill, two_pm, volunteer,
+  add_station, bent, column, hydrologist, new_year, noon, one_pm, plain_mill, post_heights,
+  put_curve, read_mill, row, two_pm, volunteer,
 }
 
 with scenarios
@@ -66,6 +66,20 @@ test "each height uses the curve in force when it was measured, whenever that wa
 
     _ = hydrologist().delete("/stations/mill/curves/{two_pm}")
     expect column(read_mill("heights"), "heights", "flow_m3s") == "null 1.000000 1.000000 1.000000"
+  })
+}
+
+test "flow changes evenly from one height to the next, even across a change of curve" {
+  with_server(() => {
+    _ = post_heights(plain_mill(), [(noon, "1"), (one_pm, "1")])
+    _ = put_curve(hydrologist(), "2026-06-01T12:15:00Z", [("0", "0"), ("10", "30")])
+    expect row(read_mill("days"), "days.0", [
+      "min_m3s", "mean_m3s", "max_m3s", "measured_volume_m3",
+    ]) == "1.000000 2.000000 3.000000 7200.0"
+
+    peaks = read_mill("peaks")
+    expect peaks.int_at("peaks.size") == 1 and peaks.text_at("peaks.0.at") == one_pm
+    expect row(peaks, "peaks.0", ["flow_m3s", "near_gap"]) == "3.000000 true"
   })
 }
 

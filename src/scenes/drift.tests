@@ -8,6 +8,7 @@ import ./helpers {
   post_marks, post_visit, put_curve, rated_mill, read_mill, set_aside, steady_creek, two_pm,
   units_at, visit_mill, visits_column, volunteer,
 }
+import ./visits { latest_visit, summary }
 
 with scenarios
 
@@ -96,6 +97,24 @@ test "in a gap, the nearest height stands in if it's within 60 minutes" {
     }
 
     expect visits_column("correction_m") == "0.010 null null 0.020"
+  })
+}
+
+test "a visit loses its correction if a late height puts it on a steep line, but not in a gap" {
+  with_server(() => {
+    logger = plain_mill()
+    _ = post_heights(logger, [(noon, "0.5")])
+    _ = visit_mill(750, 520)
+    expect summary(latest_visit(hydrologist())) == "2026-06-01 0.020 false"
+    expect of_heights("flow_m3s") == ["0.520000"]
+
+    _ = post_heights(logger, [(one_pm, "0.6")])
+    expect summary(latest_visit(hydrologist())) == "2026-06-01 null false"
+    expect of_heights("flow_m3s") == ["0.500000", "0.600000"]
+
+    _ = hydrologist().put("/stations/mill", `{"name":"Mill Creek","max_gap_minutes":59}`)
+    expect summary(latest_visit(hydrologist())) == "2026-06-01 0.020 false"
+    expect of_heights("flow_m3s") == ["0.520000", "0.620000"]
   })
 }
 

@@ -3,7 +3,7 @@ import tasks
 import server/scenarios { Reply, TestClient, anonymous, kill, start, wait }
 import /src/main { with_server }
 import ./helpers {
-  add_station, column, date_text, dates_text, fills_body, four_days, hydrologist, june_11,
+  add_station, column, date_text, dates_text, fills_body, four_days, hourly, hydrologist, june_11,
   june_1_to_4, june_3, june_5, marks_every, minute_text, plain_mill, post_fills, post_marks,
   post_neighbors, read_mill, row, set_aside, steady_creek, undo_set_aside, volunteer,
 }
@@ -191,6 +191,21 @@ test "a fill gives way to heights that arrive late" {
     expect row(four_days(), "days.1", fields) == "0.500000 21600.0 true 86400.0 108000.0"
     post_marks(logger, steady_creek())
     expect row(four_days(), "days.1", fields) == "0.500000 43200.0 false 0.0 43200.0"
+  })
+}
+
+test "a fill stays with its date when the station's days begin at another time" {
+  with_server(() => {
+    post_marks(plain_mill(), hourly("2026-06-01", 25, _ => 500))
+    _ = post_fills([(1, "2")])
+    expect column(read_mill("days"), "days", "total_volume_m3") == "43200.0 172800.0"
+
+    _ = hydrologist().put("/stations/mill", `{"name":"Mill Creek","utc_offset_minutes":360}`)
+    listed = read_mill("days")
+    expect column(listed, "days", "coverage_percent") == "75.00 25.00"
+    expect row(listed, "days.0", total_fields) == "false 0.0 null null"
+    expect row(listed, "days.1", total_fields) == "true 129600.0 140400.0 1.625000"
+    expect post_fills([(1, "2")]).body == `{"added":0,"replaced":1}`
   })
 }
 

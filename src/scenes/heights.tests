@@ -1,10 +1,11 @@
 // Posting, listing and removing heights.
 import json
 import tasks
-import server/scenarios
+import server/scenarios { anonymous }
 import /src/main { with_server }
 import ./helpers {
-  add_station, column, hydrologist, noon, one_pm, post_heights, read_mill, two_pm, volunteer,
+  add_station, column, hourly, hydrologist, noon, one_pm, plain_mill, post_heights, post_marks,
+  read_mill, two_pm, volunteer,
 }
 
 with scenarios
@@ -21,6 +22,21 @@ test "heights are listed in order of time, a page at a time" {
     rest = read_mill("heights?limit=2&cursor={first.text_at("next")}")
     expect rest.text_at("heights.0.at") == two_pm and rest.json_at("next") == "null"
     expect read_mill("heights?from={one_pm}&to={one_pm}").int_at("heights.size") == 1
+  })
+}
+
+test "a damaged cursor, or one from another station, gets the first page" {
+  with_server(() => {
+    post_marks(plain_mill(), hourly("2026-06-01", 25, _ => 500))
+    at_pond = `{"heights":[{"at":"2026-06-01T12:00:00Z","height_m":0.5},`
+      + `{"at":"2026-06-01T13:00:00Z","height_m":0.6}]}`
+    _ = add_station("pond").post("/stations/pond/heights", at_pond)
+    from_pond = anonymous().get("/stations/pond/heights?limit=1").text_at("next")
+
+    for cursor in [Text("garbage"), from_pond] {
+      page = read_mill("heights?limit=1&cursor={cursor}")
+      expect page.status() == 200 and column(page, "heights", "at") == `"2026-06-01T00:00:00Z"`
+    }
   })
 }
 

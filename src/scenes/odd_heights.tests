@@ -94,6 +94,19 @@ test "a half is rounded away from zero, and any other fault still refuses its ba
   })
 }
 
+test "a bare NAN refuses its batch, and a number in quotes may have a plus but no space or comma" {
+  with_server(() => {
+    logger = plain_mill()
+    expect post_heights(logger, on_the_hour(["0.5", "NAN"])).status() == 400
+    expect of_heights("height_m") == []
+
+    reply = post_heights(logger, on_the_hour([`"+.5"`, `" 0.5"`, `"0,5"`]))
+    expect reply.status() == 200 and reply.int_at("added") == 1
+    expect reply.json_at("skipped") == `["2026-06-01T01:00:00Z","2026-06-01T02:00:00Z"]`
+    expect of_heights("height_m") == ["0.500"]
+  })
+}
+
 test "a height with a huge negative exponent is skipped if it's out of range, or saved as 0" {
   (settings, saved, skipped) = each(
     (from_10_cm_to_3_m, "0.500", `["2026-06-01T00:01:40Z"]`),

@@ -5,10 +5,10 @@ import server/scenarios { anonymous }
 import /src/main { with_server }
 import /src/model { Mark }
 import ./helpers {
-  add_station, bent, column, four_days, hydrologist, june_1_to_4, june_3, june_5, marks_every,
-  meters_text, Minute, minute_text, noon, of_heights, one_pm, plain_mill, post_heights, post_marks,
-  post_neighbors, post_visit, put_curve, put_set_aside, read_mill, set_aside, two_pm,
-  undo_set_aside, visit_mill, visits_column, volunteer,
+  add_station, bent, column, four_days, hourly, hydrologist, june_1_to_4, june_3, june_5,
+  marks_every, meters_text, Minute, minute_text, noon, of_heights, one_pm, plain_mill, post_heights,
+  post_marks, post_neighbors, post_visit, put_curve, put_set_aside, read_mill, row, set_aside,
+  two_pm, undo_set_aside, visit_mill, visits_column, volunteer,
 }
 
 with scenarios
@@ -142,6 +142,24 @@ test "a visit isn't compared with a height that's set aside" {
     expect of_heights("flow_m3s")
       == iced_creek().map(mark => Text(if mark.mm == 0 { "null" } else { "0.500000" }))
     expect not of_heights("provisional").has("true")
+  })
+}
+
+test "a move still splits the record while its visit is in a set-aside" {
+  with_server(() => {
+    post_marks(plain_mill(), hourly("2026-06-01", 13, hour => if hour < 6 { 500 } else { 800 }))
+    _ = set_aside(240, 480)
+    _ = visit_mill(0, 520)
+    _ = visit_mill(360, 520, ["logger_moved"])
+    expect visits_column("correction_m") == "0.020 null"
+    flows = of_heights("flow_m3s")
+    expect flows[3] == "0.520000" and flows[9] == "0.800000"
+
+    third = visit_mill(720, 520)
+    expect third.json_at("correction_m") == "-0.280" and third.json_at("doubtful") == "false"
+    for item in ["heights.3", "heights.9"] {
+      expect row(read_mill("heights"), item, ["flow_m3s", "provisional"]) == "0.520000 true"
+    }
   })
 }
 
