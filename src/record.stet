@@ -2,9 +2,10 @@
 import error
 import time { DayNumber }
 import ./hydro/aside { SetAsides, Stretch }
+import ./hydro/comparison { Comparison }
 import ./hydro/days { Day, day_seconds }
 import ./hydro/doubt { ComparedVisit }
-import ./hydro/drift { Comparison, Drift }
+import ./hydro/drift { Drift }
 import ./hydro/gauge { DatedCurve, Gauge, Sample }
 import ./hydro/moves { Moves }
 import ./hydro/units { first_instant, Instant, last_instant, Percent, Reading }
@@ -61,8 +62,8 @@ fn Record.last_reading(self, from: Int, to: Int) -> Reading? {
 // Returns none if the logger has no heights from around that time, which it may yet send, or if
 // they show that the creek was changing too much.
 pub fn Record.compare(self, ruler: Reading, moves: Moves) -> Comparison? {
-  reach = drift.reach(@max_gap())
-  drift.compare(
+  reach = comparison.reach(@max_gap())
+  comparison.compare(
     ruler,
     @last_reading(ruler.at - reach, ruler.at),
     @first_reading(ruler.at + 1, ruler.at + reach),
@@ -79,8 +80,8 @@ pub fn Record.drift(self) -> Drift {
   moves = Moves { times }
   compared = @state.visits.all().under(@id).filter_map(row => {
     visit = row.value()
-    comparison = try @compare(Reading { at: row.key().1, height: visit.ruler }, moves)
-    ComparedVisit { comparison, is_checked: visit.is_checked }
+    found = try @compare(Reading { at: row.key().1, height: visit.ruler }, moves)
+    ComparedVisit { comparison: found, is_checked: visit.is_checked }
   })
 
   doubt.believed_drift(compared, moves, @station.max_drift)

@@ -1,6 +1,7 @@
 // A ruler can be misread, and a reading mistyped. A visit that shows more drift than a logger could
 // have is doubtful, and corrects nothing.
-import ./drift { Comparison, Drift }
+import ./comparison { Comparison }
+import ./drift { Drift }
 import ./moves { Moves }
 import ./units { first_instant, Meters }
 

@@ -1,5 +1,4 @@
-import ./drift { Offset }
-import ./units { Instant }
+import ./units { Instant, Offset }
 
 // There's a visit each second, and this returns the times of those that count.
 fn counted(offsets: [Offset], checked: [Int] = [], moves: [Instant] = []) -> List<Int> {

@@ -16,6 +16,9 @@ pub type Instant = Int where first_instant <= it <= last_instant
 // A height as a logger or a ruler gave it.
 pub data Reading { at: Instant, height: Height }
 
+// What has to be added to a logger's height to match the ruler.
+pub type Offset = Meters where -200 <= it <= 200
+
 // A logger's height plus a correction, which is a ruler's height less a logger's.
 pub type CorrectedHeight = Meters where -300 <= it <= 300
 

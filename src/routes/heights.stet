@@ -5,9 +5,8 @@ import time { Timestamp }
 import server/http { Anyone, Request, Response, SignedIn }
 import server/verbs { Verbs }
 import /src/access { Hydrologist }
-import /src/hydro/drift { Offset }
 import /src/hydro/gauge { Gauge }
-import /src/hydro/units { Flow, Height, Reading }
+import /src/hydro/units { Flow, Height, Offset, Reading }
 import /src/record
 import /src/state { database, Station, StationId }
 import ./logged { Logged }

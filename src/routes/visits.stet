@@ -5,8 +5,8 @@ import time { Timestamp }
 import server/http { Request, Response, SignedIn }
 import server/verbs { Verbs }
 import /src/access
-import /src/hydro/drift { Drift, Offset }
-import /src/hydro/units { Height, Instant, Reading }
+import /src/hydro/drift { Drift }
+import /src/hydro/units { Height, Instant, Offset, Reading }
 import /src/record { Record }
 import /src/state { State, database, Note, StationId, Visit }
 import ./wire
