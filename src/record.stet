@@ -4,8 +4,7 @@ import time { DayNumber }
 import ./hydro/aside { SetAsides, Stretch }
 import ./hydro/comparison { Comparison }
 import ./hydro/days { Day, day_seconds }
-import ./hydro/doubt { ComparedVisit }
-import ./hydro/drift { Drift }
+import ./hydro/doubt { Findings, UnjudgedVisit }
 import ./hydro/gauge { DatedCurve, Gauge, Sample }
 import ./hydro/moves { Moves }
 import ./hydro/units { first_instant, Instant, last_instant, Percent, Reading }
@@ -61,7 +60,7 @@ fn Record.last_reading(self, from: Int, to: Int) -> Reading? {
 
 // Returns none if the logger has no heights from around that time, which it may yet send, or if
 // they show that the creek was changing too much.
-pub fn Record.compare(self, ruler: Reading, moves: Moves) -> Comparison? {
+fn Record.compare(self, ruler: Reading, moves: Moves) -> Comparison? {
   reach = comparison.reach(@max_gap())
   comparison.compare(
     ruler,
@@ -72,25 +71,28 @@ pub fn Record.compare(self, ruler: Reading, moves: Moves) -> Comparison? {
   )
 }
 
-pub fn Record.drift(self) -> Drift {
+// Compares each visit with the logger, and judges it. Both what a visit shows and how the heights
+// are corrected come from this.
+pub fn Record.findings(self) -> Findings {
   // A move splits the record even if its visit can't be compared.
   times = @state.visits.all()
     .under(@id)
     .filter_map(row => if row.value().was_logger_moved { row.key().1 } else { none })
   moves = Moves { times }
-  compared = @state.visits.all().under(@id).filter_map(row => {
+  visits = @state.visits.all().under(@id).filter_map(row => {
     visit = row.value()
-    found = try @compare(Reading { at: row.key().1, height: visit.ruler }, moves)
-    ComparedVisit { comparison: found, is_checked: visit.is_checked }
+    ruler = Reading { at: row.key().1, height: visit.ruler }
+    offset = @compare(ruler, moves)?.offset
+    UnjudgedVisit { at: ruler.at, offset, is_checked: visit.is_checked }
   })
 
-  doubt.believed_drift(compared, moves, @station.max_drift)
+  doubt.judge(visits, moves, @station.max_drift)
 }
 
 pub fn Record.gauge(self) -> Gauge {
   curves =
     @state.curves.all().under(@id).map(row => DatedCurve { from: row.key().1, curve: row.value() })
-  Gauge { curves, drift: @drift(), set_asides: @set_asides }
+  Gauge { curves, drift: @findings().drift(), set_asides: @set_asides }
 }
 
 // The first and last days that have a fill or a height, set aside or not, or none if no day does.

@@ -3,72 +3,120 @@
 import ./comparison { Comparison }
 import ./drift { Drift }
 import ./moves { Moves }
-import ./units { first_instant, Meters }
+import ./units { first_instant, Instant, Meters, Offset }
 
 // The most that a correction may change from one visit to the next, unless someone has checked it.
 pub type MaxDrift = Meters where 0.001 <= it <= 200
 
-pub data ComparedVisit { comparison: Comparison, is_checked: Bool }
+// `offset` is none if the visit can't be compared with the logger.
+pub data UnjudgedVisit { at: Instant, offset: Offset?, is_checked: Bool }
 
-// Whether a visit is too far from the last one before it that counts, or from zero if there's none.
-spec fn is_too_far(visit: Comparison, counted: [Comparison], max_drift: MaxDrift) -> Bool {
-  last = counted.last_where(other => other.at < visit.at)
-  not (-max_drift.units <= visit.offset.units - (last?.offset.units else 0) <= max_drift.units)
+// What a visit found. It counts if it has an offset, and isn't doubtful.
+pub data Finding { at: Instant, offset: Offset?, is_doubtful: Bool }
+
+// There's one for each of a station's visits.
+pub data Findings { visits: List<Finding>, moves: Moves }
+  where every i in 1..visits.size { visits[i - 1].at < visits[i].at }
+
+spec fn Finding.counts(self) -> Bool { @offset is not none and not @is_doubtful }
+
+// Whether an offset is too far from that of the last earlier visit that counts, or from zero if
+// there's none.
+spec fn is_too_far(offset: Offset, earlier: [Finding], max_drift: MaxDrift) -> Bool {
+  last = earlier.last_where(other => other.counts())
+  not (-max_drift.units <= offset.units - (last?.offset?.units else 0) <= max_drift.units)
 }
 
-spec fn is_first_since_a_move(visit: Comparison, visits: [ComparedVisit], moves: Moves) -> Bool {
-  moves.times.any(
-    moved => moved <= visit.at and not visits.any(other => moved <= other.comparison.at < visit.at)
-  )
+// Whether no visit could be compared from some move until this time.
+spec fn is_first_since_a_move(at: Instant, visits: [UnjudgedVisit], moves: Moves) -> Bool {
+  moves.times.any(moved => {
+    moved <= at and not visits.any(other => other.offset is not none and moved <= other.at < at)
+  })
 }
 
-spec fn is_doubtful(
-  visit: ComparedVisit,
-  visits: [ComparedVisit],
-  counted: [Comparison],
+spec fn is_finding_of(
+  found: Finding,
+  visit: UnjudgedVisit,
+  visits: [UnjudgedVisit],
+  earlier: [Finding],
   moves: Moves,
   max_drift: MaxDrift,
 ) -> Bool {
-  not visit.is_checked
-    and not is_first_since_a_move(visit.comparison, visits, moves)
-    and is_too_far(visit.comparison, counted, max_drift)
+  is_doubtful = visit.offset is some(offset)
+    and not visit.is_checked
+    and not is_first_since_a_move(visit.at, visits, moves)
+    and is_too_far(offset, earlier, max_drift)
+  found.at == visit.at and found.offset == visit.offset and found.is_doubtful == is_doubtful
 }
 
-// Returns the drift that's shown by the visits that count, which are all but the doubtful ones.
-pub fn believed_drift(visits: [ComparedVisit], take moves: Moves, max_drift: MaxDrift) -> Drift {
-  require every i in 1..visits.size { visits[i - 1].comparison.at < visits[i].comparison.at }
-  claim result.moves == moves
-  claim every counted in result.visits { visits.any(visit => visit.comparison == counted) }
-  claim every visit in visits {
-    result.visits.has(visit.comparison)
-      == not is_doubtful(visit, visits, result.visits, moves, max_drift)
+// Decides which of a station's visits are doubtful.
+pub fn judge(visits: [UnjudgedVisit], take moves: Moves, max_drift: MaxDrift) -> Findings {
+  require every i in 1..visits.size { visits[i - 1].at < visits[i].at }
+  claim result.moves == moves, result.visits.size == visits.size
+  claim every i, found in result.visits {
+    is_finding_of(found, visits[i], visits, result.visits[..i], moves, max_drift)
+  }
+
+  var findings = List<Finding>(), last_compared_at = first_instant - 1, last_counted: Offset = 0
+  for i, visit in visits {
+    invariant findings.size == i
+    invariant every j, found in findings {
+      is_finding_of(found, visits[j], visits, findings[..j], moves, max_drift)
+    }
+
+    invariant last_counted == (findings.last_where(found => found.counts())?.offset else 0)
+    invariant last_compared_at
+      == (visits[..i].last_where(other => other.offset is not none)?.at else first_instant - 1)
+
+    var is_doubtful = false
+    if visit.offset is some(offset) {
+      is_first = moves.splits(last_compared_at, visit.at)
+      prove every j in 0..i {
+        if visits[j].offset is not none { visits[j].at <= last_compared_at }
+      }
+
+      prove every j in i..visits.size { visits[j].at >= visit.at }
+      prove is_first == is_first_since_a_move(visit.at, visits, moves)
+      is_doubtful = not (visit.is_checked or is_first or (offset - last_counted).abs() <= max_drift)
+      last_compared_at = visit.at
+      if not is_doubtful { last_counted = offset }
+    }
+
+    finding = Finding { at: visit.at, offset: visit.offset, is_doubtful }
+    prove is_finding_of(finding, visit, visits, findings, moves, max_drift)
+    spec earlier = findings
+    findings.push(finding)
+    prove every j in 0..i + 1 { findings[..j] == earlier[..j] }
+  }
+
+  Findings { visits: findings, moves }
+}
+
+// What the visit at this time found, or none if there's no such visit.
+pub fn Findings.of_visit(self, at: Instant) -> Finding? {
+  claim result == @visits.first_where(found => found.at == at)
+
+  found = try @visits.get(@visits.partition_point(it => it.at < at))
+  if found.at == at { found } else { none }
+}
+
+// The drift that's shown by the visits that count.
+pub fn Findings.drift(self) -> Drift {
+  claim result.moves == @moves
+  claim every used in result.visits {
+    @visits.any(found => found.counts() and found.at == used.at and found.offset == used.offset)
+  }
+
+  claim every found in @visits {
+    result.visits.any(used => used.at == found.at) == found.counts()
   }
 
   var counted = List<Comparison>()
-  for i, visit in visits {
-    invariant every found in counted {
-      any j in 0..i { visits[j].comparison == found }
-    }
-
-    invariant every j in 0..i {
-      counted.has(visits[j].comparison)
-        == not is_doubtful(visits[j], visits, counted, moves, max_drift)
-    }
-
-    previous_at = visits.get(i - 1)?.comparison.at else first_instant - 1
-    is_first = moves.splits(previous_at, visit.comparison.at)
-    change = visit.comparison.offset - (counted.last()?.offset else 0)
-    prove every j in 0..i { visits[j].comparison.at <= previous_at }
-    prove every j in i..visits.size { visits[j].comparison.at >= visit.comparison.at }
-    if visit.is_checked or is_first or change.abs() <= max_drift {
-      prove every j in 0..i + 1 {
-        is_too_far(visits[j].comparison, counted + [visit.comparison], max_drift)
-          == is_too_far(visits[j].comparison, counted, max_drift)
-      }
-
-      counted.push(visit.comparison)
+  for found in @visits {
+    if found.offset is some(offset) and not found.is_doubtful {
+      counted.push(Comparison { at: found.at, offset })
     }
   }
 
-  Drift { visits: counted, moves }
+  Drift { visits: counted, moves: @moves }
 }

@@ -8,13 +8,6 @@ import ./units { Instant, Meters, Offset }
 pub data Drift { visits: List<Comparison>, moves: Moves }
   where every i in 1..visits.size { visits[i - 1].at < visits[i].at }
 
-// Whether the visit at this time is one of those that correct the heights.
-pub fn Drift.counts(self, at: Instant) -> Bool {
-  claim result == @visits.any(visit => visit.at == at)
-
-  @visits.get(@visits.partition_point(visit => visit.at < at))?.at == at
-}
-
 // A correction is provisional unless there's a visit on each side of it, with no move between.
 pub data Correction { offset: Offset, is_provisional: Bool }
 

@@ -5,9 +5,9 @@ import time { Timestamp }
 import server/http { Request, Response, SignedIn }
 import server/verbs { Verbs }
 import /src/access
-import /src/hydro/drift { Drift }
-import /src/hydro/units { Height, Instant, Offset, Reading }
-import /src/record { Record }
+import /src/hydro/doubt { Findings }
+import /src/hydro/units { Height, Instant, Offset }
+import /src/record
 import /src/state { State, database, Note, StationId, Visit }
 import ./wire
 
@@ -43,13 +43,13 @@ pub VisitView is Json { writes_null = true }
 
 data VisitList is Json { visits: List<VisitView> }
 
-fn view(station: Record, drift: Drift, at: Instant, visit: Visit) -> VisitView {
-  comparison = station.compare(Reading { at, height: visit.ruler }, drift.moves)
+fn view(at: Instant, visit: Visit, findings: Findings) -> VisitView {
+  found = findings.of_visit(at) else panic("every saved visit has a finding")
   VisitView {
     at: wire.timestamp(at),
     ruler_m: visit.ruler,
-    correction_m: comparison?.offset,
-    doubtful: comparison is not none and not drift.counts(at),
+    correction_m: found.offset,
+    doubtful: found.is_doubtful,
     checked: visit.is_checked,
     logger_moved: visit.was_logger_moved,
     observer: visit.observer,
@@ -78,8 +78,7 @@ pub fn latest(state: State, station: Str) -> VisitView? {
   }
 
   ((_, at), visit) = try state.visits.all().under(station).reversed().limit(1).to_list().first()
-  opened = record.open(state, station)
-  view(opened, opened.drift(), at, visit)
+  view(at, visit, record.open(state, station).findings())
 }
 
 fn list(caller: SignedIn<Text>, request: Request, station: StationId) -> VisitList {
@@ -87,8 +86,8 @@ fn list(caller: SignedIn<Text>, request: Request, station: StationId) -> VisitLi
   database.read(request, state => {
     opened = record.open(state, station)
     _ = access.observer_name(state, user_id, role)
-    (drift, rows) = (opened.drift(), state.visits.all().under(station))
-    VisitList { visits: rows.map(row => view(opened, drift, row.key().1, row.value())) }
+    (findings, rows) = (opened.findings(), state.visits.all().under(station))
+    VisitList { visits: rows.map(row => view(row.key().1, row.value(), findings)) }
   })
 }
 
@@ -114,8 +113,8 @@ fn add(caller: SignedIn<Text>, request: Request, station: StationId, sent: NewVi
       fail error.conflict("there's another visit at that time", code: "visit_differs")
     }
 
-    opened = record.open(state, station)
-    http.json_of(if is_new { 201 } else { 200 }, view(opened, opened.drift(), at, visit))
+    findings = record.open(state, station).findings()
+    http.json_of(if is_new { 201 } else { 200 }, view(at, visit, findings))
   })
 }
 
