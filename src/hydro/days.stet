@@ -122,7 +122,8 @@ pub spec fn Day.has_coverage(self, percent: Int) -> Bool {
   @water.seconds * 100 >= percent * 86_400
 }
 
-pub spec fn Day.rounded_mean(self) -> Int {
+// The mean over the covered time, without any fill, to the nearest unit.
+pub spec fn Day.measured_mean(self) -> Int {
   if @water.seconds <= 0 { return 0 }
   Int(@water.half_ml + @water.seconds).floor_div(2 * @water.seconds)
 }

@@ -17,7 +17,7 @@ pub spec fn Counting.takes(self, day: Day) -> Bool {
 }
 
 spec fn Counting.level_of(self, day: Day) -> Int {
-  if @takes_as_filled(day) { totals.rounded_mean(day) } else { day.rounded_mean() }
+  if @takes_as_filled(day) { totals.total_mean(day) } else { day.measured_mean() }
 }
 
 // The labels are those of the measured water.

@@ -13,8 +13,11 @@ pub data Gauge { curves: List<DatedCurve>, drift: Drift, set_asides: SetAsides }
 
 // What a figure rests on.
 pub data Labels {
-  is_estimate: Bool = false,     // A height was beyond its curve's range.
-  is_provisional: Bool = false,  // A height doesn't have a visit on each side of it.
+  // A height was beyond its curve's range.
+  is_estimate: Bool = false,
+
+  // A height doesn't have a visit that counts on each side of it, with no move between.
+  is_provisional: Bool = false,
 }
 
 // The labels of a figure that's made from two others.

@@ -3,8 +3,9 @@ import ./days { Day }
 import ./totals
 import ./units { Flow, Percent }
 
-// Some days in a row. `start` is the first one's position, and `total` is the sum of their means.
-pub data Spell { start: Size, total: Int }
+// Some days in a row. `start` is the first one's position, and `sum` adds up the means at which
+// they count.
+pub data Spell { start: Size, sum: Int }
 
 pub type Length = Int where 1 <= it <= 7
 
@@ -16,22 +17,22 @@ pub spec fn may_set_record(days: [Day], start: Int, length: Int, min_coverage: P
 
 // Whether the day is filled, and its total mean is higher than its measured mean.
 pub spec fn counts_at_total(day: Day) -> Bool {
-  totals.filled_seconds(day) > 0 and totals.rounded_mean(day) > day.rounded_mean()
+  totals.filled_seconds(day) > 0 and totals.total_mean(day) > day.measured_mean()
 }
 
 spec fn level_of(day: Day) -> Int {
-  if counts_at_total(day) { totals.rounded_mean(day) } else { day.rounded_mean() }
+  if counts_at_total(day) { totals.total_mean(day) } else { day.measured_mean() }
 }
 
 // The sum of the means at which those days count, each rounded to the nearest unit.
-pub spec fn total_of_means(days: [Day], start: Int, length: Int) -> Int {
+pub spec fn sum_of_means(days: [Day], start: Int, length: Int) -> Int {
   if not (0 <= start <= start + length <= days.size) { return 0 }
   days[start..start + length].sum(day => level_of(day))
 }
 
 // Whether this spell is drier than another, or is as dry and begins earlier.
-spec fn Spell.beats(self, start: Int, total: Int) -> Bool {
-  @total < total or (@total == total and @start < start)
+spec fn Spell.beats(self, start: Int, sum: Int) -> Bool {
+  @sum < sum or (@sum == sum and @start < start)
 }
 
 spec fn Spell.overlaps(self, start: Int, length: Int) -> Bool { -length < @start - start < length }
@@ -40,16 +41,16 @@ spec fn Spell.overlaps(self, start: Int, length: Int) -> Bool { -length < @start
 spec fn is_ranked(listed: [Spell], length: Int) -> Bool {
   every later in 0..listed.size {
     every spell in listed[..later] {
-      spell.beats(listed[later].start, listed[later].total)
+      spell.beats(listed[later].start, listed[later].sum)
         and not spell.overlaps(listed[later].start, length)
     }
   }
 }
 
 // Whether a spell is listed itself, or shares a day with one that beats it.
-spec fn is_accounted_for(listed: [Spell], start: Int, total: Int, length: Int) -> Bool {
+spec fn is_accounted_for(listed: [Spell], start: Int, sum: Int, length: Int) -> Bool {
   listed.any(
-    spell => spell.start == start or (spell.overlaps(start, length) and spell.beats(start, total))
+    spell => spell.start == start or (spell.overlaps(start, length) and spell.beats(start, sum))
   )
 }
 
@@ -67,8 +68,9 @@ fn counted_mean(day: Day) -> CountedMean {
   }
 }
 
-// Whether any of a spell's days counts at its total mean.
-pub fn is_filled(within: [Day]) -> Bool {
+// Whether any of a spell's days counts at its total mean. A filled day doesn't, unless its fill
+// raises its mean.
+pub fn any_counts_at_total(within: [Day]) -> Bool {
   claim result == within.any(day => counts_at_total(day))
 
   within.any(day => counted_mean(day).is_total)
@@ -79,16 +81,16 @@ fn spell_at(days: [Day], start: Size, length: Length, min_coverage: Percent) -> 
   require start + length <= days.size
   claim (result is not none) == may_set_record(days, start, length, min_coverage)
   claim if result is some(spell) {
-    spell.start == start and spell.total == total_of_means(days, start, length)
+    spell.start == start and spell.sum == sum_of_means(days, start, length)
   }
 
-  var total = 0
+  var sum = 0
   for i in start..start + length {
     if not days[i].is_well_covered(min_coverage) { return none }
-    total += counted_mean(days[i]).flow.units
+    sum += counted_mean(days[i]).flow.units
   }
 
-  Spell { start, total }
+  Spell { start, sum }
 }
 
 // Returns up to `limit` spells, driest first. No two share a day, so that one drought doesn't fill
@@ -96,24 +98,24 @@ fn spell_at(days: [Day], start: Size, length: Length, min_coverage: Percent) -> 
 pub fn driest(days: [Day], length: Length, min_coverage: Percent, limit: Size) -> List<Spell> {
   claim every spell in result {
     may_set_record(days, spell.start, length, min_coverage)
-      and spell.total == total_of_means(days, spell.start, length)
+      and spell.sum == sum_of_means(days, spell.start, length)
   }
 
   // No record is drier than its days' measured means say, or than their total means do.
   claim every spell in result {
     within = days[spell.start..spell.start + length]
-    spell.total >= within.sum(day => day.rounded_mean())
-      and spell.total >= within.sum(day => if totals.filled_seconds(day) > 0 {
-        totals.rounded_mean(day)
+    spell.sum >= within.sum(day => day.measured_mean())
+      and spell.sum >= within.sum(day => if totals.filled_seconds(day) > 0 {
+        totals.total_mean(day)
       } else {
-        day.rounded_mean()
+        day.measured_mean()
       })
   }
 
   // The first is the record.
   claim every start in 0..days.size {
     if limit > 0 and may_set_record(days, start, length, min_coverage) {
-      result.size > 0 and result[0].total <= total_of_means(days, start, length)
+      result.size > 0 and result[0].sum <= sum_of_means(days, start, length)
     }
   }
 
@@ -122,10 +124,10 @@ pub fn driest(days: [Day], length: Length, min_coverage: Percent, limit: Size) -
 
   // None is passed over. Any other is only missing because the list is full of drier ones.
   claim every start in 0..days.size {
-    total = total_of_means(days, start, length)
+    sum = sum_of_means(days, start, length)
     if may_set_record(days, start, length, min_coverage) {
-      is_accounted_for(result, start, total, length)
-        or (result.size == limit and result.all(spell => spell.beats(start, total)))
+      is_accounted_for(result, start, sum, length)
+        or (result.size == limit and result.all(spell => spell.beats(start, sum)))
     }
   }
 
@@ -137,7 +139,7 @@ fn every_spell(days: [Day], length: Length, min_coverage: Percent) -> List<Spell
   claim is_in_date_order(result)
   claim every spell in result {
     may_set_record(days, spell.start, length, min_coverage)
-      and spell.total == total_of_means(days, spell.start, length)
+      and spell.sum == sum_of_means(days, spell.start, length)
   }
 
   claim every start in 0..days.size {
@@ -166,12 +168,12 @@ fn pick_driest(all: [Spell], length: Length, limit: Size) -> List<Spell> {
   claim result.size <= limit, every spell in result { all.has(spell) }
   claim is_ranked(result, length)
   claim if limit > 0 and all.size > 0 {
-    result.size > 0 and all.all(spell => result[0].total <= spell.total)
+    result.size > 0 and all.all(spell => result[0].sum <= spell.sum)
   }
 
   claim every other in all {
-    is_accounted_for(result, other.start, other.total, length)
-      or (result.size == limit and result.all(spell => spell.beats(other.start, other.total)))
+    is_accounted_for(result, other.start, other.sum, length)
+      or (result.size == limit and result.all(spell => spell.beats(other.start, other.sum)))
   }
 
   var candidates = copy all, chosen = List<Spell>()
@@ -181,15 +183,15 @@ fn pick_driest(all: [Spell], length: Length, limit: Size) -> List<Spell> {
 
     invariant every other in candidates {
       every spell in chosen {
-        spell.beats(other.start, other.total) and not spell.overlaps(other.start, length)
+        spell.beats(other.start, other.sum) and not spell.overlaps(other.start, length)
       }
     }
 
     invariant every other in all {
-      candidates.has(other) or is_accounted_for(chosen, other.start, other.total, length)
+      candidates.has(other) or is_accounted_for(chosen, other.start, other.sum, length)
     }
 
-    best = candidates.min_by(spell => spell.total) else break
+    best = candidates.min_by(spell => spell.sum) else break
     chosen.push(best)
     candidates.retain(spell => (spell.start - best.start).abs() >= length)
   }

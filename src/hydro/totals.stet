@@ -15,6 +15,7 @@ spec fn total_half_ml(day: Day) -> Int { day.water.half_ml + filled_half_ml(day)
 // Whether the measured and the filled seconds come to just one day.
 spec fn is_accounted_for(day: Day) -> Bool { day.water.seconds + filled_seconds(day) == 86_400 }
 
+// Whether the day has a fill, and some uncovered time for it to stand for.
 pub fn is_filled(day: Day) -> Bool {
   claim result == (filled_seconds(day) > 0)
 
@@ -33,7 +34,7 @@ fn filled_water(day: Day) -> Water {
 }
 
 // The total mean of a day that has one, as `of` gives it.
-pub spec fn rounded_mean(day: Day) -> Int { (total_half_ml(day) + 86_400).floor_div(172_800) }
+pub spec fn total_mean(day: Day) -> Int { (total_half_ml(day) + 86_400).floor_div(172_800) }
 
 // `volume` and `mean` are for the whole time, and are none if any day is missing.
 pub data Totals {
