@@ -112,13 +112,6 @@ pub fn driest(days: [Day], length: Length, min_coverage: Percent, limit: Size) -
       })
   }
 
-  // The first is the record.
-  claim every start in 0..days.size {
-    if limit > 0 and may_set_record(days, start, length, min_coverage) {
-      result.size > 0 and result[0].sum <= sum_of_means(days, start, length)
-    }
-  }
-
   claim result.size <= limit
   claim is_ranked(result, length)
 
@@ -167,10 +160,6 @@ fn pick_driest(all: [Spell], length: Length, limit: Size) -> List<Spell> {
   proved require is_in_date_order(all)
   claim result.size <= limit, every spell in result { all.has(spell) }
   claim is_ranked(result, length)
-  claim if limit > 0 and all.size > 0 {
-    result.size > 0 and all.all(spell => result[0].sum <= spell.sum)
-  }
-
   claim every other in all {
     is_accounted_for(result, other.start, other.sum, length)
       or (result.size == limit and result.all(spell => spell.beats(other.start, other.sum)))

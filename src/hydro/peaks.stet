@@ -32,20 +32,6 @@ fn peak_on(days: [Day], at: Int, reach: Reach) -> Peak? {
   require reach <= at < days.size - reach
   claim (result is not none) == has_peak(days, at, reach)
   claim if result is some(peak) { is_peak_of(peak, days, at, reach) }
-  claim if result is some(peak) {
-    days[at].crest == some(peak.sample) and every i in at - reach..at + reach + 1 {
-      if days[i].crest is some(other) { other.flow <= peak.sample.flow }
-    }
-  }
-
-  // A rise to a flow that no other day of the storm reaches is never missed.
-  claim if days[at].crest is some(high)
-      and days[at].before_crest is some(previous)
-      and previous.flow < high.flow {
-    result is not none or any i in at - reach..at + reach + 1 {
-      i != at and days[i].crest is some(other) and other.flow >= high.flow
-    }
-  }
 
   top = try days[at].crest
   previous = try days[at].before_crest

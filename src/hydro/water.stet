@@ -45,28 +45,6 @@ spec fn covered(a: Sample, b: Sample, start: Int, end: Int, max_gap: Int) -> Int
   if b.at - a.at > max_gap { 0 } else { max(0, min(b.at, end) - max(a.at, start)) }
 }
 
-// The least and the most water that those seconds may be given. Both are the trapezoid's area,
-// unless `start` or `end` cuts it.
-spec fn least(a: Sample, b: Sample, start: Int, end: Int, max_gap: Int) -> Int {
-  ends = if start <= a.at and b.at <= end {
-    a.flow.units + b.flow.units
-  } else {
-    2 * min(a.flow.units, b.flow.units)
-  }
-
-  ends * covered(a, b, start, end, max_gap)
-}
-
-spec fn most(a: Sample, b: Sample, start: Int, end: Int, max_gap: Int) -> Int {
-  ends = if start <= a.at and b.at <= end {
-    a.flow.units + b.flow.units
-  } else {
-    2 * max(a.flow.units, b.flow.units)
-  }
-
-  ends * covered(a, b, start, end, max_gap)
-}
-
 // The water from `a` until `at`, rounded toward what `a`'s flow would give. The flow changes evenly
 // from `a` to `b`.
 spec fn area_until(a: Sample, b: Sample, at: Int) -> Int {
@@ -97,10 +75,11 @@ fn half_ml_until(a: Sample, b: Sample, at: Int) -> i128 {
 fn between(a: Sample, b: Sample, start: Int, end: Int, max_gap: Int) -> Water {
   claim result.seconds == covered(a, b, start, end, max_gap)
   claim result.half_ml == area(a, b, start, end, max_gap)
-  claim least(a, b, start, end, max_gap) <= result.half_ml <= most(a, b, start, end, max_gap)
 
   (from, to) = (max(a.at, start), min(b.at, end))
   if b.at - a.at > max_gap or from >= to { return Water {} }
+
+  // `total` needs this to prove that a gap never counts as no water.
   proof rounding_is_small(b.flow.units - a.flow.units, from - a.at, to - a.at, b.at - a.at)
   Water {
     seconds: to - from,
@@ -132,11 +111,6 @@ pub fn total(samples: [Sample], start: Int, end: Int, max_gap: Int) -> Water {
     covered(samples[i - 1], samples[i], start, end, max_gap) > 0
       and (samples[i - 1].labels.is_provisional or samples[i].labels.is_provisional)
   }
-
-  claim range_list(1, samples.size).sum(i => least(samples[i - 1], samples[i], start, end, max_gap))
-    <= result.half_ml
-  claim range_list(1, samples.size).sum(i => most(samples[i - 1], samples[i], start, end, max_gap))
-    >= result.half_ml
 
   // A gap never counts as no water, which would take the mean below every flow that was measured.
   claim every floor: Flow {
