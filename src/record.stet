@@ -1,5 +1,4 @@
 // Reads a station's stored rows, and passes them through the hydrology.
-import error
 import time { DayNumber }
 import ./hydro/aside { SetAsides, Stretch }
 import ./hydro/comparison { Comparison }
@@ -15,7 +14,7 @@ pub type Record { state: read State, id: Str, station: Station, set_asides: SetA
 
 // Fails with 404 if there's no such station.
 pub fn open(state: State, id: Str) -> Record {
-  station = error.found(state.stations.get(id))
+  station = state.station(id)
   stretches =
     state.set_asides.all().under(id).map(row => Stretch { from: row.key().1, to: row.value().to })
   Record { state, id, station, set_asides: SetAsides { stretches } }

@@ -18,6 +18,8 @@ pub type Name = Text where 1 <= it.size <= 200
 pub type UtcOffsetMinutes = Int where -720 <= it <= 840
 pub type GapMinutes = Int where 1 <= it <= 1440
 
+// The defaults are for stations that were saved before those fields existed, and so must never
+// change. A PUT's defaults are separate, in routes/stations.stet.
 pub data Station {
   name: Name,
   utc_offset_minutes: UtcOffsetMinutes,  // This says when the station's days begin.
@@ -92,6 +94,11 @@ pub type State {
 pub State is store.Tables
 
 pub const database = saved_state.Database<State>.new()
+
+// Fails with 404 if there's no such station.
+pub fn State.station(self, id: Str) -> Station { error.found(@stations.get(id)) }
+
+pub fn State.check_station_exists(self, id: Str) { _ = @station(id) }
 
 pub fn State.is_logger_of(self, user_id: Str, station: Str) -> Bool {
   @keys.get(user_id) is some(key) and key.holder is :logger(own) and own == station

@@ -30,7 +30,7 @@ fn view(from: Instant, curve: Curve) -> CurveView {
 
 fn list(_: Anyone, request: Request, station: StationId) -> CurveList {
   database.read(request, state => {
-    _ = error.found(state.stations.get(station))
+    state.check_station_exists(station)
     CurveList {
       curves: state.curves.all().under(station).map(row => view(row.key().1, row.value())),
     }
@@ -53,7 +53,7 @@ fn put(
 
   (start, curve) = (wire.instant(from), Curve { points })
   database.write(request, caller, (state, _) => {
-    _ = error.found(state.stations.get(station))
+    state.check_station_exists(station)
     status: u16 = if state.curves.has((station, start)) { 200 } else { 201 }
     state.curves.put((station, start), curve)
     http.json_of(status, view(start, curve))

@@ -33,7 +33,7 @@ fn bad_date(position: Int, take why: error.Error) -> error.Error {
 // Saves all of the batch or none of it.
 fn add(caller: Hydrologist, request: Request, station: StationId, batch: Batch) -> Response {
   database.write(request, caller, (state, tx) => {
-    settings = error.found(state.stations.get(station))
+    settings = state.station(station)
     var seen = Set<DayNumber>(), replaced = 0
     for i, sent in batch.fills {
       day = sent.date.day_number()
@@ -61,7 +61,7 @@ fn view(day: DayNumber, fill: Fill) -> FillView {
 // The JSON is written inside the read, which lets other requests have their turns.
 fn list(_: Anyone, request: Request, station: StationId) -> Response {
   database.read(request, state => {
-    _ = error.found(state.stations.get(station))
+    state.check_station_exists(station)
     fills = state.fills.all().under(station).map(row => view(row.key().1, row.value()))
     http.json_of(200, FillList { fills })
   })
@@ -74,7 +74,7 @@ fn remove(caller: Hydrologist, request: Request, station: StationId, dates: Date
   (first, last) = (dates.from.day_number(), dates.to.day_number())
   error.check(first <= last, "from is after to")
   database.write(request, caller, (state, _) => {
-    _ = error.found(state.stations.get(station))
+    state.check_station_exists(station)
     keys = state.fills.all().from((station, first)).through((station, last)).keys()
     for key in keys { state.fills.remove(key) }
     http.json_of(200, Removal { removed: keys.size })

@@ -45,7 +45,7 @@ fn Batch.logged(self) -> List<Logged> {
 fn add(caller: SignedIn<Text>, request: Request, station: StationId, batch: Batch) -> Response {
   values = batch.logged()
   database.write(request, caller, (state, tx) => {
-    Station { min_height, max_height, .. } = error.found(state.stations.get(station))
+    Station { min_height, max_height, .. } = state.station(station)
     access.permit_heights(state, tx, station)
 
     var added = 0, skipped = List<Timestamp>()
@@ -154,7 +154,7 @@ fn remove(caller: Hydrologist, request: Request, station: StationId, stretch: St
   (from, to) = (wire.instant(stretch.from), wire.instant(stretch.to))
   error.check(from <= to, "from is after to")
   database.write(request, caller, (state, _) => {
-    _ = error.found(state.stations.get(station))
+    state.check_station_exists(station)
     keys =
       state.heights.all().from((station, from)).through((station, to)).limit(batch_size + 1).keys()
     doomed = keys.first_items(batch_size)

@@ -30,7 +30,7 @@ fn view(from: Instant, row: SetAside) -> SetAsideView {
 // The JSON is written inside the read, which lets other requests have their turns.
 fn list(_: Anyone, request: Request, station: StationId) -> Response {
   database.read(request, state => {
-    _ = error.found(state.stations.get(station))
+    state.check_station_exists(station)
     set_asides = state.set_asides.all().under(station).map(row => view(row.key().1, row.value()))
     http.json_of(200, SetAsideList { set_asides })
   })
@@ -46,7 +46,7 @@ fn put(
   (start, row) = (wire.instant(from), SetAside { to: wire.instant(sent.to), reason: sent.reason })
   error.check(start <= row.to, "a set-aside can't end before it begins")
   database.write(request, caller, (state, _) => {
-    _ = error.found(state.stations.get(station))
+    state.check_station_exists(station)
     if state.meets_another_set_aside(station, start, row.to) {
       fail error.conflict("another set-aside has some of that time", code: "set_aside_overlaps")
     }

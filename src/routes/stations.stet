@@ -1,5 +1,4 @@
 // The places where a creek is measured.
-import error
 import json { Json }
 import server/http { IfSignedIn, Request, Response }
 import server/verbs { Verbs }
@@ -15,6 +14,8 @@ pub fn add_routes(edit router: http.Router<Text>) {
   router.write("PUT /stations/:station", set_up)
 }
 
+// These defaults are for what a PUT leaves out. The last three match Station's, but aren't shared
+// with it, so that changing one here can't change a station that's already saved.
 data Settings is Json {
   name: Name,
   utc_offset_minutes: UtcOffsetMinutes = 0,
@@ -45,7 +46,7 @@ fn view(state: State, id: Str, sees_visits: Bool) -> StationView {
     result.id == id and (result.latest_visit is not none) == sees_visits
   }
 
-  station = error.found(state.stations.get(id))
+  station = state.station(id)
   StationView {
     id,
     name: station.name,

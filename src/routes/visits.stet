@@ -94,7 +94,7 @@ fn list(caller: SignedIn<Text>, request: Request, station: StationId) -> VisitLi
 // It's safe to send a visit again.
 fn add(caller: SignedIn<Text>, request: Request, station: StationId, sent: NewVisit) -> Response {
   database.write(request, caller, (state, tx) => {
-    _ = error.found(state.stations.get(station))
+    state.check_station_exists(station)
     observer = access.observer_name(state, tx.user_id, tx.role)
     at = wire.measured_at(sent.at, tx.now)
     visit = Visit {
