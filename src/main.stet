@@ -7,7 +7,7 @@ import system
 import server/config
 import server/http
 import server/saved_state
-import ./access
+import ./access { hydrologist_role }
 import ./routes/keys
 import ./routes/heights
 import ./routes/curves
@@ -16,7 +16,7 @@ import ./routes/set_asides
 import ./routes/fills
 import ./routes/reports
 import ./routes/stations
-import ./state { database, hydrologist_role }
+import ./state { database }
 
 fn add_routes(edit router: http.Router<Text>) {
   stations.add_routes(edit router)

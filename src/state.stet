@@ -3,13 +3,11 @@ import error
 import time { DayNumber }
 import server/saved_state { Tx }
 import server/store
+import ./access
 import ./hydro/days { day_seconds, FillFlow }
 import ./hydro/doubt { MaxDrift }
 import ./hydro/rating { Curve }
 import ./hydro/units { Height, Instant, Percent }
-
-// The role that sign-in gives a hydrologist.
-pub const hydrologist_role = 1
 
 const id_characters = ascii_set("abcdefghijklmnopqrstuvwxyz0123456789-")
 
@@ -100,14 +98,6 @@ pub fn State.station(self, id: Str) -> Station { error.found(@stations.get(id)) 
 
 pub fn State.check_station_exists(self, id: Str) { _ = @station(id) }
 
-pub fn State.is_logger_of(self, user_id: Str, station: Str) -> Bool {
-  @keys.get(user_id) is some(key) and key.holder is :logger(own) and own == station
-}
-
-pub fn State.is_volunteer(self, user_id: Str) -> Bool {
-  @keys.get(user_id) is some(key) and key.holder is :volunteer
-}
-
 // Whether a set-aside that doesn't begin at `from` has any instant from then through `to`.
 pub fn State.meets_another_set_aside(self, station: Str, from: Instant, to: Instant) -> Bool {
   // The others share no instant, so the last of them to begin is also the last to end.
@@ -126,7 +116,7 @@ pub State is saved_state.Stored {
   fn rules(before: State, after: State, edit tx: Tx) {
     // A new table won't compile until it's listed here.
     State { stations, heights, curves, visits, set_asides, fills, keys } = after
-    is_hydrologist = tx.role >= hydrologist_role
+    is_hydrologist = access.is_hydrologist(tx.role)
 
     stations_ok =
       stations.all_changes(before.stations, (_, _, now) => is_hydrologist and now is not none)
@@ -135,7 +125,7 @@ pub State is saved_state.Stored {
     proved require kept_stations_ok
 
     heights_ok = heights.all_changes(before.heights, ((station, _), was, now) => match (was, now) {
-      (none, _) => is_hydrologist or before.is_logger_of(tx.user_id, station)
+      (none, _) => is_hydrologist or access.is_logger_of(before, tx.user_id, station)
       (some(_), none) => is_hydrologist
       (some(_), some(_)) => false
     })
@@ -161,8 +151,8 @@ pub State is saved_state.Stored {
     proved require kept_curves_ok
 
     visits_ok = visits.all_changes(before.visits, (_, was, now) => match (was, now) {
-      (none, _) =>
-        (is_hydrologist or before.is_volunteer(tx.user_id)) and now?.observer_id == tx.user_id
+      (none, _) => (is_hydrologist or access.is_volunteer(before, tx.user_id))
+        and now?.observer_id == tx.user_id
       (some(visit), none) => is_hydrologist or visit.observer_id == tx.user_id
       (some(_), some(_)) => false
     })

@@ -1,5 +1,6 @@
 // These tests break each rule in `State.rules` on purpose. The routes never do, so nothing else
 // would notice if a rule were weakened.
+import ./access { hydrologist_role }
 import ./hydro/rating { Point }
 
 fn mill() -> Station {

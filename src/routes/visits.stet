@@ -85,7 +85,7 @@ fn list(caller: SignedIn<Text>, request: Request, station: StationId) -> VisitLi
   (user_id, role) = (caller.id, caller.role)
   database.read(request, state => {
     opened = record.open(state, station)
-    _ = access.observer_name(state, user_id, role)
+    access.permit_visits(state, user_id, role)
     (findings, rows) = (opened.findings(), state.visits.all().under(station))
     VisitList { visits: rows.map(row => view(row.key().1, row.value(), findings)) }
   })
