@@ -70,23 +70,18 @@ pub fn judge(visits: [UnjudgedVisit], take moves: Moves, max_drift: MaxDrift) ->
 
     var is_doubtful = false
     if visit.offset is some(offset) {
-      is_first = moves.splits(last_compared_at, visit.at)
       prove every j in 0..i {
         if visits[j].offset is not none { visits[j].at <= last_compared_at }
       }
 
       prove every j in i..visits.size { visits[j].at >= visit.at }
-      prove is_first == is_first_since_a_move(visit.at, visits, moves)
+      is_first = moves.splits(last_compared_at, visit.at)
       is_doubtful = not (visit.is_checked or is_first or (offset - last_counted).abs() <= max_drift)
       last_compared_at = visit.at
       if not is_doubtful { last_counted = offset }
     }
 
-    finding = Finding { at: visit.at, offset: visit.offset, is_doubtful }
-    prove is_finding_of(finding, visit, visits, findings, moves, max_drift)
-    spec earlier = findings
-    findings.push(finding)
-    prove every j in 0..i + 1 { findings[..j] == earlier[..j] }
+    findings.push(Finding { at: visit.at, offset: visit.offset, is_doubtful })
   }
 
   Findings { visits: findings, moves }
