@@ -1,56 +1,144 @@
 # Creek Flow Record
-An HTTP service that turns creek heights into flows. Loggers post heights, volunteers post readings from a fixed ruler, and a hydrologist supplies dated rating curves. It serves daily flows, seasonal volumes, storm peaks, the driest days and weeks, and how often each flow is exceeded. A hydrologist can set bad stretches aside and fill the gaps, to get a season's total.
+A watershed council can measure a creek's height cheaply, but it needs to know how much water passes. This HTTP service stores the heights and turns them into flows. It reports each day's flow, each season's volume, storm peaks, the driest days and weeks, and how often each flow is exceeded.
 
-Each height is corrected for drift, converted by the curve in force when it was measured, and only then averaged. Flows are worked out when they're asked for, so a curve or a visit that's posted late applies to the past too.
+## How it works
+A **station** is a place where a creek is measured. It has a **logger**, which is an instrument that records the water's height, and a ruler that's fixed in the creek.
 
-## Running it
+A **rating curve** is a table that says how much water flows at each height. A hydrologist supplies it, and supplies a new one when a flood reshapes the bed.
+
+A logger slowly goes wrong, and that error is called **drift**. To find it, a volunteer makes a **visit**: they read the ruler, and post the reading with its time. The ruler's height less the logger's is that visit's **correction**. The service changes the correction evenly from one visit to the next. A visit that shows too much drift to believe is **doubtful**, and doesn't count.
+
+Each height is corrected for drift, converted by the curve that was in force when it was measured, and only then averaged. Flows are worked out when they're asked for, so a curve or a visit that's posted late applies to the past too.
+
+The time between two heights is **covered** if they're close enough together, and is otherwise a **gap**. A hydrologist can **set aside** bad heights, so that they aren't used, and can **fill** a day's gaps with a flow of their own judging. A season has a total once all of its time is covered or filled.
+
+## From a new station to a season's volume
+You need `stet`, and curl 7.82 or later. Run these commands in one shell, from the top of the project.
+
+First build the server and start it, with one hydrologist, named hana. It keeps what you post in the folder data. The last line waits until it's ready.
+
     stet build
-    export TOKEN=$(od -An -N24 -tx1 /dev/urandom | tr -d ' \n')
+    TOKEN=$(od -An -N24 -tx1 /dev/urandom | tr -d ' \n')
     HYDROLOGISTS=hana:$TOKEN tmp/main &
+    curl -s --retry 5 --retry-connrefused 127.0.0.1:8080/healthz
 
-`HYDROLOGISTS` is a list of name:token pairs, with commas between. The server listens on `HOST` (127.0.0.1) and `PORT` (8080), and keeps its data in the folder `DATA` (data).
-
-Set up a station and its curve, post some heights and a visit, and read the day's flow:
+Set up a station, and give it a rating curve from the start of 2026. Heights are in meters, and flows are in cubic meters a second. To keep the example short, this logger reports only once a day, so the station allows 1,440 minutes between heights.
 
     MILL=127.0.0.1:8080/stations/mill AUTH="Authorization: Bearer $TOKEN"
-    curl -H "$AUTH" -X PUT $MILL --json '{"name": "Mill Creek", "utc_offset_minutes": -480,
+    curl -H "$AUTH" -X PUT $MILL --json '{"name": "Mill Creek", "max_gap_minutes": 1440,
       "min_height_m": 0, "max_height_m": 3}'
     curl -H "$AUTH" -X PUT $MILL/curves/2026-01-01T00:00:00Z --json '{"points": [
-      {"height_m": 0.1, "flow_m3s": 0}, {"height_m": 0.5, "flow_m3s": 0.4}, {"height_m": 1, "flow_m3s": 2.4}]}'
+      {"height_m": 0.1, "flow_m3s": 0},
+      {"height_m": 0.5, "flow_m3s": 0.4},
+      {"height_m": 1, "flow_m3s": 2.4}]}'
+
+Post the logger's heights and two visits. The logger is right at the first visit, and reads 0.02 m low at the second.
+
     curl -H "$AUTH" $MILL/heights --json '{"heights": [
-      {"at": "2026-06-01T18:00:00Z", "height_m": 0.38}, {"at": "2026-06-01T19:00:00Z", "height_m": 0.58}]}'
-    curl -H "$AUTH" $MILL/visits --json '{"at": "2026-06-01T18:00:00Z", "ruler_m": 0.4}'
+      {"at": "2026-06-01T00:00:00Z", "height_m": 0.3},
+      {"at": "2026-06-02T00:00:00Z", "height_m": 0.49},
+      {"at": "2026-06-03T00:00:00Z", "height_m": 0.38}]}'
+    curl -H "$AUTH" $MILL/visits --json '{"at": "2026-06-01T00:00:00Z", "ruler_m": 0.3}'
+    curl -H "$AUTH" $MILL/visits --json '{"at": "2026-06-03T00:00:00Z", "ruler_m": 0.4}'
+
+The corrected heights are 0.3, 0.5 and 0.4, so the flows are 0.2, 0.4 and 0.3. Now ask for a short season, of June 1 through 3. Each `start` is a day on which a season begins.
+
+    curl "$MILL/seasons?start=06-01&start=06-04"
+
+The reply says that 56,160 cubic meters were measured. There's no total yet, since one day is missing:
+
+    {"seasons":[{"from":"2026-06-01","to":"2026-06-03","measured_volume_m3":56160.0,"mean_m3s":0.325000,"coverage_percent":66.66,"estimated":false,"provisional":false,"filled":false,"filled_volume_m3":0.0,"total_volume_m3":null,"total_mean_m3s":null,"days_missing":1}]}
+
+List the days to find the one whose `total_volume_m3` is null, which is the 3rd. Fill it, and ask for the season again.
+
     curl $MILL/days
+    curl -H "$AUTH" $MILL/fills --json '{"basis": "Scaled from the gauge downstream",
+      "fills": [{"date": "2026-06-03", "flow_m3s": 0.25}]}'
+    curl "$MILL/seasons?start=06-01&start=06-04"
 
-The last one prints:
+The season's volume is 77,760 cubic meters:
 
-    {"days":[{"date":"2026-06-01","mean_m3s":0.550000,"min_m3s":0.300000,"max_m3s":0.800000,"measured_volume_m3":1980.0,"coverage_percent":4.16,"well_covered":false,"estimated":false,"provisional":true,"filled":false,"filled_volume_m3":0.0,"total_volume_m3":null,"total_mean_m3s":null}]}
+    {"seasons":[{"from":"2026-06-01","to":"2026-06-03","measured_volume_m3":56160.0,"mean_m3s":0.325000,"coverage_percent":66.66,"estimated":false,"provisional":false,"filled":true,"filled_volume_m3":21600.0,"total_volume_m3":77760.0,"total_mean_m3s":0.300000,"days_missing":0}]}
 
-Give each logger and volunteer a key of their own. The reply has its `token`, which is shown only once:
+In real use, give each logger and volunteer a key of their own. The reply has its `token`, which is shown only once.
 
     curl -H "$AUTH" 127.0.0.1:8080/keys --json '{"name": "Bridge logger", "role": "logger", "station": "mill"}'
     curl -H "$AUTH" 127.0.0.1:8080/keys --json '{"name": "Val", "role": "volunteer"}'
 
+When you're done, `kill $!` stops the server. Before you keep real data, read [Running the server](#running-the-server).
+
+## What's proved, and what's only tested
+A proof holds for every input, while a test tries only some.
+
+**The calculations are proved.** Given the right rows, any answer that they give follows the rules for correcting and converting heights, adding up days and seasons, and ranking low flows, peaks and exceedance. For example, a flow from beyond its curve is labeled as an estimate, a gap adds neither water nor coverage, and a day with too little coverage never sets a low-flow record.
+
+**The rules on who may change what are proved** for every route. For example, a saved height is never overwritten, and only a hydrologist changes a curve. Those proofs trust sign-in, the store, and the check that a key is a station's logger.
+
+**The work around them is only tested.** That includes signing in, accepting valid requests, fetching the right rows, time zones, writing JSON, keeping visits private, and surviving a crash. The five reports are also compared with a separate, simple model, on made-up creeks.
+
+`stet prove` checks the proofs, and `stet test --scripts` runs the tests. [The checks in detail](#the-checks-in-detail) lists them. The rest of this page is for reference.
+
+## Running the server
+`HYDROLOGISTS` is a list of name:token pairs, with commas between. The server listens on `HOST` (127.0.0.1) and `PORT` (8080), and keeps its data in the folder `DATA` (data).
+
 ## Routes
-Heights are in meters, with up to three decimals, and flows in cubic meters a second, with up to six. A logger's heights may have more, and are rounded. Times are RFC 3339. A hydrologist may use every route. `…` is `/stations/ID`.
+Heights have up to three decimals, and flows up to six. A logger's heights may have more, and are rounded. Times are RFC 3339. A hydrologist may use every route. Below, `…` stands for `/stations/ID`, and a value in parentheses is a default.
 
 | Route | Who | What |
 |-|-|-|
 | `GET /stations`, `GET …` | anyone | Stations and their settings. Volunteers and hydrologists also get each one's `latest_visit` |
-| `PUT …` | hydrologist | Sets `name`, `utc_offset_minutes` (0), `max_gap_minutes` (120), `min_coverage_percent` (90), `max_drift_m` (0.1), `min_height_m` (-100) and `max_height_m` (100) |
+| `PUT …` | hydrologist | Sets up a station, or replaces all of its settings |
 | `GET /keys`, `POST /keys`, `DELETE /keys/ID` | hydrologist | Lists, issues and revokes keys |
 | `GET …/curves` | anyone | The curves |
 | `PUT` or `DELETE …/curves/TIME` | hydrologist | The curve that's in force from that time until the next one's |
-| `POST …/heights` | its logger | Takes up to 10,000 heights. It lists the times of those that are null, unreadable or outside the station's range as `skipped`, and saves all of the rest or none, to the nearest millimeter. A repeat is harmless, and a different height for a recorded time gets 409 |
+| `POST …/heights` | its logger | Saves up to 10,000 heights |
 | `GET …/heights` | anyone | Each height with its correction, curve and flow, and whether it's `set_aside`. Takes the times `from` and `to`, `limit` (1000), and as `cursor` the last page's `next` |
 | `DELETE …/heights?from=TIME&to=TIME` | hydrologist | Removes up to 10,000 heights for good, and says if there are `more` |
 | `POST …/visits`, `GET …/visits` | volunteers | Ruler readings, with an optional `note` and the flags `checked` and `logger_moved` (both false). Each is shown with its `correction_m`, and whether it's `doubtful` |
 | `DELETE …/visits/TIME` | its observer | Withdraws a visit |
 | `GET …/set-asides`, `GET …/fills` | anyone | All of the set-asides or the fills, in order |
-| `PUT` or `DELETE …/set-asides/TIME` | hydrologist | Sets aside the heights from that time through `to`, for a `reason`, or undoes that. It replaces one that begins at that time, and gets 409 if it shares an instant with another |
-| `POST …/fills` | hydrologist | Takes a `basis` and up to 1,000 `fills`, each with a `flow_m3s` (0 to 10,000) and a different `date` that has ended at the station. It saves all or none, and each replaces any fill for its date |
+| `PUT` or `DELETE …/set-asides/TIME` | hydrologist | Sets aside the heights from that time through `to`, for a `reason`, or undoes that |
+| `POST …/fills` | hydrologist | Saves up to 1,000 `fills`, with their `basis` |
 | `DELETE …/fills?from=DATE&to=DATE` | hydrologist | Removes those days' fills |
 
+### A station's settings
+| Setting | Default | What it says |
+|-|-|-|
+| `name` | none | What the station is called |
+| `utc_offset_minutes` | 0 | The time zone in which its days begin |
+| `max_gap_minutes` | 120 | How far apart two heights may be with no gap between them |
+| `min_coverage_percent` | 90 | How much of a day has to be covered for it to set a low-flow record |
+| `max_drift_m` | 0.1 | How much a correction may change before its visit is doubtful |
+| `min_height_m`, `max_height_m` | -100, 100 | The range outside which a logger's height is skipped |
+
+### Posting heights
+A height that's null, unreadable or outside the station's range is skipped, and the reply lists its time under `skipped`. The rest of the batch is saved whole or not at all, to the nearest millimeter. A repeat is harmless, but a different height for a recorded time gets 409.
+
+### Planning a round of visits
+    curl -H "$AUTH" 127.0.0.1:8080/stations
+
+With a volunteer's or a hydrologist's token, each station has the last entry in its list of visits, even if that's doubtful or can't be compared with the logger:
+
+    "latest_visit":{"at":"2026-06-03T00:00:00Z","ruler_m":0.400,"correction_m":0.020,"doubtful":false,"checked":false,"logger_moved":false,"observer":"hana","note":""}
+
+It's null if the station has no visits. It's also in `GET …` and in the reply to a `PUT …`, and is worked out afresh each time. It isn't a setting, so a `PUT` can't send it. Anyone else, such as a logger or a caller whose token is wrong or revoked, gets the stations without that field.
+
+### Setting heights aside
+If the logger in the example had been out of the water early on the 2nd, this would set that stretch aside:
+
+    curl -H "$AUTH" -X PUT $MILL/set-asides/2026-06-02T00:00:00Z --json '{
+      "to": "2026-06-02T06:00:00Z", "reason": "The logger was out of the water"}'
+
+- A set-aside replaces one that begins at the same time, and gets 409 if it shares an instant with any other. Its reason is 1 to 2,000 bytes, and anyone can read it.
+- Set-aside heights stay saved and listed, with no flow, and so do any that arrive later for that time. Reports and visits treat them as never posted. So a stretch is bridged if the heights around it are within `max_gap_minutes`, and then its day's fill isn't used for it.
+- A visit in a long set-aside corrects nothing, which can change the flows outside it, and which visits are doubtful. If it says that the logger was moved, it still splits the record.
+
+### Filling gaps
+A fill gives the mean flow of a day's uncovered part, as a `flow_m3s` from 0 to 10,000, where 0 means dry.
+- Each fill in a batch needs a different `date`, which has ended at the station. The batch is saved whole or not at all, and each fill replaces any other for its date. The basis is 1 to 2,000 bytes, and anyone can read it.
+- A fill is for whatever part of its day is uncovered when a report is made. It gives way to heights that arrive late, and spreads over those that are set aside later.
+
+## Reports
 Anyone may read the reports. Each takes the dates `from` and `to`, which are both included, and default to the station's first and last days with a fill or a height, set aside or not.
 
 | Report | What |
@@ -61,80 +149,56 @@ Anyone may read the reports. Each takes the dates `from` and `to`, which are bot
 | `GET …/low-flows` | The `limit` (10) driest days, and driest runs of seven days. A well covered day that's filled counts at its total mean, if `days` shows that as higher than its measured mean |
 | `GET …/exceedance` | The daily mean that was equaled or exceeded on each `percent` of days, and how many days reached each `flow`. Both may be repeated, as in `percent=50&percent=95&flow=0.25`. With `filled=true`, each filled day counts at its total mean, and `days_filled` says how many did |
 
-- `estimated`: a height behind the figure was beyond its curve's range.
-- `provisional`: a height behind it doesn't have a visit that counts on each side with no move between, so its drift isn't known.
-- `coverage_percent`: how much of the time lies between converted heights that are at most `max_gap_minutes` apart. A `mean_m3s` or a `measured_volume_m3` is for the covered time only, whatever fills there are, except in a driest day or week that's `filled`.
-- `well_covered`: the day has `min_coverage_percent`. Low flows use only such days, and so does exceedance without `filled=true`.
-- `near_gap`: there's a gap on a peak's day or the one on either side, so the true peak may have been higher.
-- `filled`: the day, or one of the season's, has a fill and some uncovered time. In low flows, one of its days counted at its total mean. In exceedance, a day with that mean was counted as filled. The other labels come from measured water alone.
-- `filled_volume_m3`: each fill's flow times its day's uncovered time.
-- `total_volume_m3` and `total_mean_m3s`: measured and filled water together, over the whole time. They're null if any time is neither covered nor filled, and a season's `days_missing` counts the days with such time. A total mean may lie outside its day's lowest and highest.
-
-## Planning a round of visits
-    curl -H "$AUTH" 127.0.0.1:8080/stations
-
-With a volunteer's or a hydrologist's token, each station has the last entry in its list of visits, even if that's doubtful or can't be compared:
-
-    "latest_visit":{"at":"2026-06-01T18:00:00Z","ruler_m":0.400,"correction_m":0.020,"doubtful":false,"checked":false,"logger_moved":false,"observer":"hana","note":""}
-
-It's null if the station has no visits. It's also in `GET …` and in the reply to a `PUT …`, and is worked out afresh each time. It isn't a setting, so a `PUT` can't send it. Anyone else, such as a logger or a caller whose token is wrong or revoked, gets the stations without that field.
-
-## Finishing a season
-This goes on from the example above, with a short season of June 1 through 3. For a water year, use `start=10-01`. Say that the logger was out of the water on the 2nd, and read 0:
-
-    curl -H "$AUTH" $MILL/heights --json '{"heights": [
-      {"at": "2026-06-02T18:00:00Z", "height_m": 0}, {"at": "2026-06-02T19:00:00Z", "height_m": 0}]}'
-
-Set that stretch aside, and list the days. Those whose `total_volume_m3` is null need a fill, which here is all three:
-
-    curl -H "$AUTH" -X PUT $MILL/set-asides/2026-06-02T18:00:00Z --json '{
-      "to": "2026-06-02T19:00:00Z", "reason": "The logger was out of the water"}'
-    curl "$MILL/days?from=2026-06-01&to=2026-06-03"
-
-Give the mean flow of each day's uncovered part, where 0 means dry, and read the season:
-
-    curl -H "$AUTH" $MILL/fills --json '{"basis": "Scaled from the gauge downstream", "fills": [
-      {"date": "2026-06-01", "flow_m3s": 0.5}, {"date": "2026-06-02", "flow_m3s": 0.4},
-      {"date": "2026-06-03", "flow_m3s": 0.3}]}'
-    curl "$MILL/seasons?start=06-01&start=06-04"
-
-It's finished, since `days_missing` is 0:
-
-    {"seasons":[{"from":"2026-06-01","to":"2026-06-03","measured_volume_m3":1980.0,"mean_m3s":0.550000,"coverage_percent":1.38,"estimated":false,"provisional":true,"filled":true,"filled_volume_m3":101880.0,"total_volume_m3":103860.0,"total_mean_m3s":0.400694,"days_missing":0}]}
-
-- Set-aside heights stay saved and listed, with no flow, and so do any that arrive later for that time. Reports and visits treat them as never posted. So a stretch is bridged if the heights around it are within `max_gap_minutes`, and then its day's fill isn't used for it.
-- A visit in a long set-aside corrects nothing, which can change the flows outside it, and which visits are doubtful. If it says that the logger was moved, it still splits the record.
-- A fill is for whatever part of its day is uncovered when a report is made. It gives way to heights that arrive late, and spreads over those that are set aside later.
-- A reason or a basis is 1 to 2,000 bytes, and anyone can read it.
+### What the fields mean
+- A figure is `estimated` if a height behind it was beyond its curve's range.
+- It's `provisional` if the drift of a height behind it isn't known. To know that takes a visit that counts on each side of the height, with no move of the logger between.
+- `coverage_percent` says how much of the time lies between converted heights that are at most `max_gap_minutes` apart. A `mean_m3s` or a `measured_volume_m3` is for the covered time only, whatever fills there are, except in a driest day or week that's `filled`.
+- A day is `well_covered` if it has `min_coverage_percent`. Low flows use only such days, and so does exceedance without `filled=true`.
+- A peak is `near_gap` if there's a gap on its day or the one on either side, so the true peak may have been higher.
+- A day is `filled` if it has a fill and some uncovered time, and a season is if one of its days is. In low flows, `filled` means that one of the days counted at its total mean. In exceedance, it means that a day with that mean was counted as filled. The other labels come from measured water alone.
+- `filled_volume_m3` adds up each fill's flow times its day's uncovered time.
+- `total_volume_m3` and `total_mean_m3s` are for measured and filled water together, over the whole time. They're null if any time is neither covered nor filled, and a season's `days_missing` counts the days with such time. A total mean may lie outside its day's lowest and highest.
 
 ## Field mishaps
-**A mistyped ruler reading.** Visits that can be compared with the logger are taken in order of time. One is `doubtful` if its correction is more than `max_drift_m` (0.001 to 200) from that of the last visit that counts, or from zero if there's none. The others count. A doubtful visit changes no flow or label. A visit with `"checked": true` is never doubtful, so to confirm one, withdraw it and post it again that way.
+### A mistyped ruler reading
+Visits that can be compared with the logger are taken in order of time. One is `doubtful` if its correction is more than `max_drift_m` (0.001 to 200) from that of the last visit that counts, or from zero if there's none. The others count. A doubtful visit changes no flow or label. A visit with `"checked": true` is never doubtful, so to confirm one, withdraw it and post it again that way.
 - A slip within `max_drift_m` counts, and so does any slip that's posted as checked. Later visits are measured from it, so it can make the honest ones doubtful.
 - Real drift of more than `max_drift_m` is doubted too, as is a logger that was set up that far from the ruler. Visits then stay doubtful, and flows stay provisional, until one is confirmed. Only the visit's reply, the list of visits and the station's `latest_visit` say so.
 
-**A visit during a storm.** Read the ruler at a time when the logger records, such as on the hour, and post that time to the second. A visit at the very time of a height is compared with that height, whatever the creek is doing. Between two heights, it's compared with the straight line between them. If those differ by more than 0.03 m it can't be compared, even if it's checked, and neither height stands in. Its `correction_m` is then null, it isn't doubtful, and it corrects nothing.
+### A visit during a storm
+Read the ruler at a time when the logger records, such as on the hour, and post that time to the second. A visit at the very time of a height is compared with that height, whatever the creek is doing. Between two heights, it's compared with the straight line between them. If those differ by more than 0.03 m it can't be compared, even if it's checked, and neither height stands in. Its `correction_m` is then null, it isn't doubtful, and it corrects nothing.
 - No rule can tell all of the creek's movement from drift. Between heights that differ by 0.03 m or less, up to that much can still be taken for drift, and so can a crest or a dip that comes and goes between them.
 - A visit that can't be compared shows no real drift either, so flows may stay provisional until the next one.
 - The 0.03 m doesn't apply in a gap or beside a move, where the nearest height stands in.
 
-**A moved logger.** Read the ruler just before the move, and again just after it, and post the second reading with `"logger_moved": true`. That visit splits the record, even while it can't be compared. Heights and visits before its time, and those from its time on, are compared and corrected as separate records. Water and coverage run across the split as usual.
+### A moved logger
+Read the ruler just before the move, and again just after it, and post the second reading with `"logger_moved": true`. That visit splits the record, even while it can't be compared. Heights and visits before its time, and those from its time on, are compared and corrected as separate records. Water and coverage run across the split as usual.
 - From a move on, the first visit that can be compared is never doubtful, so a slip in that one counts.
 - The split is at the visit's time. A height that was logged during the move, or after it but before that time, gets the old correction, so have a hydrologist set it aside.
 - Beside a move, as in a gap, a visit is compared with the nearest height on its own side, within 60 minutes. If the creek rose or fell meanwhile, all of that is taken for the logger's error. So move a logger while the creek is steady, and read the ruler at times when the logger records.
 - With no such height the visit corrects nothing, which can happen if the logger reports less often than hourly, or misses a height.
 - A move that nobody flags is taken for drift if it's within `max_drift_m`. A larger one makes the later visits doubtful, and its jump stays in the flows, which are provisional.
 
-**A logger's error codes.** Give each station a `min_height_m` and a higher `max_height_m`, from -100 to 100. A posted height outside that range, before correction, is skipped, whatever is saved for its time. So is a `height_m` that's null, or a string that isn't a number, such as `"NAN"`. A number in quotes is still that number. Any other fault, such as a missing `height_m`, a bad time or a `NAN` with no quotes, which isn't JSON, refuses the whole batch.
+### A logger's error codes
+Give each station a `min_height_m` and a higher `max_height_m`, from -100 to 100. A posted height outside that range, before correction, is skipped, whatever is saved for its time. So is a `height_m` that's null, or a string that isn't a number, such as `"NAN"`. A number in quotes is still that number. Any other fault, such as a missing `height_m`, a bad time or a `NAN` with no quotes, which isn't JSON, refuses the whole batch.
 - The range applies to a height as it was sent, however many digits it has. One within it is rounded to the nearest millimeter, and a half goes away from zero. That's what's saved, and what decides between a repeat and a 409.
 - A code within the range is saved as a height. The default range lets -99.9 in, and no range that has real heights near zero keeps out a code of 0.
 - A real flood or drought beyond the range is skipped too, so leave room. It's then treated as time with no heights, and they have to be posted again once the range is wider.
 - Changing the range does nothing to heights already saved, so a hydrologist has to remove old codes or set them aside. A `PUT` that leaves out the range sets it back to the default.
 
-**A flood at midnight.** A day's lowest and highest flows take in its own readings, and the flow at either midnight if its covered time reaches that. The flow there is on the straight line between the readings.
+### A flood at midnight
+A day's lowest and highest flows take in its own readings, and the flow at either midnight if its covered time reaches that. The flow there is on the straight line between the readings.
 - So a day's highest flow may never have been read, and may be above every peak on that day, since peaks are readings.
 - A midnight in a gap doesn't count, and a crest between two readings is still missed.
 
-## What's proved, and what's only tested
+## Size and speed
+With 3.5 million heights at one station, which is a century at one every 15 minutes, the server took about 95 MB at rest and a second to start. A report on all of them took 0.8 s.
+
+Posting a visit goes through the station's other visits, which took 7 ms with 5,200 of them. So does showing a `latest_visit`, and 20 such stations were listed in 84 ms.
+
+The lists of fills and set-asides have no pages, and get 507 if they need over 256 MiB. 46,000 fills with a basis of 2,000 letters each are listed in 0.3 s, but wouldn't fit if every byte had to be escaped in JSON.
+
+## The checks in detail
 ### Proved
 These hold of the calculations, for every input on which they give an answer. Fetching their inputs is only tested.
 
@@ -182,6 +246,6 @@ It's also proved that the routes on keys are only for a hydrologist, and that th
 - **Failures and races.** A crash or a full disk loses no accepted height or fill, and of two different heights, visits or overlapping set-asides that are posted at once for the same time, just one is saved.
 
 ### Checked at run time
-Overflow, and the limits that are written on types, such as a height's range, a curve's rising points and the order of a station's curves and visits. Each write checks that no two set-asides share an instant. test/largest.py tries the greatest flow, ten years of heights, full batches of error codes and over-precise heights, a height of nearly two million digits, a thousand moves, a thousand stations' latest visits, a set-aside for every day of ten years, and 126 years of fills, with their low flows.
+The running program checks for overflow, and checks the limits that are written on types, such as a height's range, a curve's rising points and the order of a station's curves and visits. Each write checks that no two set-asides share an instant.
 
-With 3.5 million heights at one station, which is a century at one every 15 minutes, the server took about 95 MB at rest and a second to start, and a report on all of them took 0.8 s. Posting a visit goes through the station's other visits, which took 7 ms with 5,200 of them. So does showing a `latest_visit`, and 20 such stations were listed in 84 ms. The lists of fills and set-asides have no pages, and get 507 if they need over 256 MiB. 46,000 fills with a basis of 2,000 letters each are listed in 0.3 s, but wouldn't fit if every byte had to be escaped in JSON.
+test/largest.py tries the greatest flow, ten years of heights, full batches of error codes and over-precise heights, a height of nearly two million digits, a thousand moves, a thousand stations' latest visits, a set-aside for every day of ten years, and 126 years of fills, with their low flows.
