@@ -81,6 +81,12 @@ A proof holds for every input, while a test tries only some.
 ## Running the server
 `HYDROLOGISTS` is a list of name:token pairs, with commas between. The server listens on `HOST` (127.0.0.1) and `PORT` (8080), and keeps its data in the folder `DATA` (data).
 
+Heights that were accepted can be lost in two ways if the data folder is mishandled:
+- **Stop the server before you swap its data folder.** If the folder is swapped while it runs, the next write can get 200 and be saved only in the folder that was moved away. Later writes get 503.
+- **Don't count on the server to notice a data file that was cut short,** as by an unfinished copy. It's only sure to refuse one if it had stopped cleanly. After a kill, it can start without the missing heights, and log only that it dropped a few bytes.
+
+There's no quota, so one logger's key can fill the server's memory, and then other stations' loggers get 507 too. Revoke that key, and remove its heights. If the removal also gets 507, remove about 1,000 at a time.
+
 ## Routes
 Heights have up to three decimals, and flows up to six. A logger's heights may have more, and are rounded. Times are RFC 3339. A hydrologist may use every route. Below, `…` stands for `/stations/ID`, and a value in parentheses is a default.
 
@@ -136,7 +142,8 @@ If the logger in the example had been out of the water early on the 2nd, this wo
 ### Filling gaps
 A fill gives the mean flow of a day's uncovered part, as a `flow_m3s` from 0 to 10,000, where 0 means dry.
 - Each fill in a batch needs a different `date`, which has ended at the station. The batch is saved whole or not at all, and each fill replaces any other for its date. The basis is 1 to 2,000 bytes, and anyone can read it.
-- A fill is for whatever part of its day is uncovered when a report is made. It gives way to heights that arrive late, and spreads over those that are set aside later.
+- A fill is for whatever part of its day is uncovered when a report is made. It gives way to heights that arrive late, and spreads over those that are set aside later. Nothing then asks for a new fill.
+- A fill for a day with no gap is accepted but adds no water, even if an outage on that day was bridged.
 
 ## Reports
 Anyone may read the reports. Each takes the dates `from` and `to`, which are both included, and default to the station's first and last days with a fill or a height, set aside or not.
@@ -162,8 +169,8 @@ Anyone may read the reports. Each takes the dates `from` and `to`, which are bot
 ## Field mishaps
 ### A mistyped ruler reading
 Visits that can be compared with the logger are taken in order of time. One is `doubtful` if its correction is more than `max_drift_m` (0.001 to 200) from that of the last visit that counts, or from zero if there's none. The others count. A doubtful visit changes no flow or label. A visit with `"checked": true` is never doubtful, so to confirm one, withdraw it and post it again that way.
-- A slip within `max_drift_m` counts, and so does any slip that's posted as checked. Later visits are measured from it, so it can make the honest ones doubtful.
-- Real drift of more than `max_drift_m` is doubted too, as is a logger that was set up that far from the ruler. Visits then stay doubtful, and flows stay provisional, until one is confirmed. Only the visit's reply, the list of visits and the station's `latest_visit` say so.
+- A slip within `max_drift_m` counts, and so does any slip that's posted as checked. Later visits are measured from it, so it can make the honest ones doubtful. It can also set a low-flow record with no label, and any volunteer may check their own reading.
+- Real drift of more than `max_drift_m` is doubted too, as is a logger that was set up that far from the ruler. Visits then stay doubtful, and flows stay provisional, until one is confirmed. Only the visit's reply, the list of visits and the station's `latest_visit` say so. A later visit hides a doubtful one from `latest_visit`, so read the list too.
 
 ### A visit during a storm
 Read the ruler at a time when the logger records, such as on the hour, and post that time to the second. A visit at the very time of a height is compared with that height, whatever the creek is doing. Between two heights, it's compared with the straight line between them. If those differ by more than 0.03 m it can't be compared, even if it's checked, and neither height stands in. Its `correction_m` is then null, it isn't doubtful, and it corrects nothing.
@@ -182,21 +189,27 @@ Read the ruler just before the move, and again just after it, and post the secon
 ### A logger's error codes
 Give each station a `min_height_m` and a higher `max_height_m`, from -100 to 100. A posted height outside that range, before correction, is skipped, whatever is saved for its time. So is a `height_m` that's null, or a string that isn't a number, such as `"NAN"`. A number in quotes is still that number. Any other fault, such as a missing `height_m`, a bad time or a `NAN` with no quotes, which isn't JSON, refuses the whole batch.
 - The range applies to a height as it was sent, however many digits it has. One within it is rounded to the nearest millimeter, and a half goes away from zero. That's what's saved, and what decides between a repeat and a 409.
-- A code within the range is saved as a height. The default range lets -99.9 in, and no range that has real heights near zero keeps out a code of 0.
-- A real flood or drought beyond the range is skipped too, so leave room. It's then treated as time with no heights, and they have to be posted again once the range is wider.
+- A code within the range is saved as a height. The default range lets -99.9 in, and no range that has real heights near zero keeps out a code of 0. A day of such codes can be the driest day, with no label to warn of it.
+- A real flood or drought beyond the range is skipped too, so leave room. It's then treated as time with no heights, and they have to be posted again once the range is wider. If that time is short enough to be bridged, a flood loses its crest and no report shows a gap.
 - Changing the range does nothing to heights already saved, so a hydrologist has to remove old codes or set them aside. A `PUT` that leaves out the range sets it back to the default.
+
+### A logger's clock that resets
+A logger whose clock resets to 1970 is believed, so by default the reports then begin in 1970. After a second reset, a different height for one of those times gets 409 for its whole batch.
 
 ### A flood at midnight
 A day's lowest and highest flows take in its own readings, and the flow at either midnight if its covered time reaches that. The flow there is on the straight line between the readings.
 - So a day's highest flow may never have been read, and may be above every peak on that day, since peaks are readings.
 - A midnight in a gap doesn't count, and a crest between two readings is still missed.
 
+### False and hidden storms
+A new curve that gives more flow can make a peak with no label, though the height never changed. And a storm isn't listed if the tail of an earlier one was higher within `storm_days`, even if the creek was low in between.
+
 ## Size and speed
 With 3.5 million heights at one station, which is a century at one every 15 minutes, the server took about 95 MB at rest and a second to start. A report on all of them took 0.8 s.
 
 Posting a visit goes through the station's other visits, which took 7 ms with 5,200 of them. So does showing a `latest_visit`, and 20 such stations were listed in 84 ms.
 
-The lists of fills and set-asides have no pages, and get 507 if they need over 256 MiB. 46,000 fills with a basis of 2,000 letters each are listed in 0.3 s, but wouldn't fit if every byte had to be escaped in JSON.
+The lists of fills and set-asides have no pages, and get 507 if they need over 256 MiB. 46,000 fills with a basis of 2,000 letters each are listed in 0.3 s, but wouldn't fit if every byte had to be escaped in JSON. A list of 240 curves with 10,000 points each once got 500, while 20 callers were reading.
 
 ## The checks in detail
 ### Proved
