@@ -1,5 +1,5 @@
 // A made-up creek, and a slow, plain model of its record, which goes minute by minute in floats.
-// It's written from the rules in NOTES.md, and must call nothing of the program's.
+// It's written from the rules in README.md and NOTES.md, and must call nothing of the program's.
 import random
 
 // A height in millimeters, some minutes after 2026-06-01T00:00Z.
